@@ -1,0 +1,91 @@
+// The text that a volunteer writes: one `Label: value` line for each field, among any other lines.
+import time
+import unicode
+import zone
+import ./heat { Degrees, Temperature }
+
+pub data Form { site: Text, date: time.Date?, moths: u32, low: Temperature, high: Temperature }
+
+pub table Field | label: Str | expected: Str {
+  site          | "Site"     | "a name"
+  date          | "Date"     | "a date such as 2026-05-03"
+  moths         | "Moths"    | "a whole number from 0 up"
+  low           | "Min"      | "a possible temperature"
+  high          | "Max"      | "a possible temperature"
+}
+
+pub type Mistake = missing(Field) | repeated(Field) | unreadable(Field) | low_above_high
+
+pub fn Mistake.message(self) -> Text {
+  match self {
+    :missing(field) => "it has no {field.label} line"
+    :repeated(field) => "it has more than one {field.label} line"
+    :unreadable(field) => "{field.label} isn't {field.expected}"
+    :low_above_high => "Min is above Max"
+  }
+}
+
+fn field_labeled(label: Str) -> Field? {
+  match unicode.name_key(label) {
+    "site" => :site
+    "date" => :date
+    "moths" | "moth count" | "count" => :moths
+    "min" | "minimum" | "low" => :low
+    "max" | "maximum" | "high" => :high
+    else => none
+  }
+}
+
+// Whether this line begins a signature, or the copy of an older email that Outlook and forwarding
+// add. Reading that copy would send an old report again, as if it were the latest.
+fn ends_own_text(line: Str) -> Bool { line == "--" or line.lower_ascii().starts_with("from:") }
+
+// A quoted line is passed over like any other, since "> Site" isn't a label.
+fn find_values(body: Str) -> Map<Field, Text> {
+  var values = Map<Field, Text>()
+  for line in body.lines() {
+    if ends_own_text(unicode.trim(line)) { break }
+    (label, some(value)) = line.cut(':') else continue
+    field = field_labeled(label) else continue
+    if values.has(field) { fail Mistake.repeated(field) }
+    values[field] = unicode.trim(value)
+  }
+
+  values
+}
+
+// Mail programs turn some spaces into no-break ones, which mustn't make a new site.
+fn parse_site(text: Str) -> Text? {
+  name = text.replace("\u{a0}", " ").words().list().join(" ")
+  if name.is_empty() { none } else { name }
+}
+
+fn parse_date(text: Str) -> time.Date? {
+  time.Date.parse(text) else zone.parse_email_date(text).map(written => written.local_time().date)
+}
+
+fn parse_count(text: Str) -> u32? { u32.of(try text.parse_digits(10)) }
+
+// A reading with more decimal places than Degrees has is rounded.
+type ExactReading = Decimal(6)
+
+fn parse_temperature(text: Str) -> Temperature? {
+  reading = try ExactReading.read(text)
+  Temperature.of(try Degrees.from_decimal(reading, :half_even))
+}
+
+fn required<T>(values: Map<Field, Text>, field: Field, parse_value: fn(Str) -> T?) -> T {
+  text = values.get(field) else fail Mistake.missing(field)
+  parse_value(text) else fail Mistake.unreadable(field)
+}
+
+pub fn parse(body: Str) -> Form {
+  values = find_values(body)
+  site = required(values, :site, parse_site)
+  date: time.Date? = if values.has(:date) { required(values, :date, parse_date) } else { none }
+  moths = required(values, :moths, parse_count)
+  low = required(values, :low, parse_temperature)
+  high = required(values, :high, parse_temperature)
+  if low > high { fail Mistake.low_above_high }
+  Form { site, date, moths, low, high }
+}

@@ -1,0 +1,74 @@
+const undated = "Site: Hill Farm\nMoths: 4\nMin: 48\nMax: 71.5\n"
+const hill_farm = Form { site: "Hill Farm", date: none, moths: 4, low: 48, high: 71.5 }
+
+test "the fields are found among other lines, in any order or case" {
+  expect parse(undated) == hill_farm
+  expect parse("Hi!\r\nHIGH : 71.5\r\nNote: windy\r\n low:48\r\nCount: 4\r\nsite: Hill Farm")
+    == hill_farm
+}
+
+test "odd spaces don't change a site's name" {
+  expect parse(undated.replace("Hill Farm", "\u{a0}Hill \u{a0}\tFarm ")) == hill_farm
+}
+
+test "a date is in ISO form, or has its month's name" {
+  date = each("2026-05-03", "May 3, 2026", "3 May 2026")
+  expect parse("Date: {date}\n{undated}").date == time.Date.of(2026, 5, 3)
+}
+
+test "a date that's ambiguous, partial or impossible is refused" {
+  date = each("5/3/2026", "5-3-26", "May 3", "2026-02-30", "yesterday", "")
+  expect parse("Date: {date}\n{undated}") fails Mistake.unreadable(:date)
+}
+
+test "quotes, signatures and copies of older emails aren't read" {
+  rest = each(
+    "On Monday, Ann wrote:\n> Site: Creek\n> Moths: 9\n",
+    "-- \nSite: www.example.org\n",
+    "-----Original Message-----\nFrom: Ann\nDate: 3 May 2026\n\nSite: Creek\nMoths: 9\n",
+  )
+  expect parse(undated + rest) == hill_farm
+  expect parse("Thanks!\n{rest}") fails Mistake.missing(:site)
+}
+
+test "a field has to be there exactly once" {
+  field = each(Field.site, Field.moths, Field.low, Field.high)
+  others = undated.lines().filter(line => not line.starts_with(field.label))
+  expect parse(others.join("\n")) fails Mistake.missing(field)
+  expect parse("{undated}{field.label}: 50") fails Mistake.repeated(field)
+}
+
+test "a site needs a name" {
+  expect parse(undated.replace("Hill Farm", "")) fails Mistake.unreadable(:site)
+}
+
+test "a count is a whole number" {
+  count = each("-1", "2.5", "a few", "", "4294967296", "99999999999999999999999")
+  expect parse(undated.replace("Moths: 4", "Moths: {count}")) fails Mistake.unreadable(:moths)
+}
+
+test "an impossible temperature is refused" {
+  reading = each("715", "140.1", "-131", "warm", "71,5", "", "1e999")
+  expect parse(undated.replace("71.5", reading)) fails Mistake.unreadable(:high)
+}
+
+test "the minimum may equal the maximum, but not exceed it" {
+  expect parse(undated.replace("71.5", "48")).high == 48
+  expect parse(undated.replace("71.5", "47.9")) fails Mistake.low_above_high
+}
+
+test "a temperature is rounded to a tenth of a degree" {
+  expect parse(undated.replace("71.5", "71.46")) == hill_farm
+}
+
+test "what a volunteer writes is read back" (
+  date: time.Date,
+  moths: u32,
+  one: Temperature,
+  other: Temperature,
+) {
+  low = min(one, other)
+  high = max(one, other)
+  expect parse("Site: Creek\nDate: {date}\nMoths: {moths}\nMin: {low}\nMax: {high}")
+    == Form { site: "Creek", date, moths, low, high }
+}
