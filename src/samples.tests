@@ -1,0 +1,18 @@
+// Sample data that several modules' tests use.
+import time { DayNumber }
+import ./heat { Degrees, GrowthRange }
+import ./reports { Report, by_site }
+import ./season { Season }
+
+pub type Gain = Int where 0 <= it <= 38
+
+// Makes a season from each reported day's number and the degree-days that it gains.
+pub fn season_of(days: [(DayNumber, Gain)], start: DayNumber = 0) -> Season {
+  sites = by_site(days.map(((day, gain)) => {
+    steady = Degrees(50 + gain)
+    sent_at = Moment.epoch()
+    Report { site: "Hill", day, moths: 0, low: steady, high: steady, sender: "ann", sent_at }
+  }))
+
+  Season(sites.flat_map(site => site.reports), start, GrowthRange { base: 50, cutoff: 88 })
+}
