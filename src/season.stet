@@ -8,7 +8,7 @@ pub data Day { report: Report, gained: DegreeDays, total: DegreeDays }
 
 // The days that were reported. A day with no report adds nothing.
 pub type Season { pub readonly start: DayNumber, pub readonly days: List<Day> }
-  claim every day in @days { day.report.day >= @start and day.gained >= 0 }
+  claim every day in @days { day.report.day >= @start and 0 <= day.gained <= day.total }
 
   // The days are in order, and the accumulation never goes down.
   claim every i in 0..@days.size {

@@ -1,0 +1,35 @@
+import ./samples { Gain, season_of }
+
+fn outlook_after(days: [(DayNumber, Gain)], threshold: Threshold) -> Outlook? {
+  standing(season_of(days)).map(now => now.outlook(threshold))
+}
+
+test "a site with no reports has no forecast" { expect outlook_after([], 100) is none }
+
+test "a threshold that's been met exactly is reached" {
+  expect outlook_after([(0, 10), (1, 10)], 20) == :reached(1)
+  expect outlook_after([(0, 10), (1, 10)], 20.01) == :projected(2)
+}
+
+test "an old crossing is dated on the last reported day" {
+  expect outlook_after([(0, 30), (1, 10), (9, 0)], 20) == :reached(9)
+}
+
+test "a projection rounds up to a whole day" {
+  expect outlook_after([(0, 5), (1, 15)], 50) == :projected(4)
+  expect outlook_after([(0, 5), (1, 15)], 51) == :projected(5)
+}
+
+test "the pace covers only the reported days of the last week" {
+  expect standing(season_of([(3, 38), (4, 6), (10, 2)]))?.pace == Pace { gained: 8, days: 2 }
+}
+
+test "a cold week projects nothing" {
+  expect outlook_after([(0, 30), (7, 0), (8, 0)], 31) == :not_in_sight
+}
+
+test "a projection stops at the calendar's end" {
+  last_day = 2_932_896
+  expect outlook_after([(last_day - 1, 1)], 2) == :projected(last_day)
+  expect outlook_after([(last_day - 1, 1)], 1_000_000) == :not_in_sight
+}
