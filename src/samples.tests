@@ -16,3 +16,9 @@ pub fn season_of(days: [(DayNumber, Gain)], start: DayNumber = 0) -> Season {
 
   Season(sites.flat_map(site => site.reports), start, GrowthRange { base: 50, cutoff: 88 })
 }
+
+// One message of a mailbox, from Ann. Each of the other headers has to end with a line break.
+pub fn email(body: Str, sent: Str = "Sun, 3 May 2026 19:30:00 -0700", headers: Str = "") -> Text {
+  "From - Mon May  4 02:30:00 2026\nFrom: Ann Lee <ann@example.org>\nSubject: Traps\n"
+    + "Date: {sent}\n{headers}\n{body}\n\n"
+}

@@ -1,0 +1,120 @@
+// Turns an exported mailbox into reports, and lists the emails that it had to skip.
+import time
+import zone
+import extra/mbox
+import extra/mime
+import ./form
+import ./reports { Report }
+
+// A sender's clock may be a little off, or set to the wrong time zone.
+const clock_tolerance = 24h
+
+pub type Problem =
+  | damaged(mime.RecoverableError)
+  | no_sender
+  | no_sending_time
+  | sent_in_future
+  | no_plain_text
+  | mistake(form.Mistake)
+  | undated_reply
+  | day_after_sending
+
+pub fn Problem.message(self) -> Text {
+  match self {
+    :damaged(error) => "it's damaged: {error}"
+    :no_sender => "its From header has no address"
+    :no_sending_time => "its Date header is missing or unreadable"
+    :sent_in_future => "its Date header is in the future"
+    :no_plain_text => "it has no plain text"
+    :mistake(mistake) => mistake.message()
+    :undated_reply => "it's a reply, so it needs a Date line"
+    :day_after_sending => "its Date line is after the day it was sent"
+  }
+}
+
+// `number` counts the mailbox's messages from 1. The other fields help a person find the email.
+pub data Skipped { number: Int, sender: Text?, subject: Text?, problem: Problem }
+
+pub data Contents { reports: List<Report> = [], skipped: List<Skipped> = [] }
+
+// `date` is the day on the sender's own calendar, which in the evening may not be the day in UTC.
+data Sent { at: Moment, date: time.Date }
+
+fn sender_of(headers: mime.Headers) -> Text? {
+  mailboxes = mime.parse_mailboxes_strict(try headers.get("from")) catch _ { return none }
+  mailboxes.first()?.address
+}
+
+// RFC 5322 says to take an unknown time zone as UTC.
+fn when_sent(headers: mime.Headers) -> Sent? {
+  written = try zone.parse_email_date(try headers.get_text("date"))
+  local = written.local_time()
+  Sent { at: written.moment() else local.date.at(local.time), date: local.date }
+}
+
+fn plain_text(email: mime.Part) -> Text? {
+  parts = email.body_parts("text/plain").filter(part => part.headers.content_type() == "text/plain")
+  if parts.is_empty() { none } else { parts.map(part => part.text_lossy()).join("\n") }
+}
+
+// A reply often corrects an earlier day, so the day it was sent would be a guess. And a mistyped
+// year mustn't become the site's last reported day, which would hold back every predicted date.
+fn reported_date(written: time.Date?, sent: Sent, is_reply: Bool) -> time.Date {
+  claim if succeeds { result <= sent.date }
+
+  if written is none and is_reply { fail Problem.undated_reply }
+  date = written else sent.date
+  if date > sent.date { fail Problem.day_after_sending }
+  date
+}
+
+fn read_report(bytes: [u8], now: Moment) -> Report {
+  (email, errors) = mime.parse(bytes, mime.Limits {})
+  if errors.first() is some(error) { fail Problem.damaged(error) }
+  sender = sender_of(email.headers) else fail Problem.no_sender
+  sent = when_sent(email.headers) else fail Problem.no_sending_time
+
+  // No correction could ever replace a report from the future.
+  if sent.at > now + clock_tolerance { fail Problem.sent_in_future }
+
+  body = plain_text(email) else fail Problem.no_plain_text
+  filled = form.parse(body) catch mistake { fail Problem.mistake(mistake) }
+  is_reply = email.headers.get("in-reply-to") is not none
+  day = reported_date(filled.date, sent, is_reply).day_number()
+  Report {
+    site: filled.site,
+    day,
+    moths: filled.moths,
+    low: filled.low,
+    high: filled.high,
+    sender,
+    sent_at: sent.at,
+  }
+}
+
+// Mail programs leave deleted messages, drafts and their own records in the file.
+fn is_mail(edit message: mbox.Message) -> Bool {
+  not message.is_folder_data()
+    and not message.take_flags().standard.any(flag => flag is :deleted | :draft)
+}
+
+// `next_chunk` supplies the file a piece at a time, so that only one email is in memory at once.
+pub fn read<E>(
+  now: Moment,
+  next_chunk: fn() -> List<u8>? fails E | mbox.FormatError | mbox.TooLargeError,
+) -> Contents {
+  var reader = mbox.Reader.new(), contents = Contents {}, number = 0
+  loop {
+    var message = reader.next(next_chunk) else return contents
+    number += 1
+    if not is_mail(edit message) { continue }
+    report = read_report(message.bytes, now) catch problem {
+      headers = mime.Headers.parse(message.bytes)
+      subject = headers.get_text("subject")
+      contents.skipped.push(Skipped { number, sender: sender_of(headers), subject, problem })
+      continue
+    }
+
+    contents.reports.push(report)
+  }
+}

@@ -1,0 +1,121 @@
+import tasks
+import ./samples { email }
+
+const body = "Site: Hill Farm\nMoths: 4\nMin: 48\nMax: 71"
+
+fn moment(text: Str) -> Moment { time.parse(text) else panic("that's a timestamp") }
+
+fn read_all(file: [u8]) -> Contents {
+  var unread: List<u8>? = copy file
+  read(moment("2026-06-01T00:00:00Z"), () => unread.take())
+}
+
+fn dates(file: Str) -> List<Text> {
+  read_all(file).reports.map(report => "{time.Date.from_day_number(report.day)}")
+}
+
+fn problems(file: Str) -> List<Problem> { read_all(file).skipped.map(skipped => skipped.problem) }
+
+test "an email becomes a report for the day on the sender's calendar" {
+  report = Report {
+    site: "Hill Farm",
+    day: moment("2026-05-03T00:00:00Z").seconds() / 86_400,
+    moths: 4,
+    low: 48,
+    high: 71,
+    sender: "ann@example.org",
+    sent_at: moment("2026-05-04T02:30:00Z"),
+  }
+
+  expect read_all(email(body)) == Contents { reports: [report] }
+  expect read_all(email(body).replace("\n", "\r\n")) == Contents { reports: [report] }
+}
+
+test "a Date line names the day, but never a later one than the email's" {
+  expect dates(email("Date: 2026-05-01\n{body}")) == ["2026-05-01"]
+  expect dates(email("Date: 2026-05-03\n{body}")) == ["2026-05-03"]
+  expect problems(email("Date: 2026-05-04\n{body}")) == [:day_after_sending]
+}
+
+test "a reply has to name its day" {
+  headers = "In-Reply-To: <1@example.org>\n"
+  expect problems(email(body, headers: headers)) == [:undated_reply]
+  expect dates(email("Date: 2026-05-01\n{body}", headers: headers)) == ["2026-05-01"]
+}
+
+test "a sending time with no zone is in UTC" {
+  expect read_all(email(body, "3 May 2026 19:30")).reports[0].sent_at
+    == moment("2026-05-03T19:30:00Z")
+}
+
+test "an email needs a sender and a believable sending time" {
+  expect problems(email(body).replace("Ann Lee <ann@example.org>", "")) == [:no_sender]
+  expect problems(email(body, "soon")) == [:no_sending_time]
+  expect problems(email(body, "2 Jun 2026 00:00:01 +0000")) == [:sent_in_future]
+  expect problems(email(body, "2 Jun 2026 00:00:00 +0000")).is_empty()
+}
+
+const multipart_header = "Content-Type: multipart/alternative; boundary=b\n"
+
+const multipart_body = """
+  --b
+  Content-Type: text/plain; charset=iso-8859-1
+  Content-Transfer-Encoding: quoted-printable
+
+  Site: Pe=F1a Or=
+  chard
+  Moths: 4
+  Min: 48
+  Max: 71
+  --b
+  Content-Type: text/html
+
+  <p>Site: Pe&ntilde;a Orchard</p>
+  --b--
+  """
+
+test "the plain text is found and decoded" {
+  expect read_all(email(multipart_body, headers: multipart_header)).reports[0].site
+    == "Peña Orchard"
+  expect problems(email(body, headers: "Content-Type: text/html\n")) == [:no_plain_text]
+}
+
+test "an email that was cut short is skipped, since a number may have lost a digit" {
+  (cut_short, _) = multipart_body.cut_text("1\n--b")
+  expect problems(email(cut_short, headers: multipart_header))
+    == [:damaged(:missing_final_boundary)]
+}
+
+test "a skipped email is listed, and doesn't stop the others" {
+  contents = read_all(email(body) + email("See you on Friday") + email(body))
+  expect contents.reports.size == 2
+  expect contents.skipped == [
+    Skipped {
+      number: 2,
+      sender: "ann@example.org",
+      subject: "Traps",
+      problem: :mistake(:missing(:site)),
+    },
+  ]
+}
+
+test "deleted emails and drafts aren't mail" {
+  headers = each("X-Status: D\n", "X-Status: T\n", "X-Mozilla-Status: 0009\n")
+  expect read_all(email(body, headers: headers)) == Contents {}
+}
+
+test "a file has to be a mailbox, though it may be empty" {
+  expect read_all("") == Contents {}
+  expect read_all(body) fails mbox.FormatError {}
+}
+
+test "a damaged email is read or listed, and never hangs" (position: u16, new_byte: u8?) {
+  var file = email(multipart_body, headers: multipart_header).into_bytes()
+
+  // The separator line is left whole, since without it the file isn't a mailbox.
+  first = file.find_or_end('\n') + 1
+  at = first + Int(position) % (file.size - first)
+  if new_byte is some(byte) { file[at] = byte } else { file.truncate(at) }
+  contents = tasks.isolated(limits: tasks.Limits { cpu: :total(1s) }, () => read_all(file))
+  expect contents.reports.size + contents.skipped.size == 1
+}
