@@ -4,7 +4,7 @@ import unicode
 import ./forecast { Outlook, Standing, Threshold }
 import ./heat { GrowthRange }
 import ./reports { Report, Site }
-import ./season { Season }
+import ./season { Day, Season }
 
 pub data Stage { name: Text, threshold: Threshold }
 
@@ -57,21 +57,42 @@ fn summary(season: Season, stages: [Stage]) -> List<List<Text>> {
   rows
 }
 
+fn day_row(day: Day) -> List<Text> {
+  report = day.report
+  [
+    "{date(report.day)}",
+    "{report.moths}",
+    "{report.low}",
+    "{report.high}",
+    "{day.gained}",
+    "{day.total}",
+    report.sender,
+  ]
+}
+
+fn daily_table(season: Season) -> Text {
+  var rows: List<List<Text>> = [["Date", "Moths", "Min", "Max", "Gained", "Total", "From"]]
+  rows += season.days.map(day_row)
+  unicode.format_table(rows, [:left, :right, :right, :right, :right, :right, :left])
+}
+
 fn indented(text: Str) -> Text { text.lines().map(line => "  {line}\n").join("") }
 
 // Everything from an email goes through `format_table`, which replaces control characters.
-fn section(site: Site, model: Model) -> Text {
+fn section(site: Site, model: Model, lists_days: Bool) -> Text {
   proved require reports.is_one_a_day(site.reports)
 
   season = Season(site.reports, model.start, model.range)
-  unicode.format_table([[site.name]], [])
-    + indented(unicode.format_table(summary(season, model.stages), []))
+  var text = unicode.format_table([[site.name]], [])
+  text += indented(unicode.format_table(summary(season, model.stages), []))
+  if lists_days and not season.days.is_empty() { text += "\n{indented(daily_table(season))}" }
+  text
 }
 
-pub fn write(all_reports: [Report], model: Model) -> Text {
+pub fn write(all_reports: [Report], model: Model, lists_days: Bool = false) -> Text {
   range = model.range
   var text = "Degree-days from {date(model.start)}, base {range.base}, cutoff {range.cutoff}\n"
   if all_reports.is_empty() { text += "\nNo reports\n" }
-  for site in reports.by_site(all_reports) { text += "\n{section(site, model)}" }
+  for site in reports.by_site(all_reports) { text += "\n{section(site, model, lists_days)}" }
   text
 }

@@ -15,6 +15,7 @@ data Options {
   base: Temperature,                // the temperature below which the pest doesn't develop
   cutoff: Temperature,              // the temperature above which it develops no faster
   stages: List<(Text, Threshold)>,  // a life stage and its degree-days; give one for each stage
+  daily: Bool,                      // also list each day's count, temperatures and degree-days
 }
   where base < cutoff, "--cutoff has to be above --base",
     stages.size > 0, "give at least one --stage"
@@ -54,7 +55,7 @@ fn main() -> u8 {
   }
 
   for skipped in contents.skipped { warn(skipped) }
-  io.write_stdout(bulletin.write(contents.reports, options.model())) catch e {
+  io.write_stdout(bulletin.write(contents.reports, options.model(), options.daily)) catch e {
     return io.report(3, "trapcast: the output is incomplete: {e}")
   }
 

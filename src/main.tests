@@ -32,6 +32,20 @@ test "a file or standard input gives a forecast from the corrected reports" with
   })
 }
 
+test "--daily lists the reports that were kept" with scenarios {
+  days = """
+
+      Date        Moths   Min   Max  Gained  Total  From
+      2020-05-01      1  50.0  70.0   10.00  10.00  ann@example.org
+      2020-05-02      6  54.0  76.0   15.00  25.00  ann@example.org
+
+    """
+  with_mailbox(corrected, () => {
+    expect run_command("in.mbox {pest} --daily")
+      == CommandResult { stdout: corrected_forecast + days }
+  })
+}
+
 test "the latest report is found by its instant, across time zones" with scenarios {
   earlier =
     email("Site: Hill\nDate: 2020-05-02\nMoths: 0\nMin: 0\nMax: 0", "3 May 2020 09:00 -0400")
