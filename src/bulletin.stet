@@ -4,12 +4,13 @@ import unicode
 import ./forecast { Outlook, Standing, Threshold }
 import ./heat { GrowthRange }
 import ./reports { Report, Site }
+import ./scale { Scale }
 import ./season { Day, Season }
 
 pub data Stage { name: Text, threshold: Threshold }
 
 // What's known about the pest. `start` is the first day that counts.
-pub data Model { start: DayNumber, range: GrowthRange, stages: List<Stage> }
+pub data Model { start: DayNumber, scale: Scale, range: GrowthRange, stages: List<Stage> }
 
 fn date(day: DayNumber) -> time.Date { time.Date.from_day_number(day) }
 
@@ -90,8 +91,9 @@ fn section(site: Site, model: Model, lists_days: Bool) -> Text {
 }
 
 pub fn write(all_reports: [Report], model: Model, lists_days: Bool = false) -> Text {
-  range = model.range
-  var text = "Degree-days from {date(model.start)}, base {range.base}, cutoff {range.cutoff}\n"
+  base = "{model.range.base}°{model.scale.letter}"
+  cutoff = "{model.range.cutoff}°{model.scale.letter}"
+  var text = "Degree-days from {date(model.start)}, base {base}, cutoff {cutoff}\n"
   if all_reports.is_empty() { text += "\nNo reports\n" }
   for site in reports.by_site(all_reports) { text += "\n{section(site, model, lists_days)}" }
   text

@@ -2,6 +2,7 @@ import ./heat { Temperature }
 
 const model = Model {
   start: 0,
+  scale: :fahrenheit,
   range: GrowthRange { base: 50, cutoff: 88 },
   stages: [Stage { name: "hatch", threshold: 100 }, Stage { name: "flight", threshold: 20.5 }],
 }
@@ -20,7 +21,7 @@ test "each site has its accumulation, its counts and its stages in order" {
   ]
 
   expect write(all_reports, model) == """
-    Degree-days from 1970-01-01, base 50.0, cutoff 88.0
+    Degree-days from 1970-01-01, base 50.0°F, cutoff 88.0°F
 
     Creek
       Degree-days    0.00 through 1970-01-01, lately 0.00 a day

@@ -2,7 +2,8 @@
 import time
 import unicode
 import zone
-import ./heat { Degrees, Temperature }
+import ./heat { Temperature }
+import ./scale { Scale }
 
 pub data Form { site: Text, date: time.Date?, moths: u32, low: Temperature, high: Temperature }
 
@@ -66,26 +67,18 @@ fn parse_date(text: Str) -> time.Date? {
 
 fn parse_count(text: Str) -> u32? { u32.of(try text.parse_digits(10)) }
 
-// A reading with more decimal places than Degrees has is rounded.
-type ExactReading = Decimal(6)
-
-fn parse_temperature(text: Str) -> Temperature? {
-  reading = try ExactReading.read(text)
-  Temperature.of(try Degrees.from_decimal(reading, :half_even))
-}
-
 fn required<T>(values: Map<Field, Text>, field: Field, parse_value: fn(Str) -> T?) -> T {
   text = values.get(field) else fail Mistake.missing(field)
   parse_value(text) else fail Mistake.unreadable(field)
 }
 
-pub fn parse(body: Str) -> Form {
+pub fn parse(body: Str, scale: Scale = :fahrenheit) -> Form {
   values = find_values(body)
   site = required(values, :site, parse_site)
   date: time.Date? = if values.has(:date) { required(values, :date, parse_date) } else { none }
   moths = required(values, :moths, parse_count)
-  low = required(values, :low, parse_temperature)
-  high = required(values, :high, parse_temperature)
+  low = required(values, :low, text => scale.parse(text))
+  high = required(values, :high, text => scale.parse(text))
   if low > high { fail Mistake.low_above_high }
   Form { site, date, moths, low, high }
 }

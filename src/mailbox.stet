@@ -5,6 +5,7 @@ import extra/mbox
 import extra/mime
 import ./form
 import ./reports { Report }
+import ./scale { Scale }
 
 // A sender's clock may be a little off, or set to the wrong time zone.
 const clock_tolerance = 24h
@@ -68,7 +69,7 @@ fn reported_date(written: time.Date?, sent: Sent, is_reply: Bool) -> time.Date {
   date
 }
 
-fn read_report(bytes: [u8], now: Moment) -> Report {
+fn read_report(bytes: [u8], scale: Scale, now: Moment) -> Report {
   (email, errors) = mime.parse(bytes, mime.Limits {})
   if errors.first() is some(error) { fail Problem.damaged(error) }
   sender = sender_of(email.headers) else fail Problem.no_sender
@@ -78,7 +79,7 @@ fn read_report(bytes: [u8], now: Moment) -> Report {
   if sent.at > now + clock_tolerance { fail Problem.sent_in_future }
 
   body = plain_text(email) else fail Problem.no_plain_text
-  filled = form.parse(body) catch mistake { fail Problem.mistake(mistake) }
+  filled = form.parse(body, scale) catch mistake { fail Problem.mistake(mistake) }
   is_reply = email.headers.get("in-reply-to") is not none
   day = reported_date(filled.date, sent, is_reply).day_number()
   Report {
@@ -100,6 +101,7 @@ fn is_mail(edit message: mbox.Message) -> Bool {
 
 // `next_chunk` supplies the file a piece at a time, so that only one email is in memory at once.
 pub fn read<E>(
+  scale: Scale,
   now: Moment,
   next_chunk: fn() -> List<u8>? fails E | mbox.FormatError | mbox.TooLargeError,
 ) -> Contents {
@@ -108,7 +110,7 @@ pub fn read<E>(
     var message = reader.next(next_chunk) else return contents
     number += 1
     if not is_mail(edit message) { continue }
-    report = read_report(message.bytes, now) catch problem {
+    report = read_report(message.bytes, scale, now) catch problem {
       headers = mime.Headers.parse(message.bytes)
       subject = headers.get_text("subject")
       contents.skipped.push(Skipped { number, sender: sender_of(headers), subject, problem })

@@ -7,7 +7,7 @@ fn moment(text: Str) -> Moment { time.parse(text) else panic("that's a timestamp
 
 fn read_all(file: [u8]) -> Contents {
   var unread: List<u8>? = copy file
-  read(moment("2026-06-01T00:00:00Z"), () => unread.take())
+  read(:fahrenheit, moment("2026-06-01T00:00:00Z"), () => unread.take())
 }
 
 fn dates(file: Str) -> List<Text> {

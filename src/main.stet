@@ -7,6 +7,7 @@ import ./bulletin { Model, Stage }
 import ./forecast { Threshold }
 import ./heat { GrowthRange, Temperature }
 import ./mailbox
+import ./scale { Scale }
 
 // Forecasts a pest's emergence at each site, from an mbox file of volunteers' trap reports.
 data Options {
@@ -15,9 +16,12 @@ data Options {
   base: Temperature,                // the temperature below which the pest doesn't develop
   cutoff: Temperature,              // the temperature above which it develops no faster
   stages: List<(Text, Threshold)>,  // a life stage and its degree-days; give one for each stage
+  scale: Scale = :fahrenheit,       // the scale of the options, the output and the reports
   daily: Bool,                      // also list each day's count, temperatures and degree-days
 }
   where base < cutoff, "--cutoff has to be above --base",
+    scale.is_possible(base) and scale.is_possible(cutoff),
+    "--base and --cutoff have to be possible temperatures on the --scale",
     stages.size > 0, "give at least one --stage"
 
 Options is cli.Cli {
@@ -25,20 +29,22 @@ Options is cli.Cli {
   start as "--start DATE",
   base as "--base DEGREES",
   cutoff as "--cutoff DEGREES",
+  scale as "--scale",
   stages as "--stage NAME=THRESHOLD"
 }
 
 fn Options.model(self) -> Model {
   Model {
     start: @start.day_number(),
+    scale: @scale,
     range: GrowthRange { base: @base, cutoff: @cutoff },
     stages: @stages.map(((name, threshold)) => Stage { name, threshold }),
   }
 }
 
-fn read_mailbox(path: Path?) -> mailbox.Contents {
+fn read_mailbox(path: Path?, scale: Scale) -> mailbox.Contents {
   var file = io.reader_or_stdin(path)
-  mailbox.read(Clock.now(), () => file.next())
+  mailbox.read(scale, Clock.now(), () => file.next())
 }
 
 fn warn(skipped: mailbox.Skipped) {
@@ -50,7 +56,7 @@ fn warn(skipped: mailbox.Skipped) {
 
 fn main() -> u8 {
   options = cli.read<Options>("trapcast") catch e { return cli.report(e) }
-  contents = read_mailbox(options.mailbox.path()) catch e {
+  contents = read_mailbox(options.mailbox.path(), options.scale) catch e {
     return io.report(2, "trapcast: {system.unquoted_line("{e}")}")
   }
 

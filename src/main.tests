@@ -14,7 +14,7 @@ const corrected = email("Site: Hill\nMoths: 1\nMin: 50\nMax: 70", "1 May 2020 18
   + email("Site: Hill\nDate: 2020-05-02\nMoths: 6\nMin: 54\nMax: 76", "3 May 2020 07:00 -0700")
 
 const corrected_forecast = """
-  Degree-days from 2020-05-01, base 50.0, cutoff 88.0
+  Degree-days from 2020-05-01, base 50.0°F, cutoff 88.0°F
 
   Hill
     Degree-days  25.00 through 2020-05-02, lately 12.50 a day
@@ -43,6 +43,16 @@ test "--daily lists the reports that were kept" with scenarios {
   with_mailbox(corrected, () => {
     expect run_command("in.mbox {pest} --daily")
       == CommandResult { stdout: corrected_forecast + days }
+  })
+}
+
+test "--scale celsius reads plain numbers as Celsius, and converts Fahrenheit" with scenarios {
+  with_mailbox(email("Site: Hill\nMoths: 1\nMin: 12\nMax: 68F", "1 May 2020 18:00 -0700"), () => {
+    in_celsius = "in.mbox --scale celsius --start 2020-05-01 --base 10 --stage flight=20"
+    lines = run_command("{in_celsius} --cutoff 31").stdout
+    expect lines.starts_with("Degree-days from 2020-05-01, base 10.0°C, cutoff 31.0°C\n")
+    expect lines.contains("  6.00 through 2020-05-01")
+    expect run_command("{in_celsius} --cutoff 88").exit_code == 2
   })
 }
 

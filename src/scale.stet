@@ -1,0 +1,33 @@
+// Temperature scales, and temperatures as volunteers write them: 71, 71.5°, 71 F or 22°C.
+import unicode
+import ./heat { Degrees, Temperature }
+
+// The limits lie just outside the air temperatures on record, so a reading beyond them is a typo.
+pub table Scale | letter: Str | coldest: Temperature | hottest: Temperature {
+  fahrenheit    | "F"         | -130                 | 140
+  celsius       | "C"         | -90                  | 60
+}
+
+pub fn Scale.is_possible(self, degrees: Degrees) -> Bool { @coldest <= degrees <= @hottest }
+
+// A reading with more decimal places than Degrees has is rounded.
+type ExactReading = Decimal(6)
+
+fn convert(reading: Temperature, from: Scale, to: Scale) -> Degrees? {
+  match (from, to) {
+    (:fahrenheit, :celsius) => Degrees(reading - 32).mul_div(5, 9, :half_even)
+    (:celsius, :fahrenheit) => Degrees(reading).mul_div(9, 5, :half_even).map(rise => rise + 32)
+    (:fahrenheit, :fahrenheit) | (:celsius, :celsius) => reading
+  }
+}
+
+// Returns a temperature on this scale. The text is on it too, unless it ends with the other's
+// letter.
+pub fn Scale.parse(self, text: Str) -> Temperature? {
+  upper = text.upper_ascii()
+  written_in = Scale.all.first_where(scale => upper.ends_with(scale.letter)) else self
+  number = unicode.trim(unicode.trim(upper.trim_suffix(written_in.letter)).trim_suffix("°"))
+  reading = try Degrees.from_decimal(try ExactReading.read(number), :half_even)
+  if not written_in.is_possible(reading) { return none }
+  Temperature.of(try convert(reading, written_in, self))
+}

@@ -1,0 +1,30 @@
+test "a degree sign and the scale's letter are optional" {
+  expect Scale.fahrenheit.parse(each("71", "+71.0", "71°", "71F", "71 f", "71 °F", "71° F")) == 71
+  expect Scale.celsius.parse(each("-3.5", "-3.5°C")) == -3.5
+}
+
+test "a temperature on the other scale is converted" {
+  expect Scale.fahrenheit.parse("22°C") == 71.6
+  expect Scale.fahrenheit.parse("-40C") == -40
+  expect Scale.celsius.parse("50F") == 10
+  expect Scale.celsius.parse("71F") == 21.7
+}
+
+test "each scale has its own limits" {
+  expect Scale.celsius.parse("60") == 60
+  expect Scale.celsius.parse(each("71", "-90.1", "141F")) is none
+  expect Scale.fahrenheit.parse("71C") is none
+}
+
+test "anything else is refused" {
+  expect Scale.fahrenheit.parse(each("F", "°", "71K", "71CF", "70-72", "7 1")) is none
+}
+
+test "a possible temperature is possible on the other scale too" (
+  degrees: Temperature,
+  from: Scale,
+  to: Scale,
+) {
+  converted = to.parse("{degrees}{from.letter}")
+  expect (converted is some(found) and to.is_possible(found)) == from.is_possible(degrees)
+}
