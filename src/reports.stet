@@ -45,14 +45,45 @@ fn latest_of_each_day(reports: [Report]) -> List<Report> {
   latest
 }
 
-// Returns the sites in order of their names, each spelled as in its last report.
+fn site_key(report: Report) -> Text { unicode.name_key(report.site) }
+
+// The site has kept this report, or one that corrects it.
+spec fn accounts_for(site: Site, report: Report) -> Bool {
+  any kept in site.reports {
+    site_key(kept) == site_key(report) and is_or_corrects(kept, report)
+  }
+}
+
+// A site's name is spelled as in the report for its last day.
+fn site_of(reports: [Report], key: Str) -> Site {
+  require not reports.is_empty(), reports.all(report => site_key(report) == key)
+
+  claim is_one_a_day(result.reports)
+  claim every report in reports { accounts_for(result, report) }
+
+  latest = latest_of_each_day(reports)
+  last = latest.last() else panic("a site has at least one report")
+  Site { name: last.site, reports: latest }
+}
+
+// Returns the sites in order of their names.
 pub fn by_site(reports: [Report]) -> List<Site> {
   claim every site in result { is_one_a_day(site.reports) }
+  claim every report in reports {
+    any site in result { accounts_for(site, report) }
+  }
 
-  groups = reports.group_by(report => unicode.name_key(report.site))
-  groups.keys().sorted().map(key => {
-    latest = latest_of_each_day(groups[key])
-    last = latest.last() else panic("a site has at least one report")
-    Site { name: last.site, reports: latest }
-  })
+  groups = reports.group_by(site_key)
+  keys = groups.keys().sorted()
+  sites = keys.map(key => site_of(groups[key], key))
+  prove every report in reports {
+    groups.has(site_key(report)) and groups[site_key(report)].has(report)
+  }
+
+  prove every report in reports { keys.has(site_key(report)) }
+  prove every i, key in keys {
+    every report in groups[key] { accounts_for(sites[i], report) }
+  }
+
+  sites
 }
