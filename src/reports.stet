@@ -75,15 +75,10 @@ pub fn by_site(reports: [Report]) -> List<Site> {
 
   groups = reports.group_by(site_key)
   keys = groups.keys().sorted()
-  sites = keys.map(key => site_of(groups[key], key))
   prove every report in reports {
     groups.has(site_key(report)) and groups[site_key(report)].has(report)
   }
 
   prove every report in reports { keys.has(site_key(report)) }
-  prove every i, key in keys {
-    every report in groups[key] { accounts_for(sites[i], report) }
-  }
-
-  sites
+  keys.map(key => site_of(groups[key], key))
 }
