@@ -37,15 +37,21 @@ fn field_labeled(label: Str) -> Field? {
   }
 }
 
-// Whether this line begins a signature, or the copy of an older email that Outlook and forwarding
-// add. Reading that copy would send an old report again, as if it were the latest.
-fn ends_own_text(line: Str) -> Bool { line == "--" or line.lower_ascii().starts_with("from:") }
+// Whether this line begins a signature, or an unquoted copy of an older email. Reading that copy
+// would send an old report again, as if it were the latest. Outlook and forwarding begin one with
+// its From header, and some webmail with "On Monday, Ann wrote:".
+fn ends_own_text(line: Str, previous: Str) -> Bool {
+  line == "--"
+    or line.lower_ascii().starts_with("from:")
+    or (previous.ends_with("wrote:") and not line.starts_with(">"))
+}
 
 // A quoted line is passed over like any other, since "> Site" isn't a label.
 fn find_values(body: Str) -> Map<Field, Text> {
+  lines = body.lines().map(line => unicode.trim(line)).filter(line => not line.is_empty())
   var values = Map<Field, Text>()
-  for line in body.lines() {
-    if ends_own_text(unicode.trim(line)) { break }
+  for at, line in lines {
+    if ends_own_text(line, previous: if at > 0 { lines[at - 1] } else { "" }) { break }
     (label, some(value)) = line.cut(':') else continue
     field = field_labeled(label) else continue
     if values.has(field) { fail Mistake.repeated(field) }

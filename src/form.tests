@@ -24,11 +24,16 @@ test "a date that's ambiguous, partial or impossible is refused" {
 test "quotes, signatures and copies of older emails aren't read" {
   rest = each(
     "On Monday, Ann wrote:\n> Site: Creek\n> Moths: 9\n",
+    "  On Monday, Ann wrote:  \n \n Site: Creek\nMoths: 9\n",
     "-- \nSite: www.example.org\n",
     "-----Original Message-----\nFrom: Ann\nDate: 3 May 2026\n\nSite: Creek\nMoths: 9\n",
   )
   expect parse(undated + rest) == hill_farm
   expect parse("Thanks!\n{rest}") fails Mistake.missing(:site)
+}
+
+test "a report may be written below a quote" {
+  expect parse("On Monday, Ann wrote:\n\n> Site: Creek\n\n{undated}") == hill_farm
 }
 
 test "a field has to be there exactly once" {
