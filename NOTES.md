@@ -4,7 +4,7 @@
 1. **What date does a stage get once its threshold has been crossed?** SPEC.md says that a predicted
    date is never earlier than the last reported day, though the crossing may be weeks old. We follow
    that: the stage is shown as "reached by" the last reported day, so its date moves with each new
-   report.
+   report. `--daily` shows the day of the crossing.
 2. **Should days that nobody reported be estimated?** SPEC.md accumulates "the temperatures they
    report", so such days add nothing, which makes the forecast late. The output says how many there are.
 3. **Which degree-day formula?** SPEC.md names none. We use the modified average. Thresholds that were
@@ -19,3 +19,27 @@
 4. A stage gets a date only if its threshold has been crossed, or is projected to be.
 5. A predicted date is never earlier than the site's last reported day.
 6. An email that can't be read as a report is never guessed at, and never dropped without a word.
+
+## Other rules
+- "Latest" goes by the email's Date header, and a tie goes to the later email in the file. A header with
+  no known time zone is in UTC.
+- A report with no Date line is for the day in its Date header, on the sender's own calendar. A reply
+  has to have a Date line.
+- A Date line is `2026-05-03` or names the month, as in `May 3, 2026`. `5/3/2026` is refused as ambiguous.
+- A report is skipped if its day is after the day it was sent, or if it was sent more than 24 hours
+  ahead of this computer's clock.
+- A report is skipped if it has a field twice, has Min above Max, has no sender, has only HTML, or has
+  a damaged MIME structure. When a correction is skipped, the earlier report stands.
+- Labels ignore case. `Count` and `Moth count` also mean Moths, `Minimum` and `Low` mean Min, and
+  `Maximum` and `High` mean Max.
+- Quoted lines aren't read. Nor is anything from a `--` signature line, a `From:` line or an unquoted
+  copy after "… wrote:" onward, so a forwarded report is skipped.
+- Drafts, and emails that the mailbox marks as deleted, are left out with no warning.
+- Site names that differ only in case or spacing are one site, spelled as in the report for its last
+  day. Any other misspelling makes a new site.
+- A reported temperature is rounded to a tenth of a degree, and has to be from -130 to 140°F, or -90
+  to 60°C. A count is at most 4,294,967,295, and a threshold is above 0 and at most 1,000,000.
+- Reports for days before the start date add neither degree-days nor moths.
+- Days are counted as missing from the start date to the site's last reported day.
+- A projection has no horizon but the year 9999, so a cool week can give a very distant date.
+- An email of more than 256 MiB, which is the mbox reader's limit, makes the mailbox unreadable.
