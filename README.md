@@ -68,6 +68,7 @@ Proved, for every list of reports:
 - No predicted date is earlier than a reported day, and a stage that needs more heat is never
   predicted ahead of one that needs less.
 
-Only tested: reading the mailbox, the emails and the options, converting temperatures, breaking a tie
-between two reports, working out the recent average, counting moths and missing days, and printing.
-The ranges of numbers are checked as they're read, and overflow is checked at run time.
+Only tested: reading the mailbox, the emails and the options, converting temperatures, matching site
+names so that each site is listed once with only its own reports, breaking a tie between two reports,
+working out the recent average, counting moths and missing days, and printing. The ranges of numbers
+are checked as they're read, and overflow is checked at run time.
