@@ -54,11 +54,19 @@ spec fn accounts_for(site: Site, report: Report) -> Bool {
   }
 }
 
+// The site has reports, and they're all its own and among those that were sent.
+spec fn holds_only_its_own(site: Site, sent: [Report]) -> Bool {
+  site.reports.size > 0 and every kept in site.reports {
+    sent.has(kept) and site_key(kept) == unicode.name_key(site.name)
+  }
+}
+
 // A site's name is spelled as in the report for its last day.
 fn site_of(reports: [Report], key: Str) -> Site {
   require not reports.is_empty(), reports.all(report => site_key(report) == key)
 
-  claim is_one_a_day(result.reports)
+  claim unicode.name_key(result.name) == key
+  claim is_one_a_day(result.reports), holds_only_its_own(result, reports)
   claim every report in reports { accounts_for(result, report) }
 
   latest = latest_of_each_day(reports)
@@ -66,11 +74,18 @@ fn site_of(reports: [Report], key: Str) -> Site {
   Site { name: last.site, reports: latest }
 }
 
-// Returns the sites in order of their names.
 pub fn by_site(reports: [Report]) -> List<Site> {
   claim every site in result { is_one_a_day(site.reports) }
+  claim every site in result { holds_only_its_own(site, reports) }
   claim every report in reports {
     any site in result { accounts_for(site, report) }
+  }
+
+  // The sites are in order of their names, and none is listed twice.
+  claim every i in 0..result.size {
+    every j in 0..i {
+      unicode.name_key(result[j].name) < unicode.name_key(result[i].name)
+    }
   }
 
   groups = reports.group_by(site_key)
@@ -81,4 +96,12 @@ pub fn by_site(reports: [Report]) -> List<Site> {
 
   prove every report in reports { keys.has(site_key(report)) }
   keys.map(key => site_of(groups[key], key))
+}
+
+// A report that has been corrected never counts, under any site.
+pub proof fn a_corrected_report_never_counts(reports: [Report], first: Report, second: Report) {
+  require reports.has(second), unicode.name_key(first.site) == unicode.name_key(second.site)
+  require first.day == second.day, first.sent_at < second.sent_at
+
+  claim every site in by_site(reports) { not site.reports.has(first) }
 }
