@@ -36,8 +36,13 @@ fn latest_of_each_day(reports: [Report]) -> List<Report> {
     any kept in result { is_or_corrects(kept, report) }
   }
 
+  in_order = reports.sorted_by(report => (report.day, report.sent_at))
   var latest = List<Report>()
-  for report in reports.sorted_by(report => (report.day, report.sent_at)) {
+  for at, report in in_order {
+    // The prover can do without these, but only after a long search.
+    invariant is_one_a_day(latest),
+      if at == 0 { latest.is_empty() } else { latest.last() == in_order[at - 1] }
+
     if latest.last()?.day == report.day { _ = latest.pop() }
     latest.push(report)
   }
