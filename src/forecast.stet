@@ -8,24 +8,37 @@ const pace_window_days = 7
 // The limit is far above any insect's needs, and keeps a projection from overflowing.
 pub type Threshold = DegreeDays where 0 < it <= 1_000_000
 
+pub type PaceDays = Int where 1 <= it <= pace_window_days
+
 // The degree-days that were gained over a number of reported days.
-pub data Pace { gained: DegreeDays, days: Size }
+pub data Pace { gained: DegreeDays, days: PaceDays }
 
 // Where a site stands at the end of its last reported day.
-pub data Standing { day: DayNumber, total: DegreeDays, pace: Pace }
+pub data Standing { day: DayNumber, total: DegreeDays, pace: Pace } where total >= 0
+
+// The reported days of the week that ends on `last`. The 7 is README.md's, and is written out so
+// that the claims notice a change to `pace_window_days`.
+spec fn last_week(season: Season, last: DayNumber) -> [Day] {
+  season.days.filter(day => last - day.report.day < 7)
+}
 
 // The pace covers the reports of the week that ends on the last reported day. A day with no report
 // is left out, since it says nothing about the weather.
 pub fn standing(season: Season) -> Standing? {
+  claim never panics
   claim (result is none) == season.days.is_empty()
   claim if result is some(now) {
     season.days.last() is some(last) and now.day == last.report.day and now.total == last.total
   }
 
-  claim if result is some(now) { now.pace.days >= 1 }
+  claim if result is some(now) {
+    week = last_week(season, now.day)
+    now.pace.days == week.size and now.pace.gained.units == week.sum(day => day.gained.units)
+  }
 
   last = try season.days.last()
   recent = season.days.filter(day => day.report.day > last.report.day - pace_window_days)
+  proof pigeonhole_in_range(recent, day => last.report.day - day.report.day, 0, pace_window_days)
   pace = Pace { gained: recent.sum(day => day.gained), days: recent.size }
   Standing { day: last.report.day, total: last.total, pace }
 }
@@ -39,8 +52,7 @@ spec fn gets_there_by(now: Standing, threshold: Threshold, day: Int) -> Bool {
 }
 
 pub fn Standing.outlook(self, threshold: Threshold) -> Outlook {
-  require @pace.days >= 1
-
+  claim never panics
   claim (result is :reached(_)) == (@total >= threshold)
   claim if result is :reached(day) { day == @day }
 
@@ -63,6 +75,35 @@ pub fn Standing.outlook(self, threshold: Threshold) -> Outlook {
   :projected(day)
 }
 
+// A stage is called reached exactly when the reported days have added up to it.
+pub proof fn reached_only_by_reported_heat(season: Season, threshold: Threshold) {
+  claim if standing(season) is some(now) {
+    (now.outlook(threshold) is :reached(_))
+      == (season.days.sum(day => day.gained.units) >= threshold.units)
+  }
+}
+
+// A projection never counts on better weather than the site has just had. If no day of its last
+// week gained more than `best`, then gaining `best` every day gets there by the projected date.
+// So a week that gained nothing projects nothing.
+pub proof fn never_counts_on_more_heat(season: Season, threshold: Threshold, best: DegreeDays) {
+  claim if standing(season) is some(now)
+      and now.outlook(threshold) is :projected(date)
+      and last_week(season, now.day).all(day => day.gained <= best) {
+    now.total.units + (date - now.day) * best.units >= threshold.units
+  }
+
+  if standing(season) is some(now) and now.outlook(threshold) is :projected(date) {
+    week = last_week(season, now.day)
+    if week.all(day => day.gained <= best) {
+      sum_bounds(week, day => day.gained.units, 0, best.units)
+      prove now.pace.gained.units <= best.units * now.pace.days
+      prove (date - now.day) * now.pace.gained.units
+        <= (date - now.day) * best.units * now.pace.days
+    }
+  }
+}
+
 // No predicted date is earlier than a day that was reported.
 pub proof fn never_predicts_the_past(season: Season, threshold: Threshold) {
   claim if standing(season) is some(now)
@@ -73,7 +114,7 @@ pub proof fn never_predicts_the_past(season: Season, threshold: Threshold) {
 
 // A stage that needs more heat is never predicted ahead of one that needs less.
 pub proof fn stages_stay_in_order(now: Standing, early: Threshold, late: Threshold) {
-  require now.pace.days >= 1, now.total >= 0, early <= late
+  require early <= late
 
   claim if now.outlook(late) is :reached(late_date) | :projected(late_date) {
     now.outlook(early) is :reached(early_date) | :projected(early_date) and early_date <= late_date

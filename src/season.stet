@@ -17,6 +17,9 @@ pub type Season { pub readonly start: DayNumber, pub readonly days: List<Day> }
     }
   }
 
+  // The season's accumulation is all that its days gained, and nothing else.
+  claim if @days.last() is some(last) { last.total.units == @days.sum(day => day.gained.units) }
+
 pub fn Season.new(reports: [Report], start: DayNumber, range: GrowthRange) -> Season {
   proved require is_one_a_day(reports)
 
