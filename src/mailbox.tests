@@ -1,4 +1,5 @@
 import tasks
+import ./letters { Letter }
 import ./samples { email }
 
 const body = "Site: Hill Farm\nMoths: 4\nMin: 48\nMax: 71"
@@ -118,4 +119,38 @@ test "a damaged email is read or listed, and never hangs" (position: u16, new_by
   if new_byte is some(byte) { file[at] = byte } else { file.truncate(at) }
   contents = tasks.isolated(limits: tasks.Limits { cpu: :total(1s) }, () => read_all(file))
   expect contents.reports.size + contents.skipped.size == 1
+}
+
+type ChunkBytes = Int where 1 <= it <= 600
+
+test "each email of a mailbox is read as written, listed, or marked as not being mail" (
+  sent: List<Letter>,
+  has_crlf: Bool,
+  chunk_bytes: ChunkBytes,
+) {
+  var reports = List<Report>(), skipped = List<(Int, Text?, Text)>()
+  for at, letter in sent {
+    sender = letters.sender(at + 1)
+    match letter.fate {
+      :same_day | :dated(_) => reports.push(Report {
+        site: letter.site(),
+        day: letters.day_at(letter.offset),
+        moths: letter.moths,
+        low: letter.low(),
+        high: letter.high(),
+        sender,
+        sent_at: letter.sent_at(),
+      })
+      :flawed(flaw) => {
+        skipped.push((at + 1, if flaw is :anonymous { none } else { sender }, flaw.reason))
+      }
+      :marked(_) => {}
+    }
+  }
+
+  file = letters.mailbox_of(sent).replace("\n", if has_crlf { "\r\n" } else { "\n" })
+  var unread = file.bytes.chunks(chunk_bytes).map(chunk => copy chunk).reversed()
+  contents = read(:fahrenheit, moment("2026-06-01T00:00:00Z"), () => unread.pop())
+  expect contents.reports == reports
+  expect contents.skipped.map(one => (one.number, one.sender, one.problem.message())) == skipped
 }
