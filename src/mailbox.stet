@@ -99,14 +99,24 @@ fn is_mail(edit message: mbox.Message) -> Bool {
     and not message.take_flags().standard.any(flag => flag is :deleted | :draft)
 }
 
+spec fn accounted_for(contents: Contents) -> Int {
+  contents.reports.size + contents.skipped.size + is_mail.calls.count(call => call.result == false)
+}
+
 // `next_chunk` supplies the file a piece at a time, so that only one email is in memory at once.
 pub fn read<E>(
   scale: Scale,
   now: Moment,
   next_chunk: fn() -> List<u8>? fails E | mbox.FormatError | mbox.TooLargeError,
 ) -> Contents {
+  // It reads to the end of the file. Each message is a report, is listed as skipped, or isn't mail.
+  claim if succeeds { last mbox.Reader.next returned none }
+  claim if succeeds { accounted_for(result) == mbox.Reader.next.calls.size - 1 }
+
   var reader = mbox.Reader.new(), contents = Contents {}, number = 0
   loop {
+    invariant accounted_for(contents) == mbox.Reader.next.calls.size
+
     var message = reader.next(next_chunk) else return contents
     number += 1
     if not is_mail(edit message) { continue }

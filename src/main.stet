@@ -48,6 +48,8 @@ fn read_mailbox(path: Path?, scale: Scale) -> mailbox.Contents {
 }
 
 fn warn(skipped: mailbox.Skipped) {
+  claim Log.line called
+
   sender = skipped.sender else "nobody"
   subject = skipped.subject else ""
   why = system.unquoted_line(skipped.problem.message())
@@ -55,12 +57,29 @@ fn warn(skipped: mailbox.Skipped) {
 }
 
 fn main() -> u8 {
+  // No forecast is printed until each skipped email has had its warning.
+  claim before io.write_stdout(_) {
+    any read_mailbox(_, _) returned contents {
+      every skipped in contents.skipped { warn(skipped) called }
+    }
+  }
+
+  // An exit code of 0 means that no email was skipped.
+  claim if result == 0 {
+    any read_mailbox(_, _) returned contents { contents.skipped.is_empty() }
+  }
+
   options = cli.read<Options>("trapcast") catch e { return cli.report(e) }
   contents = read_mailbox(options.mailbox.path(), options.scale) catch e {
     return io.report(2, "trapcast: {system.unquoted_line("{e}")}")
   }
 
-  for skipped in contents.skipped { warn(skipped) }
+  for at, skipped in contents.skipped {
+    invariant every earlier in contents.skipped[..at] { warn(earlier) called }
+
+    warn(skipped)
+  }
+
   io.write_stdout(bulletin.write(contents.reports, options.model(), options.daily)) catch e {
     return io.report(3, "trapcast: the output is incomplete: {e}")
   }
