@@ -114,6 +114,9 @@ pub fn read<E>(
   claim if succeeds { accounted_for(result) == mbox.Reader.next.calls.size - 1 }
 
   var reader = mbox.Reader.new(), contents = Contents {}, number = 0
+
+  // A sender can write this header, and a wrong one would make the next email part of theirs.
+  reader.trusts_content_length = false
   loop {
     invariant accounted_for(contents) == mbox.Reader.next.calls.size
 

@@ -105,6 +105,12 @@ test "deleted emails and drafts aren't mail" {
   expect read_all(email(body, headers: headers)) == Contents {}
 }
 
+test "a Content-Length header can't hide the next email" {
+  next = email(body)
+  length = "{body}\n\n{next}".size - 1
+  expect read_all(email(body, headers: "Content-Length: {length}\n") + next).reports.size == 2
+}
+
 test "a file has to be a mailbox, though it may be empty" {
   expect read_all("") == Contents {}
   expect read_all(body) fails mbox.FormatError {}
