@@ -93,9 +93,10 @@ fn read_report(bytes: [u8], scale: Scale, now: Moment) -> Report {
   }
 }
 
-// Mail programs leave deleted messages, drafts and their own records in the file.
-fn is_mail(edit message: mbox.Message) -> Bool {
-  not message.is_folder_data()
+// Mail programs leave deleted messages and drafts in the file, and some begin it with a record of
+// their own.
+fn is_mail(edit message: mbox.Message, is_first: Bool) -> Bool {
+  not (is_first and message.is_folder_data())
     and not message.take_flags().standard.any(flag => flag is :deleted | :draft)
 }
 
@@ -122,7 +123,7 @@ pub fn read<E>(
 
     var message = reader.next(next_chunk) else return contents
     number += 1
-    if not is_mail(edit message) { continue }
+    if not is_mail(edit message, is_first: number == 1) { continue }
     report = read_report(message.bytes, scale, now) catch problem {
       headers = mime.Headers.parse(message.bytes)
       subject = headers.get_text("subject")

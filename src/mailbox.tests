@@ -111,6 +111,13 @@ test "a Content-Length header can't hide the next email" {
   expect read_all(email(body, headers: "Content-Length: {length}\n") + next).reports.size == 2
 }
 
+test "only the first message can be the folder's own record" {
+  record = email("This is not a real message.", headers: "X-IMAP: 1 2\n")
+  expect read_all(record) == Contents {}
+  expect problems(email(body) + record) == [:mistake(:missing(:site))]
+  expect read_all(email(body) + email(body, headers: "X-IMAP: 1 2\n")).reports.size == 2
+}
+
 test "a file has to be a mailbox, though it may be empty" {
   expect read_all("") == Contents {}
   expect read_all(body) fails mbox.FormatError {}
