@@ -29,7 +29,8 @@
 - A report is skipped if its day is after the day it was sent, or if it was sent more than 24 hours
   ahead of this computer's clock.
 - A report is skipped if it has a field twice, has Min above Max, has no sender, has only HTML, or has
-  a damaged MIME structure. When a correction is skipped, the earlier report stands.
+  a damaged MIME structure, text that can't be decoded or a garbled letter in its site's name. When
+  a correction is skipped, the earlier report stands.
 - Labels ignore case. `Count` and `Moth count` also mean Moths, `Minimum` and `Low` mean Min, and
   `Maximum` and `High` mean Max.
 - Quoted lines aren't read. Nor is anything from a `--` signature line, a `From:` line or an unquoted

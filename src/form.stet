@@ -61,10 +61,11 @@ fn find_values(body: Str) -> Map<Field, Text> {
   values
 }
 
-// Mail programs turn some spaces into no-break ones, which mustn't make a new site.
+// Mail programs turn some spaces into no-break ones, which mustn't make a new site. Nor must a
+// letter that was lost in decoding, which leaves U+FFFD.
 fn parse_site(text: Str) -> Text? {
   name = text.replace("\u{a0}", " ").words().list().join(" ")
-  if name.is_empty() { none } else { name }
+  if name.is_empty() or name.contains("\u{fffd}") { none } else { name }
 }
 
 fn parse_date(text: Str) -> time.Date? {

@@ -35,6 +35,7 @@ pub table Flaw | reason: Str {
   anonymous    | "its From header has no address"
   timeless     | "its Date header is missing or unreadable"
   wrong_clock  | "its Date header is in the future"
+  garbled      | "it can't be decoded: a part's Base64, quoted-printable or uuencode is damaged"
   only_html    | "it has no plain text"
 }
 
@@ -109,6 +110,10 @@ fn Letter.text(self) -> Text {
 fn Letter.content(self) -> Text {
   text = @text()
   if @has(:only_html) { return "Content-Type: text/html\n\n{text}" }
+  if @has(:garbled) {
+    return "Content-Transfer-Encoding: base64\n\n!!{codec.base64(text)}\n"
+  }
+
   match @wrapping {
     :plain => "\n{text}"
     :base64 => "Content-Transfer-Encoding: base64\n\n{codec.base64(text)}\n"

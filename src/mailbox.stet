@@ -12,6 +12,7 @@ const clock_tolerance = 24h
 
 pub type Problem =
   | damaged(mime.RecoverableError)
+  | undecodable(mime.DecodeError)
   | no_sender
   | no_sending_time
   | sent_in_future
@@ -23,6 +24,7 @@ pub type Problem =
 pub fn Problem.message(self) -> Text {
   match self {
     :damaged(error) => "it's damaged: {error}"
+    :undecodable(error) => "it can't be decoded: {error}"
     :no_sender => "its From header has no address"
     :no_sending_time => "its Date header is missing or unreadable"
     :sent_in_future => "its Date header is in the future"
@@ -55,6 +57,12 @@ fn when_sent(headers: mime.Headers) -> Sent? {
 
 fn plain_text(email: mime.Part) -> Text? {
   parts = email.body_parts("text/plain").filter(part => part.headers.content_type() == "text/plain")
+
+  // `text_lossy` would leave out what it can't decode, such as part of a name or a number.
+  for part in parts {
+    _ = part.decoded_body_strict() catch error { fail Problem.undecodable(error) }
+  }
+
   if parts.is_empty() { none } else { parts.map(part => part.text_lossy()).join("\n") }
 }
 

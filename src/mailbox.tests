@@ -1,3 +1,4 @@
+import codec
 import tasks
 import ./letters { Letter }
 import ./samples { email }
@@ -85,6 +86,23 @@ test "an email that was cut short is skipped, since a number may have lost a dig
   (cut_short, _) = multipart_body.cut_text("1\n--b")
   expect problems(email(cut_short, headers: multipart_header))
     == [:damaged(:missing_final_boundary)]
+}
+
+test "damaged Base64 is skipped, since what's left of it may still look like a report" {
+  encoded = codec.base64(body)
+  headers = "Content-Transfer-Encoding: base64\n"
+  expect read_all(email(encoded, headers: headers)).reports[0].site == "Hill Farm"
+
+  // Without these four characters, it would be a report for a site named Hilarm.
+  expect problems(email("{encoded[..12]}!!!!{encoded[16..]}", headers: headers))
+    == [:undecodable(:damaged)]
+}
+
+test "a site's name isn't guessed from bytes that its charset doesn't have" {
+  headers = "Content-Type: text/plain; charset=utf-8\nContent-Transfer-Encoding: quoted-printable\n"
+  expect problems(email(body.replace("Hill", "Pe=F1a"), headers: headers))
+    == [:mistake(:unreadable(:site))]
+  expect problems(email("{body}\nYours, Pe=F1a", headers: headers)).is_empty()
 }
 
 test "a skipped email is listed, and doesn't stop the others" {
