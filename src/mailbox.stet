@@ -13,6 +13,7 @@ const clock_tolerance = 24h
 pub type Problem =
   | damaged(mime.RecoverableError)
   | undecodable(mime.DecodeError)
+  | cut_short
   | no_sender
   | no_sending_time
   | sent_in_future
@@ -25,6 +26,7 @@ pub fn Problem.message(self) -> Text {
   match self {
     :damaged(error) => "it's damaged: {error}"
     :undecodable(error) => "it can't be decoded: {error}"
+    :cut_short => "the mailbox ends in the middle of it"
     :no_sender => "its From header has no address"
     :no_sending_time => "its Date header is missing or unreadable"
     :sent_in_future => "its Date header is in the future"
@@ -80,6 +82,10 @@ fn reported_date(written: time.Date?, sent: Sent, is_reply: Bool) -> time.Date {
 fn read_report(bytes: [u8], scale: Scale, now: Moment) -> Report {
   (email, errors) = mime.parse(bytes, mime.Limits {})
   if errors.first() is some(error) { fail Problem.damaged(error) }
+
+  // An export that was interrupted could leave "Moths: 12" of "Moths: 125".
+  if not bytes.is_empty() and not bytes.ends_with("\n") { fail Problem.cut_short }
+
   sender = sender_of(email.headers) else fail Problem.no_sender
   sent = when_sent(email.headers) else fail Problem.no_sending_time
 

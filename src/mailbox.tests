@@ -88,6 +88,17 @@ test "an email that was cut short is skipped, since a number may have lost a dig
     == [:damaged(:missing_final_boundary)]
 }
 
+test "a mailbox that ends in the middle of a line gives no report from its last email" {
+  whole = email("Site: Hill Farm\nMin: 48\nMax: 71\nMoths: 125")
+  line_end = each("\n", "\r\n")
+  (before, _) = (whole + whole).replace("\n", line_end).cut_last('5')
+  expect read_all(before).reports.map(report => report.moths) == [125]
+  expect problems(before) == [:cut_short]
+
+  // Some programs write no empty line after an email.
+  expect read_all("{before}5{line_end}{before}5{line_end}").reports.size == 4
+}
+
 test "damaged Base64 is skipped, since what's left of it may still look like a report" {
   encoded = codec.base64(body)
   headers = "Content-Transfer-Encoding: base64\n"
