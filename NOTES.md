@@ -38,8 +38,8 @@
 - Quoted lines aren't read. Nor is anything from a `--` signature line, a `From:` line or an unquoted
   copy after "… wrote:" onward, so a forwarded report is skipped.
 - Drafts, and emails that the mailbox marks as deleted, are left out with no warning.
-- Site names that differ only in case or spacing are one site, spelled as in the report for its last
-  day. Any other misspelling makes a new site.
+- Site names that differ only in case, spacing or invisible characters are one site, spelled as in the
+  report for its last day. Any other misspelling makes a new site.
 - A reported temperature is rounded to a tenth of a degree, and has to be from -130 to 140°F, or -90
   to 60°C. A count is at most 4,294,967,295, and a threshold is above 0 and at most 1,000,000.
 - Reports for days before the start date add neither degree-days nor moths.

@@ -61,10 +61,11 @@ fn find_values(body: Str) -> Map<Field, Text> {
   values
 }
 
-// Mail programs turn some spaces into no-break ones, which mustn't make a new site. Nor must a
-// letter that was lost in decoding, which leaves U+FFFD.
+// Mail programs put in no-break spaces and invisible marks, which mustn't make a new site. Nor must
+// a letter that was lost in decoding, which leaves U+FFFD.
 fn parse_site(text: Str) -> Text? {
-  name = text.replace("\u{a0}", " ").words().list().join(" ")
+  visible = unicode.split_where(text, unicode.is_default_ignorable).join("")
+  name = unicode.words(visible).join(" ")
   if name.is_empty() or name.contains("\u{fffd}") { none } else { name }
 }
 

@@ -11,6 +11,18 @@ test "odd spaces don't change a site's name" {
   expect parse(undated.replace("Hill Farm", "\u{a0}Hill \u{a0}\tFarm ")) == hill_farm
 }
 
+test "nor do other Unicode spaces, or characters that can't be seen" {
+  name = each(
+    "Hill\u{202f}Farm",
+    "Hill\u{3000}Farm",
+    "Hill \u{200b} Farm",
+    "Hill Farm\u{200e}",
+    "\u{feff}Hi\u{ad}ll Farm",
+  )
+  expect parse(undated.replace("Hill Farm", name)) == hill_farm
+  expect parse(undated.replace("Hill Farm", "\u{200e}")) fails Mistake.unreadable(:site)
+}
+
 test "a date is in ISO form, or has its month's name" {
   date = each("2026-05-03", "May 3, 2026", "3 May 2026")
   expect parse("Date: {date}\n{undated}").date == time.Date.of(2026, 5, 3)
