@@ -10,9 +10,6 @@ pub table Scale | letter: Str | coldest: Temperature | hottest: Temperature {
 
 pub fn Scale.is_possible(self, degrees: Degrees) -> Bool { @coldest <= degrees <= @hottest }
 
-// A reading with more decimal places than Degrees has is rounded.
-type ExactReading = Decimal(6)
-
 fn convert(reading: Temperature, from: Scale, to: Scale) -> Degrees? {
   match (from, to) {
     (:fahrenheit, :celsius) => Degrees(reading - 32).mul_div(5, 9, :half_even)
@@ -27,7 +24,7 @@ pub fn Scale.parse(self, text: Str) -> Temperature? {
   upper = text.upper_ascii()
   written_in = Scale.all.first_where(scale => upper.ends_with(scale.letter)) else self
   number = unicode.trim(unicode.trim(upper.trim_suffix(written_in.letter)).trim_suffix("°"))
-  reading = try Degrees.from_decimal(try ExactReading.read(number), :half_even)
+  reading = try Degrees.from_float(try number.to_float(), :half_even)
   if not written_in.is_possible(reading) { return none }
   Temperature.of(try convert(reading, written_in, self))
 }

@@ -10,6 +10,12 @@ test "a temperature on the other scale is converted" {
   expect Scale.celsius.parse("71F") == 21.7
 }
 
+test "a reading is rounded to a tenth, however many places it has" {
+  expect Scale.fahrenheit.parse(each("71.66666667", "71.66666666666667", "71.6500001")) == 71.7
+  expect Scale.fahrenheit.parse(each("71.55", "71.65")) == 71.6
+  expect Scale.celsius.parse("-3.3333333333") == -3.3
+}
+
 test "each scale has its own limits" {
   expect Scale.celsius.parse("60") == 60
   expect Scale.celsius.parse(each("71", "-90.1", "141F")) is none
@@ -17,7 +23,8 @@ test "each scale has its own limits" {
 }
 
 test "anything else is refused" {
-  expect Scale.fahrenheit.parse(each("F", "°", "71K", "71CF", "70-72", "7 1")) is none
+  expect Scale.fahrenheit.parse(each("F", "°", "71K", "71CF", "70-72", "7 1", "nan", "infinity"))
+    is none
 }
 
 test "a possible temperature is possible on the other scale too" (
