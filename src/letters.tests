@@ -1,5 +1,6 @@
 // Mailboxes for tests to draw. A Letter says what a volunteer meant, and what became of the email.
 import codec
+import random
 import time { DayNumber }
 import ./heat { Degrees }
 
@@ -17,8 +18,11 @@ const zones = [-7, -4, 3]
 
 pub type OneOfThree = Int where 0 <= it < 3
 
-// Counts from 2026-04-28. The range is long enough for a day to drop out of the last week.
-pub type DayOffset = Int where 0 <= it < 12
+// This is long enough for a day to drop out of the last week.
+pub const day_count = 12
+
+// Counts from 2026-04-28.
+pub type DayOffset = Int where 0 <= it < day_count
 
 // Tenths of a degree, from 40 to 100.
 pub type Tenths = Int where 400 <= it <= 1000
@@ -135,4 +139,25 @@ pub fn mailbox_of(letters: [Letter]) -> Text {
   var file = ""
   for at, letter in letters { file += letter.email(number: at + 1) }
   file
+}
+
+// A drawn list is mostly too short to fill a week. This has about two emails for each site and day.
+pub fn busy_season(seed: u64) -> List<Letter> {
+  var rng = random.new(seed)
+  List.filled_by(2 * Place.all.size * day_count, _ => Letter {
+    place: Place.all[rng.below(Place.all.size)],
+    spelling: rng.below(3),
+    offset: rng.below(day_count),
+    hour: rng.below(3),
+    zone: rng.below(3),
+    moths: u8(rng.below(10)),
+    readings: (400 + rng.below(601), 400 + rng.below(601)),
+    wrapping: Wrapping.all[rng.below(Wrapping.all.size)],
+    fate: match rng.below(10) {
+      0 => :flawed(Flaw.all[rng.below(Flaw.all.size)])
+      1 => :marked(Mark.all[rng.below(Mark.all.size)])
+      2..=5 => :same_day
+      else => :dated(rng.below(3))
+    },
+  })
 }

@@ -1,6 +1,8 @@
 // These tests run the real main on a simulated machine.
 import extra/mbox
 import server/scenarios { CommandResult, run_command, start_command }
+import ./letters { Letter }
+import ./model { Pest }
 import ./samples { email }
 
 const pest = "--start 2020-05-01 --base 50 --cutoff 88 --stage flight=20 --stage hatch=100"
@@ -75,6 +77,29 @@ test "an unreadable correction is named, and the earlier report stands" with sce
         + "Max isn't a possible temperature\n",
     }
   })
+}
+
+fn expect_as_modeled(sent: [Letter], drawn_pest: Pest, lists_days: Bool) {
+  daily = if lists_days { " --daily" } else { "" }
+  with_mailbox(letters.mailbox_of(sent), () => {
+    ran = run_command("in.mbox {drawn_pest.arguments()}{daily}")
+    expect ran.stdout.lines().map(line => line.words().list().join(" "))
+      == drawn_pest.bulletin(sent, lists_days)
+    expect ran.stderr == model.warnings(sent)
+    expect ran.exit_code == if sent.any(letter => letter.fate is :flawed(_)) { 1 } else { 0 }
+  })
+}
+
+test "any mailbox prints what the model does" (
+  sent: List<Letter>,
+  drawn_pest: Pest,
+  lists_days: Bool,
+) with scenarios {
+  expect_as_modeled(sent, drawn_pest, lists_days)
+}
+
+test "a busy season prints what the model does" (seed: u64, drawn_pest: Pest) with scenarios {
+  expect_as_modeled(letters.busy_season(seed), drawn_pest, lists_days: true)
 }
 
 test "a mailbox that can't be read gives no forecast" with scenarios {

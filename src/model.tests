@@ -1,0 +1,146 @@
+// A slow, plain version of the whole tool, written from SPEC.md, README.md and NOTES.md. It mustn't
+// call the real code, or one slip would change both. Degree-days are whole hundredths here.
+import ./letters { DayOffset, Letter, Place, date_at }
+
+type Base = Int where 40 <= it <= 70
+type Width = Int where 1 <= it <= 40
+type StartOffset = DayOffset where it < 6
+type Need = Int where 1 <= it <= 200
+
+// The command's options. The cutoff is `width` above the base.
+pub data Pest { start: StartOffset, base: Base, width: Width, needs: (Need, Need) }
+
+pub fn Pest.arguments(self) -> Text {
+  "--start {date_at(@start)} --base {@base} --cutoff {@base + @width} "
+    + "--stage flight={@needs.0} --stage hatch={@needs.1}"
+}
+
+// A report that counts, and the number of its email.
+data Kept { number: Int, letter: Letter }
+
+fn latest(sent: [Letter], place: Place, offset: Int) -> Kept? {
+  var found: Kept? = none
+  for at, letter in sent {
+    if not letter.is_good() or letter.place != place or letter.offset != offset { continue }
+    if found is some(other) and other.letter.sent_at() > letter.sent_at() { continue }
+    found = Kept { number: at + 1, letter }
+  }
+
+  found
+}
+
+fn Pest.gain(self, letter: Letter) -> Int {
+  base = @base * 100
+  cutoff = (@base + @width) * 100
+  low = min(max(letter.low().units * 10, base), cutoff)
+  high = min(max(letter.high().units * 10, base), cutoff)
+  (low + high) / 2 - base
+}
+
+fn shown(hundredths: Int) -> Text { "{hundredths / 100}.{(hundredths % 100).zero_pad(2)}" }
+
+// A tie goes to the even number.
+fn mean(gains: [Int]) -> Int {
+  down = gains.sum() / gains.size
+  twice_left = 2 * (gains.sum() % gains.size)
+  if twice_left > gains.size or (twice_left == gains.size and down % 2 == 1) {
+    down + 1
+  } else {
+    down
+  }
+}
+
+// Steps through the days to come, each of which adds the mean of `week`.
+fn prediction(need: Int, total: Int, last: Int, week: [Int]) -> Text {
+  if total >= need { return "reached by {date_at(last)}" }
+  if week.all(gain => gain == 0) { return "no date, too cold lately to project" }
+  var ahead = 1
+  while total * week.size + ahead * week.sum() < need * week.size { ahead += 1 }
+  "projected for {date_at(last + ahead)}"
+}
+
+fn moth_line(days: [Letter]) -> Text {
+  var peak = days[0]
+  for day in days {
+    if day.moths > peak.moths { peak = day }
+  }
+
+  if peak.moths == 0 { return "Moths none caught" }
+  "Moths {days.sum(day => Int(day.moths))} in all, {days[days.size - 1].moths} on the last day, "
+    + "peak of {peak.moths} on {date_at(peak.offset)}"
+}
+
+fn Pest.summary(self, days: [Letter]) -> List<Text> {
+  last = days[days.size - 1].offset
+  total = days.sum(day => @gain(day))
+  week = days.filter(day => day.offset >= last - 6).map(day => @gain(day))
+  var missing = 0
+  for offset in @start..=last {
+    if not days.any(day => day.offset == offset) { missing += 1 }
+  }
+
+  flight = "flight ({@needs.0}) {prediction(@needs.0 * 100, total, last, week)}"
+  hatch = "hatch ({@needs.1}) {prediction(@needs.1 * 100, total, last, week)}"
+  warning = if missing > 0 { ", so the degree-days may be low" } else { "" }
+  [
+    "Degree-days {shown(total)} through {date_at(last)}, lately {shown(mean(week))} a day",
+    "Days {days.size} reported, {missing} missing{warning}",
+    moth_line(days),
+    if @needs.0 <= @needs.1 { flight } else { hatch },
+    if @needs.0 <= @needs.1 { hatch } else { flight },
+  ]
+}
+
+fn Pest.daily_table(self, counted: [Kept]) -> List<Text> {
+  var lines: List<Text> = ["", "Date Moths Min Max Gained Total From"]
+  for at, kept in counted {
+    day = kept.letter
+    total = counted[..=at].sum(earlier => @gain(earlier.letter))
+    lines.push(
+      "{date_at(day.offset)} {day.moths} {day.low()} {day.high()} {shown(@gain(day))} "
+        + "{shown(total)} {letters.sender(kept.number)}"
+    )
+  }
+
+  lines
+}
+
+// The lines of standard output, with one space between words.
+pub fn Pest.bulletin(self, sent: [Letter], lists_days: Bool) -> List<Text> {
+  var lines: List<Text> = [
+    "Degree-days from {date_at(@start)}, base {@base}.0°F, cutoff {@base + @width}.0°F",
+  ]
+
+  if not sent.any(letter => letter.is_good()) { return lines + ["", "No reports"] }
+  for place in Place.all {
+    var kept = List<Kept>()
+    for offset in 0..letters.day_count {
+      if latest(sent, place, offset) is some(one) { kept.push(one) }
+    }
+
+    last = kept.last() else continue
+    lines += ["", last.letter.site()]
+    counted = kept.filter(one => one.letter.offset >= @start)
+    if counted.is_empty() {
+      lines.push("No reports since the start date")
+      continue
+    }
+
+    lines += @summary(counted.map(one => one.letter))
+    if lists_days { lines += @daily_table(counted) }
+  }
+
+  lines
+}
+
+// All of standard error.
+pub fn warnings(sent: [Letter]) -> Text {
+  var text = ""
+  for at, letter in sent {
+    :flawed(flaw) = letter.fate else continue
+    sender = if flaw is :anonymous { "nobody" } else { "\"{letters.sender(at + 1)}\"" }
+    text += "trapcast: skipped email {at + 1} (from {sender}, subject Traps): {flaw.reason}\n"
+  }
+
+  text
+}
