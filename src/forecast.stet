@@ -97,7 +97,6 @@ pub proof fn never_counts_on_more_heat(season: Season, threshold: Threshold, bes
     week = last_week(season, now.day)
     if week.all(day => day.gained <= best) {
       sum_bounds(week, day => day.gained.units, 0, best.units)
-      prove now.pace.gained.units <= best.units * now.pace.days
       prove (date - now.day) * now.pace.gained.units
         <= (date - now.day) * best.units * now.pace.days
     }
