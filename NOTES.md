@@ -11,6 +11,9 @@
    published for the sine method will be a little off, most of all in a cool spring.
 4. **What if two volunteers report the same site and day?** The latest report wins, whoever sent it.
    There's no list of volunteers, so any sender in the mailbox can report on any site.
+5. **Should a report for a day before the start date get a warning?** It gets none, since an export may
+   hold last season's mail. So a year that's mistyped into the past, or `26-May-03`, which is read as
+   2003, only shows as a missing day.
 
 ## Rules that must always hold
 1. A day never adds less than zero degree-days, or more than the cutoff minus the base.
@@ -37,7 +40,11 @@
   `Maximum` and `High` mean Max.
 - Quoted lines aren't read. Nor is anything from a `--` signature line, a `From:` line or an unquoted
   copy after "… wrote:" onward, so a forwarded report is skipped.
-- Drafts, and emails that the mailbox marks as deleted, are left out with no warning.
+- Emails that an X-Status or X-Mozilla-Status header marks as deleted or as drafts are left out with no
+  warning, and so is a first message with an X-IMAP header, which is a mail program's own record.
+  Gmail's labels, such as Trash, aren't read.
+- An email ends at the next `From ` separator line, whatever its Content-Length says. A line in a form
+  that the mbox reader doesn't know, such as `From root`, is taken as part of the email before it.
 - Site names that differ only in case, spacing or invisible characters are one site, spelled as in the
   report for its last day. Any other misspelling makes a new site.
 - A reported temperature is rounded to a tenth of a degree, and has to be from -130 to 140°F, or -90

@@ -60,15 +60,30 @@ nothing.
 Proved, for every list of reports:
 - A day's degree-days follow that formula. They're never negative, never above the cutoff minus the
   base, and never fewer for a warmer day.
-- A site keeps one report for each day, and a report is only dropped for one of the same site and day
-  that was sent no earlier.
+- Each site is listed once, and holds only reports that were sent for it, one for each day. A report
+  is only dropped for one of the same site and day that was sent no earlier, and never counts once a
+  later one has been sent.
 - The accumulation is the running sum of the kept days from the start date, and never goes down.
-- A stage is reached exactly when the accumulation is at or above its threshold. A projected date is
-  the first day on which the recent average gets there, and is given whenever the calendar has one.
-- No predicted date is earlier than a reported day, and a stage that needs more heat is never
-  predicted ahead of one that needs less.
+- A stage is reached exactly when those days add up to its threshold.
+- The recent average is that of the reported days in the site's last seven. A projected date is the
+  first day on which it gets there, and is given whenever the calendar has one. It never counts on a
+  better day than the best of that week.
+- No predicted date is earlier than any day in the accumulation, and a stage that needs more heat is
+  never predicted ahead of one that needs less.
 
-Only tested: reading the mailbox, the emails and the options, converting temperatures, matching site
-names so that each site is listed once with only its own reports, breaking a tie between two reports,
-working out the recent average, counting moths and missing days, and printing. The ranges of numbers
-are checked as they're read, and overflow is checked at run time.
+Proved, for every mailbox that can be read:
+- It's read to its end, and its messages number exactly the reports, the skipped emails and those
+  that were taken not to be mail, such as drafts.
+- Each skipped email gets a warning before the forecast is printed, and the exit code is then not 0.
+
+Only tested:
+- Splitting the file into messages, telling which aren't mail, reading an email's fields and dates,
+  converting temperatures, and reading the options. Drawn mailboxes mix good, flawed and deleted
+  emails, and each email has to be accounted for. All of that mail is made up.
+- Which spellings are one site, and which of two reports wins if they were sent at the same moment.
+- Passing each step's answer to the next, counting moths and missing days, and all wording and
+  printing. The whole command is run on drawn mailboxes and options, in Fahrenheit, and its output,
+  warnings and exit code have to match a plain model's (src/model.tests). Celsius has fixed cases.
+
+The ranges of numbers are checked as they're read. Working out the recent average and a date is proved
+never to overflow, and other arithmetic is checked at run time.
