@@ -134,6 +134,11 @@ test "deleted emails and drafts aren't mail" {
   expect read_all(email(body, headers: headers)) == Contents {}
 }
 
+test "nor is what Gmail exports from its Trash and Drafts" {
+  labels = each("Trash", "Drafts", "Archived,Trash,Opened")
+  expect read_all(email(body, headers: "X-Gmail-Labels: {labels}\n")) == Contents {}
+}
+
 test "a Content-Length header can't hide the next email" {
   next = email(body)
   length = "{body}\n\n{next}".size - 1
