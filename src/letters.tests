@@ -47,6 +47,7 @@ pub table Mark | header: Str {
   deleted      | "X-Status: D\n"
   draft        | "X-Status: T\n"
   expunged     | "X-Mozilla-Status: 0009\n"
+  trashed      | "X-Gmail-Labels: Opened,Trash\n"
 }
 
 // There are two cases for a good email, so that about half of those drawn are good. One that's

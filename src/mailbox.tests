@@ -139,6 +139,27 @@ test "nor is what Gmail exports from its Trash and Drafts" {
   expect read_all(email(body, headers: "X-Gmail-Labels: {labels}\n")) == Contents {}
 }
 
+table Label  | written: Str            | is_discarded: Bool {
+  inbox      | "Inbox"                 | false
+  spam       | "Spam"                  | false
+  look_alike | "Trash pickup"          | false
+  nested     | "Farms/Drafts"          | false
+  encoded    | "=?UTF-8?Q?Pe=C3=B1a?=" | false
+  trash      | "Trash"                 | true
+  draft      | "Draft"                 | true
+  drafts     | "Drafts"                | true
+}
+
+test "whatever its labels, an email counts unless it was thrown away or never sent" (
+  labels: List<Label>,
+  is_folded: Bool,
+) {
+  value = labels.map(label => label.written).join(if is_folded { ",\n " } else { "," })
+  file = email(body, headers: "X-Gmail-Labels: {value}\n")
+  is_discarded = labels.any(label => label.is_discarded)
+  expect read_all(file) == if is_discarded { Contents {} } else { read_all(email(body)) }
+}
+
 test "a Content-Length header can't hide the next email" {
   next = email(body)
   length = "{body}\n\n{next}".size - 1
