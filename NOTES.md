@@ -41,8 +41,8 @@
 - Quoted lines aren't read. Nor is anything from a `--` signature line, a `From:` line or an unquoted
   copy after "… wrote:" onward, so a forwarded report is skipped.
 - Emails that an X-Status or X-Mozilla-Status header marks as deleted or as drafts are left out with no
-  warning, and so is a first message with an X-IMAP header, which is a mail program's own record.
-  Gmail's labels, such as Trash, aren't read.
+  warning. So are those that Gmail labels Trash, Draft or Drafts, and a first message with an X-IMAP
+  header, which is a mail program's own record.
 - An email ends at the next `From ` separator line, whatever its Content-Length says. A line in a form
   that the mbox reader doesn't know, such as `From root`, is taken as part of the email before it.
 - Site names that differ only in case, spacing or invisible characters are one site, spelled as in the

@@ -107,11 +107,17 @@ fn read_report(bytes: [u8], scale: Scale, now: Moment) -> Report {
   }
 }
 
+fn is_discarded_in_gmail(headers: mime.Headers) -> Bool {
+  labels = headers.get_text("x-gmail-labels") else return false
+  labels.split(',').any(label => label.trim() is "Trash" | "Draft" | "Drafts")
+}
+
 // Mail programs leave deleted messages and drafts in the file, and some begin it with a record of
 // their own.
 fn is_mail(edit message: mbox.Message, is_first: Bool) -> Bool {
   not (is_first and message.is_folder_data())
     and not message.take_flags().standard.any(flag => flag is :deleted | :draft)
+    and not is_discarded_in_gmail(mime.Headers.parse(message.bytes))
 }
 
 spec fn accounted_for(contents: Contents) -> Int {
