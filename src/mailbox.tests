@@ -166,6 +166,13 @@ test "a Content-Length header can't hide the next email" {
   expect read_all(email(body, headers: "Content-Length: {length}\n") + next).reports.size == 2
 }
 
+test "a correction after a separator that the reader doesn't know isn't lost without a word" {
+  (_, some(rest)) = email(body.replace("4\n", "7\n")).cut('\n') else panic("it has lines")
+  contents = read_all("{email(body)}From root\n{rest}")
+  expect contents.reports.is_empty()
+  expect contents.skipped.map(skipped => skipped.number) == [1]
+}
+
 test "only the first message can be the folder's own record" {
   record = email("This is not a real message.", headers: "X-IMAP: 1 2\n")
   expect read_all(record) == Contents {}
