@@ -173,6 +173,37 @@ test "a correction after a separator that the reader doesn't know isn't lost wit
   expect contents.skipped.map(skipped => skipped.number) == [1]
 }
 
+// What's between one email's last character and the next one's header. The last two are what
+// joining two exports can leave.
+table BadSeam  | written: Str {
+  local_user   | "\n\nFrom root\n"
+  no_time      | "\n\nFrom ann@example.org 2026-05-03\n"
+  no_year      | "\nFrom ann@example.org Sun May 3\n"
+  after_a_mark | "\n\n\u{feff}From - Mon May  4 02:30:00 2026\n"
+  in_mid_line  | "From - Mon May  4 02:30:00 2026\n"
+}
+
+test "two emails that run together get a warning, whatever the first one is" (
+  first: Letter,
+  seam: BadSeam,
+  has_crlf: Bool,
+) {
+  (_, some(second)) = email(body).cut('\n') else panic("it has lines")
+  file = "{letters.mailbox_of([first]).trim_end()}{seam.written}{second}{email(body)}"
+  contents = read_all(file.replace("\n", if has_crlf { "\r\n" } else { "\n" }))
+  expect contents.skipped.map(skipped => skipped.number) == [1]
+  expect contents.reports == read_all(email(body)).reports
+}
+
+test "a volunteer's own From isn't taken for another email" {
+  text = each(
+    "From the north field\n{body}\nFrom: Ann",
+    "{body}\nFrom all of us\n\nFrom: Bo <bo@example.org>",
+    "{body}\n\nSubject: News From Bo\nFrom: Bo <bo@example.org>",
+  )
+  expect read_all(email(text)) == read_all(email(body))
+}
+
 test "only the first message can be the folder's own record" {
   record = email("This is not a real message.", headers: "X-IMAP: 1 2\n")
   expect read_all(record) == Contents {}
