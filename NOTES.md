@@ -43,8 +43,9 @@
 - Emails that an X-Status or X-Mozilla-Status header marks as deleted or as drafts are left out with no
   warning. So are those that Gmail labels Trash, Draft or Drafts, and a first message with an X-IMAP
   header, which is a mail program's own record.
-- An email ends at the next `From ` separator line, whatever its Content-Length says. A line in a form
-  that the mbox reader doesn't know, such as `From root`, is taken as part of the email before it.
+- An email ends at the next `From ` separator line, whatever its Content-Length says. If another email's
+  header follows a line that isn't a proper separator, such as `From root`, both emails are skipped,
+  with one warning. So is an email that has a piece of a mailbox pasted into it.
 - Site names that differ only in case, spacing or invisible characters are one site, spelled as in the
   report for its last day. Any other misspelling makes a new site.
 - A reported temperature is rounded to a tenth of a degree, and has to be from -130 to 140°F, or -90

@@ -14,6 +14,7 @@ pub type Problem =
   | damaged(mime.RecoverableError)
   | undecodable(mime.DecodeError)
   | cut_short
+  | runs_on
   | no_sender
   | no_sending_time
   | sent_in_future
@@ -27,6 +28,7 @@ pub fn Problem.message(self) -> Text {
     :damaged(error) => "it's damaged: {error}"
     :undecodable(error) => "it can't be decoded: {error}"
     :cut_short => "the mailbox ends in the middle of it"
+    :runs_on => "another email begins inside it, after a From line that isn't a proper separator"
     :no_sender => "its From header has no address"
     :no_sending_time => "its Date header is missing or unreadable"
     :sent_in_future => "its Date header is in the future"
@@ -79,7 +81,28 @@ fn reported_date(written: time.Date?, sent: Sent, is_reply: Bool) -> time.Date {
   date
 }
 
+// Joining two exports can leave a separator in the middle of a line.
+fn may_be_separator(line: [u8]) -> Bool {
+  (before, some(after)) = line.cut_bytes("From ") else return false
+  if before.is_empty() { return true }
+  messages = mbox.parse(concat(["From ", after, "\n"])) catch mbox.FormatError {} { return false }
+  messages.any(message => message.received_at is not none)
+}
+
+// The reader takes a separator that it doesn't know, such as "From root", for a line of text. The
+// email after it shows by its From header, which comes before the next empty line.
+fn hides_an_email(bytes: [u8]) -> Bool {
+  var is_in_header = false
+  for line in bytes.split('\n') {
+    if is_in_header and line.lower_ascii().starts_with("from:") and line.has('@') { return true }
+    is_in_header = may_be_separator(line) or (is_in_header and not line.trim().is_empty())
+  }
+
+  false
+}
+
 fn read_report(bytes: [u8], scale: Scale, now: Moment) -> Report {
+  if hides_an_email(bytes) { fail Problem.runs_on }
   (email, errors) = mime.parse(bytes, mime.Limits {})
   if errors.first() is some(error) { fail Problem.damaged(error) }
 
@@ -113,11 +136,12 @@ fn is_discarded_in_gmail(headers: mime.Headers) -> Bool {
 }
 
 // Mail programs leave deleted messages and drafts in the file, and some begin it with a record of
-// their own.
+// their own. Such a mark says nothing about an email that's hidden in the message.
 fn is_mail(edit message: mbox.Message, is_first: Bool) -> Bool {
-  not (is_first and message.is_folder_data())
-    and not message.take_flags().standard.any(flag => flag is :deleted | :draft)
-    and not is_discarded_in_gmail(mime.Headers.parse(message.bytes))
+  is_marked = (is_first and message.is_folder_data())
+    or message.take_flags().standard.any(flag => flag is :deleted | :draft)
+    or is_discarded_in_gmail(mime.Headers.parse(message.bytes))
+  not is_marked or hides_an_email(message.bytes)
 }
 
 spec fn accounted_for(contents: Contents) -> Int {
