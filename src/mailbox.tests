@@ -99,6 +99,13 @@ test "a mailbox that ends in the middle of a line gives no report from its last 
   expect read_all("{before}5{line_end}{before}5{line_end}").reports.size == 4
 }
 
+test "an encoded email that's cut at the end of a line doesn't lose a digit" {
+  headers = "Content-Transfer-Encoding: quoted-printable\n"
+  whole = email("Site: Hill Farm\nMin: 48\nMax: 71\nMoths: 12=\n5", headers: headers)
+  expect read_all(whole).reports.map(report => report.moths) == [125]
+  expect problems(whole.cut_last('5').0) == [:cut_short]
+}
+
 test "damaged Base64 is skipped, since what's left of it may still look like a report" {
   encoded = codec.base64(body)
   headers = "Content-Transfer-Encoding: base64\n"
