@@ -106,6 +106,46 @@ test "an encoded email that's cut at the end of a line doesn't lose a digit" {
   expect problems(whole.cut_last('5').0) == [:cut_short]
 }
 
+type Transfer = plain | base64 | quoted_printable
+type LineWidth = Int where 1 <= it <= 76
+
+fn wrapped(text: Str, width: LineWidth, line_end: Str) -> Text {
+  text.bytes.chunks(width).map(line => line.utf8_lossy()).join(line_end)
+}
+
+// An encoded text may have no last line break of its own.
+fn encoded_email(text: Str, transfer: Transfer, width: LineWidth) -> Text {
+  (name, content) = match transfer {
+    :plain => ("7bit", copy text)
+    :base64 => ("base64", wrapped(codec.base64(text), width, "\n"))
+    :quoted_printable => {
+      lines = text.lines().map(line => wrapped(line.replace(" ", ""), width, "=\n"))
+      ("quoted-printable", "{lines.join("\n")}=")
+    }
+  }
+
+  email(content, headers: "Content-Transfer-Encoding: {name}\n")
+}
+
+test "wherever a mailbox is cut, its last email is read in full or is listed" (
+  moths: u32,
+  transfer: Transfer,
+  width: LineWidth,
+  has_crlf: Bool,
+) {
+  line_end = if has_crlf { "\r\n" } else { "\n" }
+  whole = encoded_email("Site: Hill\nMin: 48\nMax: 71\nMoths: {moths}", transfer, width)
+    .replace("\n", line_end)
+  expect read_all(whole).reports.map(report => report.moths) == [moths]
+
+  for size in whole.find_or_end('\n') + 1..whole.size {
+    contents = read_all(whole + whole[..size])
+    expect contents.reports.size + contents.skipped.size == 2
+    expect contents.reports.all(report => report.moths == moths)
+    expect contents.skipped.all(skipped => skipped.number == 2)
+  }
+}
+
 test "damaged Base64 is skipped, since what's left of it may still look like a report" {
   encoded = codec.base64(body)
   headers = "Content-Transfer-Encoding: base64\n"
