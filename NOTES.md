@@ -34,8 +34,8 @@
 - A report is skipped if it has a field twice, has Min above Max, has no sender, has only HTML, or has
   a damaged MIME structure, text that can't be decoded or a garbled letter in its site's name. When
   a correction is skipped, the earlier report stands.
-- The last email is skipped if the mailbox ends in the middle of a line. A plain email that's cut at
-  the end of a line can't be told from a whole one.
+- The last email is skipped if the mailbox ends in the middle of a line. So is an encoded one whose
+  text ends in the middle of a line, unless an empty line or a closing MIME boundary follows it.
 - Labels ignore case. `Count` and `Moth count` also mean Moths, `Minimum` and `Low` mean Min, and
   `Maximum` and `High` mean Max.
 - Quoted lines aren't read. Nor is anything from a `--` signature line, a `From:` line or an unquoted

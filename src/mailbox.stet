@@ -47,6 +47,21 @@ pub data Contents { reports: List<Report> = [], skipped: List<Skipped> = [] }
 // `date` is the day on the sender's own calendar, which in the evening may not be the day in UTC.
 data Sent { at: Moment, date: time.Date }
 
+// The end of the file, which the mbox reader doesn't show.
+type Ending { last_bytes: List<u8> = [], is_reached: Bool = false }
+
+fn Ending.note(edit self, chunk: [u8]?) {
+  match chunk {
+    some(bytes) => @last_bytes = copy concat([@last_bytes, bytes.last_items(3)]).last_items(3)
+    none => @is_reached = true
+  }
+}
+
+// Most programs write an empty line after the last email, which shows that it's whole.
+fn Ending.is_abrupt(self) -> Bool {
+  @is_reached and not @last_bytes.ends_with("\n\n") and not @last_bytes.ends_with("\n\r\n")
+}
+
 fn sender_of(headers: mime.Headers) -> Text? {
   mailboxes = mime.parse_mailboxes_strict(try headers.get("from")) catch _ { return none }
   mailboxes.first()?.address
@@ -101,7 +116,7 @@ fn hides_an_email(bytes: [u8]) -> Bool {
   false
 }
 
-fn read_report(bytes: [u8], scale: Scale, now: Moment) -> Report {
+fn read_report(bytes: [u8], scale: Scale, now: Moment, ending: Ending) -> Report {
   if hides_an_email(bytes) { fail Problem.runs_on }
   (email, errors) = mime.parse(bytes, mime.Limits {})
   if errors.first() is some(error) { fail Problem.damaged(error) }
@@ -116,6 +131,12 @@ fn read_report(bytes: [u8], scale: Scale, now: Moment) -> Report {
   if sent.at > now + clock_tolerance { fail Problem.sent_in_future }
 
   body = plain_text(email) else fail Problem.no_plain_text
+
+  // In Base64 or quoted-printable, the end of the file's line may be the middle of the text's.
+  if ending.is_abrupt() and not email.is_multipart and not body.ends_with("\n") {
+    fail Problem.cut_short
+  }
+
   filled = form.parse(body, scale) catch mistake { fail Problem.mistake(mistake) }
   is_reply = email.headers.get("in-reply-to") is not none
   day = reported_date(filled.date, sent, is_reply).day_number()
@@ -158,17 +179,22 @@ pub fn read<E>(
   claim if succeeds { last mbox.Reader.next returned none }
   claim if succeeds { accounted_for(result) == mbox.Reader.next.calls.size - 1 }
 
-  var reader = mbox.Reader.new(), contents = Contents {}, number = 0
+  var reader = mbox.Reader.new(), contents = Contents {}, ending = Ending {}, number = 0
 
   // A sender can write this header, and a wrong one would make the next email part of theirs.
   reader.trusts_content_length = false
   loop {
     invariant accounted_for(contents) == mbox.Reader.next.calls.size
 
-    var message = reader.next(next_chunk) else return contents
+    var message = reader.next(() => {
+      chunk = next_chunk()
+      ending.note(chunk)
+      chunk
+    }) else return contents
+
     number += 1
     if not is_mail(edit message, is_first: number == 1) { continue }
-    report = read_report(message.bytes, scale, now) catch problem {
+    report = read_report(message.bytes, scale, now, ending) catch problem {
       headers = mime.Headers.parse(message.bytes)
       subject = headers.get_text("subject")
       contents.skipped.push(Skipped { number, sender: sender_of(headers), subject, problem })
