@@ -33,6 +33,15 @@ test "a date that's ambiguous, partial or impossible is refused" {
   expect parse("Date: {date}\n{undated}") fails Mistake.unreadable(:date)
 }
 
+test "a Date line that's in bold, or has lost its colon, isn't passed over" {
+  line = each("*Date:* 2026-05-01", "Date 2026-05-01")
+  expect parse("{line}\n{undated}") fails _
+}
+
+test "nor is one with an invisible mark before it" {
+  expect parse("\u{200e}Date: 2026-05-01\n{undated}").date == time.Date.of(2026, 5, 1)
+}
+
 test "quotes, signatures and copies of older emails aren't read" {
   rest = each(
     "On Monday, Ann wrote:\n> Site: Creek\n> Moths: 9\n",
