@@ -42,6 +42,47 @@ test "nor is one with an invisible mark before it" {
   expect parse("\u{200e}Date: 2026-05-01\n{undated}").date == time.Date.of(2026, 5, 1)
 }
 
+table Lead  | written: Str {
+  nothing   | ""
+  bold      | "*"
+  bullet    | "• "
+  mark      | "\u{200e}"
+  signature | "-- \n"
+}
+
+table Joint | written: Str {
+  colon     | ": "
+  space     | " "
+  bold      | ":* "
+  dash      | " - "
+  semicolon | "; "
+  wide      | "："
+  mark      | "\u{200b}: "
+  word      | " checked: "
+  new_line  | "\n"
+}
+
+test "however its Date line is set out, a report is for that day or is refused" (
+  date: time.Date,
+  lead: Lead,
+  joint: Joint,
+  is_upper: Bool,
+) {
+  label = if is_upper { "DATE" } else { "Date" }
+  form = parse("{undated}{lead.written}{label}{joint.written}{date}") catch _ {
+    expect lead is not :nothing | :mark or joint is not :colon | :mark
+    return
+  }
+
+  expect form == Form { ..hill_farm, date }
+}
+
+test "other talk of dates doesn't stop a report" {
+  line = each("Date palms are in bloom", "12 Date St", "Dates look good: 9", "> Date: 2026-05-01")
+  expect parse("{undated}{line}") == hill_farm
+  expect parse("Date: 2026-05-03\n{undated}Date of spray: May 9").date == time.Date.of(2026, 5, 3)
+}
+
 test "quotes, signatures and copies of older emails aren't read" {
   rest = each(
     "On Monday, Ann wrote:\n> Site: Creek\n> Moths: 9\n",
