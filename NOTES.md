@@ -29,6 +29,8 @@
 - A report with no Date line is for the day in its Date header, on the sender's own calendar. A reply
   has to have a Date line.
 - A Date line is `2026-05-03` or names the month, as in `May 3, 2026`. `5/3/2026` is refused as ambiguous.
+- A report with no proper Date line is skipped if a line looks meant as one, as `Date 2026-05-03`,
+  `*Date:* 2026-05-03` and a Date line in the signature do.
 - A report is skipped if its day is after the day it was sent, or if it was sent more than 24 hours
   ahead of this computer's clock.
 - A report is skipped if it has a field twice, has Min above Max, has no sender, has only HTML, or has
@@ -36,7 +38,8 @@
   a correction is skipped, the earlier report stands.
 - The last email is skipped if the mailbox ends in the middle of a line. So is an encoded one whose
   text ends in the middle of a line, unless an empty line or a closing MIME boundary follows it.
-- Labels ignore case. `Count` and `Moth count` also mean Moths, `Minimum` and `Low` mean Min, and
+- Labels ignore case, and invisible characters are ignored everywhere.
+  `Count` and `Moth count` also mean Moths, `Minimum` and `Low` mean Min, and
   `Maximum` and `High` mean Max.
 - Quoted lines aren't read. Nor is anything from a `--` signature line, a `From:` line or an unquoted
   copy after "… wrote:" onward, so a forwarded report is skipped.

@@ -15,13 +15,19 @@ pub table Field | label: Str | expected: Str {
   high          | "Max"      | "a possible temperature"
 }
 
-pub type Mistake = missing(Field) | repeated(Field) | unreadable(Field) | low_above_high
+pub type Mistake =
+  | missing(Field)
+  | repeated(Field)
+  | unreadable(Field)
+  | stray_date
+  | low_above_high
 
 pub fn Mistake.message(self) -> Text {
   match self {
     :missing(field) => "it has no {field.label} line"
     :repeated(field) => "it has more than one {field.label} line"
     :unreadable(field) => "{field.label} isn't {field.expected}"
+    :stray_date => "its Date line isn't written as Date: 2026-05-03, above any signature"
     :low_above_high => "Min is above Max"
   }
 }
@@ -37,21 +43,31 @@ fn field_labeled(label: Str) -> Field? {
   }
 }
 
-// Whether this line begins a signature, or an unquoted copy of an older email. Reading that copy
-// would send an old report again, as if it were the latest. Outlook and forwarding begin one with
-// its From header, and some webmail with "On Monday, Ann wrote:".
-fn ends_own_text(line: Str, previous: Str) -> Bool {
-  line == "--"
-    or line.lower_ascii().starts_with("from:")
+// Whether this line begins an unquoted copy of an older email. Reading that copy would send an old
+// report again, as if it were the latest. Outlook and forwarding begin one with its From header,
+// and some webmail with "On Monday, Ann wrote:".
+fn begins_copy(line: Str, previous: Str) -> Bool {
+  line.lower_ascii().starts_with("from:")
     or (previous.ends_with("wrote:") and not line.starts_with(">"))
 }
 
-// A quoted line is passed over like any other, since "> Site" isn't a label.
-fn find_values(body: Str) -> Map<Field, Text> {
-  lines = body.lines().map(line => unicode.trim(line)).filter(line => not line.is_empty())
-  var values = Map<Field, Text>()
+// The lines that the volunteer wrote, without the invisible marks that mail programs put in.
+fn own_lines(body: Str) -> List<Text> {
+  visible = unicode.split_where(body, unicode.is_default_ignorable).join("")
+  lines = visible.lines().map(line => unicode.trim(line)).filter(line => not line.is_empty())
+  var own = List<Text>()
   for at, line in lines {
-    if ends_own_text(line, previous: if at > 0 { lines[at - 1] } else { "" }) { break }
+    if begins_copy(line, previous: if at > 0 { lines[at - 1] } else { "" }) { break }
+    if not line.starts_with(">") { own.push(line) }
+  }
+
+  own
+}
+
+fn find_values(lines: [Text]) -> Map<Field, Text> {
+  var values = Map<Field, Text>()
+  for line in lines {
+    if line == "--" { break }  // The rest is a signature.
     (label, some(value)) = line.cut(':') else continue
     field = field_labeled(label) else continue
     if values.has(field) { fail Mistake.repeated(field) }
@@ -61,11 +77,19 @@ fn find_values(body: Str) -> Map<Field, Text> {
   values
 }
 
-// Mail programs put in no-break spaces and invisible marks, which mustn't make a new site. Nor must
-// a letter that was lost in decoding, which leaves U+FFFD.
+// Whether the line begins with the word Date, and isn't just a sentence or a name.
+fn looks_like_date_line(line: Str) -> Bool {
+  lower = line.lower_ascii()
+  (lead, some(rest)) = lower.cut_text("date") else return false
+  if lead.bytes.any(c => c.is_letter() or c.is_digit()) { return false }
+  if rest.bytes.first() is some(next) and next.is_letter() { return false }
+  rest.bytes.any(c => c.is_digit() or c == ':') or not rest.bytes.any(c => c.is_letter())
+}
+
+// Mail programs put in no-break spaces, which mustn't make a new site. Nor must a letter that was
+// lost in decoding, which leaves U+FFFD.
 fn parse_site(text: Str) -> Text? {
-  visible = unicode.split_where(text, unicode.is_default_ignorable).join("")
-  name = unicode.words(visible).join(" ")
+  name = unicode.words(text).join(" ")
   if name.is_empty() or name.contains("\u{fffd}") { none } else { name }
 }
 
@@ -81,9 +105,14 @@ fn required<T>(values: Map<Field, Text>, field: Field, parse_value: fn(Str) -> T
 }
 
 pub fn parse(body: Str, scale: Scale = :fahrenheit) -> Form {
-  values = find_values(body)
+  lines = own_lines(body)
+  values = find_values(lines)
   site = required(values, :site, parse_site)
   date: time.Date? = if values.has(:date) { required(values, :date, parse_date) } else { none }
+
+  // Passing over such a line would file the report under the day it was sent.
+  if date is none and lines.any(line => looks_like_date_line(line)) { fail Mistake.stray_date }
+
   moths = required(values, :moths, parse_count)
   low = required(values, :low, text => scale.parse(text))
   high = required(values, :high, text => scale.parse(text))

@@ -35,7 +35,7 @@ test "a date that's ambiguous, partial or impossible is refused" {
 
 test "a Date line that's in bold, or has lost its colon, isn't passed over" {
   line = each("*Date:* 2026-05-01", "Date 2026-05-01")
-  expect parse("{line}\n{undated}") fails _
+  expect parse("{line}\n{undated}") fails Mistake.stray_date
 }
 
 test "nor is one with an invisible mark before it" {
