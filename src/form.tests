@@ -94,6 +94,17 @@ test "quotes, signatures and copies of older emails aren't read" {
   expect parse("Thanks!\n{rest}") fails Mistake.missing(:site)
 }
 
+test "a forwarded email's Date header isn't the report's Date line" {
+  forwarded = "-------- Forwarded Message --------\nDate: Fri, 1 May 2026 18:00 -0700\nFrom: Bo\n"
+  expect parse(undated + forwarded) == hill_farm
+}
+
+test "an old report under a bold From header isn't sent again" {
+  expect parse(
+    "Thanks!\n\n*From:* Ann\n*Sent:* Friday\n\nDate: 2026-05-01\n{undated}"
+  ) fails Mistake.missing(:site)
+}
+
 test "a report may be written below a quote" {
   expect parse("On Monday, Ann wrote:\n\n> Site: Creek\n\n{undated}") == hill_farm
 }
