@@ -105,8 +105,42 @@ test "an old report under a bold From header isn't sent again" {
   ) fails Mistake.missing(:site)
 }
 
+// How mail programs introduce an older email that they don't quote.
+table Opening | written: Str {
+  from_first  | "________________________________\nFrom: Ann\nSent: Friday"
+  bold        | "*From:* Ann\n*Sent:* Friday"
+  bold_label  | "*From*: Ann"
+  date_first  | "-------- Forwarded Message --------\nSubject: Traps\nDate: 1 May 2026\nFrom: Ann"
+  no_from     | "-----Original Message-----\nSent: Friday"
+  begin       | "Begin forwarded message:\n\nDate: 1 May 2026\nFrom: Ann"
+  wrote       | "On Friday, Ann wrote:\u{200e}"
+  wrote_rule  | "---- On Fri, 01 May 2026 Ann wrote ----"
+}
+
+type Reading = form(Form) | mistake(Mistake)
+
+fn reading(body: Str) -> Reading {
+  :form(parse(body) catch mistake { return :mistake(mistake) })
+}
+
+test "a copy of an older email never changes what's read" (
+  has_line: [Bool; 5],
+  opening: Opening,
+  old_date: time.Date,
+) {
+  var own = ""
+  for at, line in "{undated}Date: 2026-05-03".lines() {
+    if has_line[at] { own += "{line}\n" }
+  }
+
+  older = "Site: Creek\nDate: {old_date}\nMoths: 70\nMin: 50\nMax: 60\n"
+  expect reading("{own}\n{opening.written}\n\n{older}") == reading(own)
+}
+
 test "a report may be written below a quote" {
-  expect parse("On Monday, Ann wrote:\n\n> Site: Creek\n\n{undated}") == hill_farm
+  opening = each("On Monday, Ann wrote:", "-----Original Message-----")
+  expect parse("{opening}\n\n> From: Ann\n> Site: Creek\n\n{undated}") == hill_farm
+  expect parse("Here's a fix for what I wrote\n{undated}") == hill_farm
 }
 
 test "a field has to be there exactly once" {
