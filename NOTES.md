@@ -42,7 +42,8 @@
   `Count` and `Moth count` also mean Moths, `Minimum` and `Low` mean Min, and
   `Maximum` and `High` mean Max.
 - Quoted lines aren't read. Nor is anything from a `--` signature line, a `From:` line or an unquoted
-  copy after "… wrote:" onward, so a forwarded report is skipped.
+  copy after "… wrote:", "Original Message" or "Forwarded Message" onward, so a forwarded report is
+  skipped.
 - Emails that an X-Status or X-Mozilla-Status header marks as deleted or as drafts are left out with no
   warning. So are those that Gmail labels Trash, Draft or Drafts, and a first message with an X-IMAP
   header, which is a mail program's own record.

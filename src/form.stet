@@ -43,12 +43,20 @@ fn field_labeled(label: Str) -> Field? {
   }
 }
 
+const ornaments = ascii_set("-*: ")
+
+// "On Monday, Ann wrote:", "-----Original Message-----" and the like.
+fn introduces_older_email(line: Str) -> Bool {
+  words = line.trim_chars(ornaments).lower_ascii()
+  (words.ends_with("wrote") and not line.ends_with("wrote"))
+    or words[..] is "original message" | "forwarded message" | "begin forwarded message"
+}
+
 // Whether this line begins an unquoted copy of an older email. Reading that copy would send an old
-// report again, as if it were the latest. Outlook and forwarding begin one with its From header,
-// and some webmail with "On Monday, Ann wrote:".
+// report again, as if it were the latest. Bold text comes through as *From:*.
 fn begins_copy(line: Str, previous: Str) -> Bool {
-  line.lower_ascii().starts_with("from:")
-    or (previous.ends_with("wrote:") and not line.starts_with(">"))
+  line.replace("*", "").lower_ascii().starts_with("from:")
+    or (introduces_older_email(previous) and not line.starts_with(">"))
 }
 
 // The lines that the volunteer wrote, without the invisible marks that mail programs put in.
