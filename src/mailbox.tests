@@ -39,6 +39,11 @@ test "a Date line names the day, but never a later one than the email's" {
   expect problems(email("Date: 2026-05-04\n{body}")) == [:day_after_sending]
 }
 
+test "a Date line whose year is mistyped into the past gets a warning" {
+  date = each("2025-05-03", "26-May-03")
+  expect problems(email("Date: {date}\n{body}")).size == 1
+}
+
 test "a reply has to name its day" {
   headers = "In-Reply-To: <1@example.org>\n"
   expect problems(email(body, headers: headers)) == [:undated_reply]
