@@ -88,7 +88,15 @@ fn plain_text(email: mime.Part) -> Text? {
 // A reply often corrects an earlier day, so the day it was sent would be a guess. And a mistyped
 // year mustn't become the site's last reported day, which would hold back every predicted date.
 fn reported_date(written: time.Date?, sent: Sent, is_reply: Bool) -> time.Date {
-  claim if succeeds { result <= sent.date }
+  claim if succeeds { result <= sent.date and result == (written else sent.date) }
+
+  // A day that's a year out is never believed, and a report that's up to half a year late is.
+  claim if succeeds { sent.date.day_number() - result.day_number() < 364 }
+  claim if written is some(day)
+      and day <= sent.date
+      and sent.date.day_number() - day.day_number() <= 183 {
+    succeeds
+  }
 
   if written is none and is_reply { fail Problem.undated_reply }
   date = written else sent.date
