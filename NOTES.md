@@ -11,9 +11,10 @@
    published for the sine method will be a little off, most of all in a cool spring.
 4. **What if two volunteers report the same site and day?** The latest report wins, whoever sent it.
    There's no list of volunteers, so any sender in the mailbox can report on any site.
-5. **Should a report for a day before the start date get a warning?** It gets none, since an export may
-   hold last season's mail. So a year that's mistyped into the past, or `26-May-03`, which is read as
-   2003, only shows as a missing day.
+5. **Is 300 days late enough for a report?** An older Date line is taken for a mistyped year, and is
+   skipped with a warning, so last year's notebook can't be sent in. Any other report for a day before
+   the start date gets no warning, since an export may hold last season's mail. So a wrong month, or an
+   undated report from a computer whose clock is a year slow, only shows as a missing day.
 
 ## Rules that must always hold
 1. A day never adds less than zero degree-days, or more than the cutoff minus the base.
@@ -31,8 +32,8 @@
 - A Date line is `2026-05-03` or names the month, as in `May 3, 2026`. `5/3/2026` is refused as ambiguous.
 - A report with no proper Date line is skipped if a line looks meant as one, as `Date 2026-05-03`,
   `*Date:* 2026-05-03` and a Date line in the signature do.
-- A report is skipped if its day is after the day it was sent, or if it was sent more than 24 hours
-  ahead of this computer's clock.
+- A report is skipped if its day is after the day it was sent or over 300 days before it, or if it was
+  sent more than 24 hours ahead of this computer's clock.
 - A report is skipped if it has a field twice, has Min above Max, has no sender, has only HTML, or has
   a damaged MIME structure, text that can't be decoded or a garbled letter in its site's name. When
   a correction is skipped, the earlier report stands.

@@ -10,6 +10,9 @@ import ./scale { Scale }
 // A sender's clock may be a little off, or set to the wrong time zone.
 const clock_tolerance = 24h
 
+// This is longer than a season, and shorter than a slip in the year.
+const max_days_late = 300
+
 pub type Problem =
   | damaged(mime.RecoverableError)
   | undecodable(mime.DecodeError)
@@ -22,6 +25,7 @@ pub type Problem =
   | mistake(form.Mistake)
   | undated_reply
   | day_after_sending
+  | day_long_before_sending
 
 pub fn Problem.message(self) -> Text {
   match self {
@@ -36,6 +40,7 @@ pub fn Problem.message(self) -> Text {
     :mistake(mistake) => mistake.message()
     :undated_reply => "it's a reply, so it needs a Date line"
     :day_after_sending => "its Date line is after the day it was sent"
+    :day_long_before_sending => "its Date line is over {max_days_late} days before it was sent"
   }
 }
 
@@ -87,6 +92,7 @@ fn plain_text(email: mime.Part) -> Text? {
 
 // A reply often corrects an earlier day, so the day it was sent would be a guess. And a mistyped
 // year mustn't become the site's last reported day, which would hold back every predicted date.
+// Nor must it put the report in an earlier season, where it would be lost.
 fn reported_date(written: time.Date?, sent: Sent, is_reply: Bool) -> time.Date {
   claim if succeeds { result <= sent.date and result == (written else sent.date) }
 
@@ -101,6 +107,8 @@ fn reported_date(written: time.Date?, sent: Sent, is_reply: Bool) -> time.Date {
   if written is none and is_reply { fail Problem.undated_reply }
   date = written else sent.date
   if date > sent.date { fail Problem.day_after_sending }
+  days_late = sent.date.day_number() - date.day_number()
+  if days_late > max_days_late { fail Problem.day_long_before_sending }
   date
 }
 

@@ -41,7 +41,13 @@ test "a Date line names the day, but never a later one than the email's" {
 
 test "a Date line whose year is mistyped into the past gets a warning" {
   date = each("2025-05-03", "26-May-03")
-  expect problems(email("Date: {date}\n{body}")).size == 1
+  expect problems(email("Date: {date}\n{body}")) == [:day_long_before_sending]
+}
+
+test "a report may be 300 days late, and last season's mail is still read" {
+  expect dates(email("Date: 2025-07-07\n{body}")) == ["2025-07-07"]
+  expect problems(email("Date: 2025-07-06\n{body}")) == [:day_long_before_sending]
+  expect dates(email("Date: 2025-05-02\n{body}", "3 May 2025 19:30 -0700")) == ["2025-05-02"]
 }
 
 test "a reply has to name its day" {
