@@ -23,6 +23,10 @@ test "nor do other Unicode spaces, or characters that can't be seen" {
   expect parse(undated.replace("Hill Farm", "\u{200e}")) fails Mistake.unreadable(:site)
 }
 
+test "nor does the curly apostrophe that a phone types" {
+  expect parse(undated.replace("Hill", "Miller’s")) == parse(undated.replace("Hill", "Miller's"))
+}
+
 test "a date is in ISO form, or has its month's name" {
   date = each("2026-05-03", "May 3, 2026", "3 May 2026")
   expect parse("Date: {date}\n{undated}").date == time.Date.of(2026, 5, 3)
