@@ -27,6 +27,27 @@ test "nor does the curly apostrophe that a phone types" {
   expect parse(undated.replace("Hill", "Miller’s")) == parse(undated.replace("Hill", "Miller's"))
 }
 
+// What a volunteer types, and what a phone or a mail program may make of it.
+table Key     | typed: Str | sent: Str {
+  letter      | "é"        | "é"
+  apostrophe  | "'"        | "’"
+  open_single | "'"        | "‘"
+  open_double | "\""       | "“"
+  end_double  | "\""       | "”"
+  hyphen      | "-"        | "\u{2010}"
+  no_break    | "-"        | "\u{2011}"
+  dash        | "-"        | "–"
+  long_dash   | "--"       | "—"
+  dots        | "..."      | "…"
+  space       | " "        | "\u{a0}"
+}
+
+test "a site's name is what was typed, whatever the program made of it" (keys: List<Key>) {
+  typed = "A{keys.map(key => key.typed).join("")}z"
+  sent = "A{keys.map(key => key.sent).join("")}z"
+  expect parse(undated.replace("Hill Farm", sent)).site == typed.words().list().join(" ")
+}
+
 test "a date is in ISO form, or has its month's name" {
   date = each("2026-05-03", "May 3, 2026", "3 May 2026")
   expect parse("Date: {date}\n{undated}").date == time.Date.of(2026, 5, 3)
