@@ -51,8 +51,9 @@
 - An email ends at the next `From ` separator line, whatever its Content-Length says. If another email's
   header follows a line that isn't a proper separator, such as `From root`, both emails are skipped,
   with one warning. So is an email that has a piece of a mailbox pasted into it.
-- Site names that differ only in case, spacing or invisible characters are one site, spelled as in the
-  report for its last day. Any other misspelling makes a new site.
+- Site names that differ only in case, spacing, invisible characters or the style of their quotes and
+  dashes are one site. It's spelled as in the report for its last day, with plain punctuation. Any
+  other misspelling makes a new site.
 - A reported temperature is rounded to a tenth of a degree, and has to be from -130 to 140°F, or -90
   to 60°C. A count is at most 4,294,967,295, and a threshold is above 0 and at most 1,000,000.
 - Reports for days before the start date add neither degree-days nor moths.

@@ -94,10 +94,22 @@ fn looks_like_date_line(line: Str) -> Bool {
   rest.bytes.any(c => c.is_digit() or c == ':') or not rest.bytes.any(c => c.is_letter())
 }
 
+// Phones and mail programs change punctuation as it's typed.
+fn as_typed(c: Char) -> Text {
+  match c {
+    '‘' | '’' => "'"
+    '“' | '”' => "\""
+    '\u{2010}' | '\u{2011}' | '–' => "-"
+    '—' => "--"
+    '…' => "..."
+    else => "{c}"
+  }
+}
+
 // Mail programs put in no-break spaces, which mustn't make a new site. Nor must a letter that was
 // lost in decoding, which leaves U+FFFD.
 fn parse_site(text: Str) -> Text? {
-  name = unicode.words(text).join(" ")
+  name = unicode.words(text).join(" ").char_list().map(as_typed).join("")
   if name.is_empty() or name.contains("\u{fffd}") { none } else { name }
 }
 
