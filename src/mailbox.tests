@@ -56,6 +56,10 @@ test "a reply has to name its day" {
   expect dates(email("Date: 2026-05-01\n{body}", headers: headers)) == ["2026-05-01"]
 }
 
+test "so does a reply that has no In-Reply-To header" {
+  expect problems(email(body).replace("Traps", "RE: Traps")) == [:undated_reply]
+}
+
 test "a sending time with no zone is in UTC" {
   expect read_all(email(body, "3 May 2026 19:30")).reports[0].sent_at
     == moment("2026-05-03T19:30:00Z")
