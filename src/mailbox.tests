@@ -60,6 +60,28 @@ test "so does a reply that has no In-Reply-To header" {
   expect problems(email(body).replace("Traps", "RE: Traps")) == [:undated_reply]
 }
 
+table Subject | written: Str                  | marks_reply: Bool {
+  fresh       | "Traps"                       | false
+  look_alike  | "Report: Traps"               | false
+  reply       | "Re: Traps"                   | true
+  upper       | "RE:Traps"                    | true
+  encoded     | "=?UTF-8?Q?Re=3A_Pe=C3=B1a?=" | true
+}
+
+test "an email with any sign of being a reply is never taken for the day it was sent" (
+  subject: Subject,
+  has_parent: Bool,
+  has_references: Bool,
+) {
+  var headers = ""
+  if has_parent { headers += "In-Reply-To: <1@example.org>\n" }
+  if has_references { headers += "References: <1@example.org>\n" }
+  file = email(body, headers: headers).replace("Traps", subject.written)
+  is_reply = subject.marks_reply or has_parent or has_references
+  expect problems(file) == if is_reply { [Problem.undated_reply] } else { List<Problem>() }
+  expect dates(file.replace("Moths", "Date: 2026-05-01\nMoths")) == ["2026-05-01"]
+}
+
 test "a sending time with no zone is in UTC" {
   expect read_all(email(body, "3 May 2026 19:30")).reports[0].sent_at
     == moment("2026-05-03T19:30:00Z")
