@@ -28,7 +28,7 @@
 - "Latest" goes by the email's Date header, and a tie goes to the later email in the file. A header with
   no known time zone is in UTC.
 - A report with no Date line is for the day in its Date header, on the sender's own calendar. A reply
-  has to have a Date line.
+  has to have a Date line. That's any email with In-Reply-To, References or a subject that begins "Re:".
 - A Date line is `2026-05-03` or names the month, as in `May 3, 2026`. `5/3/2026` is refused as ambiguous.
 - A report with no proper Date line is skipped if a line looks meant as one, as `Date 2026-05-03`,
   `*Date:* 2026-05-03` and a Date line in the signature do.

@@ -79,6 +79,12 @@ fn when_sent(headers: mime.Headers) -> Sent? {
   Sent { at: written.moment() else local.date.at(local.time), date: local.date }
 }
 
+fn is_a_reply(headers: mime.Headers) -> Bool {
+  headers.get("in-reply-to") is not none
+    or headers.get("references") is not none
+    or (headers.get_text("subject") else "").lower_ascii().starts_with("re:")
+}
+
 fn plain_text(email: mime.Part) -> Text? {
   parts = email.body_parts("text/plain").filter(part => part.headers.content_type() == "text/plain")
 
@@ -154,8 +160,7 @@ fn read_report(bytes: [u8], scale: Scale, now: Moment, ending: Ending) -> Report
   }
 
   filled = form.parse(body, scale) catch mistake { fail Problem.mistake(mistake) }
-  is_reply = email.headers.get("in-reply-to") is not none
-  day = reported_date(filled.date, sent, is_reply).day_number()
+  day = reported_date(filled.date, sent, is_a_reply(email.headers)).day_number()
   Report {
     site: filled.site,
     day,
