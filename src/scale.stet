@@ -10,12 +10,16 @@ pub table Scale | letter: Str | coldest: Temperature | hottest: Temperature {
 
 pub fn Scale.is_possible(self, degrees: Degrees) -> Bool { @coldest <= degrees <= @hottest }
 
-fn convert(reading: Temperature, from: Scale, to: Scale) -> Degrees? {
-  match (from, to) {
+fn convert(reading: Temperature, from: Scale, to: Scale) -> Temperature {
+  require from.is_possible(reading)
+
+  converted: Degrees? = match (from, to) {
     (:fahrenheit, :celsius) => Degrees(reading - 32).mul_div(5, 9, :half_even)
     (:celsius, :fahrenheit) => Degrees(reading).mul_div(9, 5, :half_even).map(rise => rise + 32)
     (:fahrenheit, :fahrenheit) | (:celsius, :celsius) => reading
   }
+
+  converted else panic("a temperature is too small to overflow")
 }
 
 // Returns a temperature on this scale. The text is on it too, unless it ends with the other's
@@ -26,5 +30,5 @@ pub fn Scale.parse(self, text: Str) -> Temperature? {
   number = unicode.trim(unicode.trim(upper.trim_suffix(written_in.letter)).trim_suffix("°"))
   reading = try Degrees.from_float(try number.to_float(), :half_even)
   if not written_in.is_possible(reading) { return none }
-  Temperature.of(try convert(reading, written_in, self))
+  convert(reading, written_in, self)
 }
