@@ -62,7 +62,7 @@ Proved, for every list of reports:
   base, and never fewer for a warmer day.
 - Each site is listed once, and holds only reports that were sent for it, one for each day. A report
   is only dropped for one of the same site and day that was sent no earlier, and never counts once a
-  later one has been sent.
+  later one has been sent. Of two that were sent at the same moment, the later in the site's list wins.
 - The accumulation is the running sum of the kept days from the start date, and never goes down.
 - A stage is reached exactly when those days add up to its threshold.
 - The recent average is that of the reported days in the site's last seven. A projected date is the
@@ -80,7 +80,7 @@ Only tested:
 - Splitting the file into messages, telling which aren't mail, reading an email's fields and dates,
   converting temperatures, and reading the options. Drawn mailboxes mix good, flawed and deleted
   emails, and each email has to be accounted for. All of that mail is made up.
-- Which spellings are one site, and which of two reports wins if they were sent at the same moment.
+- Which spellings are one site, and that a site's list keeps the order of the file.
 - Passing each step's answer to the next, counting moths and missing days, and all wording and
   printing. The whole command is run on drawn mailboxes and options, in Fahrenheit, and its output,
   warnings and exit code have to match a plain model's (src/model.tests). Celsius has fixed cases.

@@ -26,6 +26,12 @@ spec fn is_or_corrects(later: Report, earlier: Report) -> Bool {
   later.day == earlier.day and later.sent_at >= earlier.sent_at
 }
 
+// Nothing that comes later in the list is for the same day and at least as recent.
+spec fn has_last_word(reports: [Report], at: Int) -> Bool {
+  0 <= at < reports.size
+    and every j in at + 1..reports.size { not is_or_corrects(reports[j], reports[at]) }
+}
+
 // Takes one site's reports. Of two that were sent at the same moment, the later in the list wins.
 fn latest_of_each_day(reports: [Report]) -> List<Report> {
   claim is_one_a_day(result)
@@ -36,15 +42,35 @@ fn latest_of_each_day(reports: [Report]) -> List<Report> {
     any kept in result { is_or_corrects(kept, report) }
   }
 
+  // A tie goes to the later in the list.
+  claim every kept in result {
+    any i in 0..reports.size { reports[i] == kept and has_last_word(reports, i) }
+  }
+
   in_order = reports.sorted_by(report => (report.day, report.sent_at))
   var latest = List<Report>()
   for at, report in in_order {
     // The prover can do without these, but only after a long search.
     invariant is_one_a_day(latest),
       if at == 0 { latest.is_empty() } else { latest.last() == in_order[at - 1] }
+    invariant every kept in latest {
+      any i in 0..at {
+        in_order[i] == kept and (i == at - 1 or in_order[i + 1].day > kept.day)
+      }
+    }
 
     if latest.last()?.day == report.day { _ = latest.pop() }
     latest.push(report)
+  }
+
+  prove every kept in latest {
+    any i in 0..in_order.size { in_order[i] == kept and has_last_word(in_order, i) }
+  }
+
+  prove every k in 0..in_order.size {
+    if has_last_word(in_order, k) {
+      any i in 0..reports.size { reports[i] == in_order[k] and has_last_word(reports, i) }
+    }
   }
 
   latest
