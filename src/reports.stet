@@ -53,11 +53,6 @@ fn latest_of_each_day(reports: [Report]) -> List<Report> {
     // The prover can do without these, but only after a long search.
     invariant is_one_a_day(latest),
       if at == 0 { latest.is_empty() } else { latest.last() == in_order[at - 1] }
-    invariant every kept in latest {
-      any i in 0..at {
-        in_order[i] == kept and (i == at - 1 or in_order[i + 1].day > kept.day)
-      }
-    }
 
     if latest.last()?.day == report.day { _ = latest.pop() }
     latest.push(report)
