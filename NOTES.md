@@ -15,6 +15,21 @@
    skipped with a warning, so last year's notebook can't be sent in. Any other report for a day before
    the start date gets no warning, since an export may hold last season's mail. So a wrong month, or an
    undated report from a computer whose clock is a year slow, only shows as a missing day.
+6. **Should every report have to have a Date line?** It's optional, which spares volunteers a line. But
+   a report can then land on the wrong day, and replace that day's report, with no warning:
+   - if its day is given another way, such as `Day:`, `Trap date:` or in a sentence or the subject
+   - if its mail service writes the Date header in UTC, so that an American evening is the next day
+   - if it's the mailbox's last, and the export was cut at the end of the line before its Date line.
+7. **Should replies be read at all?** They are, so that a volunteer can correct a report by replying.
+   But an unquoted copy of an old report is only known by the English openings below. Under another,
+   such as `De:` or "Ann wrote on Friday:", it's read as new, and undoes any correction.
+8. **Should emails that are marked as deleted or as drafts get a warning?** They get none. So a report
+   that the agent deleted after reading it is left out, and so is one whose sender wrote a header such
+   as `X-Status: Delivered`. Gmail's Spam counts, and so does its Trash under a name that isn't English.
+9. **Which of two reports is the latest if their Date headers are the same?** The later in the file,
+   which is the older one if the export puts the newest first. Both could be named in a warning instead.
+10. **Can one email hold two reports?** It's skipped with a warning, unless a `--` line is between them.
+    The second is then taken for a signature, and is left out with no warning.
 
 ## Rules that must always hold
 1. A day never adds less than zero degree-days, or more than the cutoff minus the base.
@@ -39,9 +54,10 @@
   a correction is skipped, the earlier report stands.
 - The last email is skipped if the mailbox ends in the middle of a line. So is an encoded one whose
   text ends in the middle of a line, unless an empty line or a closing MIME boundary follows it.
-- Labels ignore case, and invisible characters are ignored everywhere.
-  `Count` and `Moth count` also mean Moths, `Minimum` and `Low` mean Min, and
+- Labels ignore case. `Count` and `Moth count` also mean Moths, `Minimum` and `Low` mean Min, and
   `Maximum` and `High` mean Max.
+- Invisible characters in an email's text are ignored. A line that a mail program has wrapped isn't
+  joined up again, so a site's name of over some 65 letters may lose its end.
 - Quoted lines aren't read. Nor is anything from a `--` signature line, a `From:` line or an unquoted
   copy after "… wrote:", "Original Message" or "Forwarded Message" onward, so a forwarded report is
   skipped.
