@@ -4,6 +4,7 @@ Date: Fri, 01 May 2026 18:10:00 -0700
 Subject: Traps
 
 Site: Hill Farm
+Date: 2026-05-01
 Moths: 2
 Min: 52
 Max: 78
@@ -14,6 +15,7 @@ Date: Fri, 01 May 2026 19:10:00 -0700
 Subject: Creek count
 
 Site: Creek Orchard
+Date: 2026-05-01
 Moths: 0
 Min: 44
 Max: 66
@@ -26,6 +28,7 @@ Subject: Traps
 Hot one today!
 
 Site: Hill Farm
+Date: 2026-05-02
 Moths: 70
 Min: 58
 Max: 91
@@ -55,6 +58,7 @@ Date: Sun, 03 May 2026 18:10:00 -0700
 Subject: Traps
 
 Site: Hill Farm
+Date: 2026-05-03
 Moths: 5
 Min: 55
 Max: 80 F
@@ -65,6 +69,7 @@ Date: Sun, 03 May 2026 19:10:00 -0700
 Subject: Creek count
 
 Site: Creek Orchard
+Date: 2026-05-03
 Moths: 1
 Min: 47
 Max: 72

@@ -1,14 +1,17 @@
 const undated = "Site: Hill Farm\nMoths: 4\nMin: 48\nMax: 71.5\n"
-const hill_farm = Form { site: "Hill Farm", date: none, moths: 4, low: 48, high: 71.5 }
+const filled = "Date: 2026-05-03\n{undated}"
+const may_3 = time.Date.of(2026, 5, 3) else panic("that's a date")
+const hill_farm = Form { site: "Hill Farm", date: may_3, moths: 4, low: 48, high: 71.5 }
 
 test "the fields are found among other lines, in any order or case" {
-  expect parse(undated) == hill_farm
-  expect parse("Hi!\r\nHIGH : 71.5\r\nNote: windy\r\n low:48\r\nCount: 4\r\nsite: Hill Farm")
-    == hill_farm
+  expect parse(filled) == hill_farm
+  expect parse(
+    "Hi!\r\nHIGH : 71.5\r\nNote: windy\r\n low:48\r\ndate:2026-05-03\r\nCount: 4\r\nsite: Hill Farm"
+  ) == hill_farm
 }
 
 test "odd spaces don't change a site's name" {
-  expect parse(undated.replace("Hill Farm", "\u{a0}Hill \u{a0}\tFarm ")) == hill_farm
+  expect parse(filled.replace("Hill Farm", "\u{a0}Hill \u{a0}\tFarm ")) == hill_farm
 }
 
 test "nor do other Unicode spaces, or characters that can't be seen" {
@@ -19,12 +22,12 @@ test "nor do other Unicode spaces, or characters that can't be seen" {
     "Hill Farm\u{200e}",
     "\u{feff}Hi\u{ad}ll Farm",
   )
-  expect parse(undated.replace("Hill Farm", name)) == hill_farm
-  expect parse(undated.replace("Hill Farm", "\u{200e}")) fails Mistake.unreadable(:site)
+  expect parse(filled.replace("Hill Farm", name)) == hill_farm
+  expect parse(filled.replace("Hill Farm", "\u{200e}")) fails Mistake.unreadable(:site)
 }
 
 test "nor does the curly apostrophe that a phone types" {
-  expect parse(undated.replace("Hill", "Miller’s")) == parse(undated.replace("Hill", "Miller's"))
+  expect parse(filled.replace("Hill", "Miller’s")) == parse(filled.replace("Hill", "Miller's"))
 }
 
 // What a volunteer types, and what a phone or a mail program may make of it.
@@ -45,7 +48,7 @@ table Key     | typed: Str | sent: Str {
 test "a site's name is what was typed, whatever the program made of it" (keys: List<Key>) {
   typed = "A{keys.map(key => key.typed).join("")}z"
   sent = "A{keys.map(key => key.sent).join("")}z"
-  expect parse(undated.replace("Hill Farm", sent)).site == typed.words().list().join(" ")
+  expect parse(filled.replace("Hill Farm", sent)).site == typed.words().list().join(" ")
 }
 
 test "a date is in ISO form, or has its month's name" {
@@ -104,8 +107,9 @@ test "however its Date line is set out, a report is for that day or is refused" 
 
 test "other talk of dates doesn't stop a report" {
   line = each("Date palms are in bloom", "12 Date St", "Dates look good: 9", "> Date: 2026-05-01")
-  expect parse("{undated}{line}") == hill_farm
-  expect parse("Date: 2026-05-03\n{undated}Date of spray: May 9").date == time.Date.of(2026, 5, 3)
+  expect parse("{filled}{line}") == hill_farm
+  expect parse("{undated}{line}").date is none
+  expect parse("{filled}Date of spray: May 9") == hill_farm
 }
 
 test "quotes, signatures and copies of older emails aren't read" {
@@ -115,13 +119,14 @@ test "quotes, signatures and copies of older emails aren't read" {
     "-- \nSite: www.example.org\n",
     "-----Original Message-----\nFrom: Ann\nDate: 3 May 2026\n\nSite: Creek\nMoths: 9\n",
   )
-  expect parse(undated + rest) == hill_farm
+  expect parse(filled + rest) == hill_farm
   expect parse("Thanks!\n{rest}") fails Mistake.missing(:site)
 }
 
 test "a forwarded email's Date header isn't the report's Date line" {
   forwarded = "-------- Forwarded Message --------\nDate: Fri, 1 May 2026 18:00 -0700\nFrom: Bo\n"
-  expect parse(undated + forwarded) == hill_farm
+  expect parse(filled + forwarded) == hill_farm
+  expect parse(undated + forwarded).date is none
 }
 
 test "an old report under a bold From header isn't sent again" {
@@ -154,7 +159,7 @@ test "a copy of an older email never changes what's read" (
   old_date: time.Date,
 ) {
   var own = ""
-  for at, line in "{undated}Date: 2026-05-03".lines() {
+  for at, line in filled.lines() {
     if has_line[at] { own += "{line}\n" }
   }
 
@@ -164,38 +169,38 @@ test "a copy of an older email never changes what's read" (
 
 test "a report may be written below a quote" {
   opening = each("On Monday, Ann wrote:", "-----Original Message-----")
-  expect parse("{opening}\n\n> From: Ann\n> Site: Creek\n\n{undated}") == hill_farm
-  expect parse("Here's a fix for what I wrote\n{undated}") == hill_farm
+  expect parse("{opening}\n\n> From: Ann\n> Site: Creek\n\n{filled}") == hill_farm
+  expect parse("Here's a fix for what I wrote\n{filled}") == hill_farm
 }
 
 test "a field has to be there exactly once" {
   field = each(Field.site, Field.moths, Field.low, Field.high)
-  others = undated.lines().filter(line => not line.starts_with(field.label))
+  others = filled.lines().filter(line => not line.starts_with(field.label))
   expect parse(others.join("\n")) fails Mistake.missing(field)
-  expect parse("{undated}{field.label}: 50") fails Mistake.repeated(field)
+  expect parse("{filled}{field.label}: 50") fails Mistake.repeated(field)
 }
 
 test "a site needs a name" {
-  expect parse(undated.replace("Hill Farm", "")) fails Mistake.unreadable(:site)
+  expect parse(filled.replace("Hill Farm", "")) fails Mistake.unreadable(:site)
 }
 
 test "a count is a whole number" {
   count = each("-1", "2.5", "a few", "", "4294967296", "99999999999999999999999")
-  expect parse(undated.replace("Moths: 4", "Moths: {count}")) fails Mistake.unreadable(:moths)
+  expect parse(filled.replace("Moths: 4", "Moths: {count}")) fails Mistake.unreadable(:moths)
 }
 
 test "an impossible temperature is refused" {
   reading = each("715", "140.1", "-131", "warm", "71,5", "", "1e999")
-  expect parse(undated.replace("71.5", reading)) fails Mistake.unreadable(:high)
+  expect parse(filled.replace("71.5", reading)) fails Mistake.unreadable(:high)
 }
 
 test "the minimum may equal the maximum, but not exceed it" {
-  expect parse(undated.replace("71.5", "48")).high == 48
-  expect parse(undated.replace("71.5", "47.9")) fails Mistake.low_above_high
+  expect parse(filled.replace("71.5", "48")).high == 48
+  expect parse(filled.replace("71.5", "47.9")) fails Mistake.low_above_high
 }
 
 test "a temperature is rounded to a tenth of a degree" {
-  expect parse(undated.replace("71.5", "71.46")) == hill_farm
+  expect parse(filled.replace("71.5", "71.46")) == hill_farm
 }
 
 test "what a volunteer writes is read back" (

@@ -51,8 +51,8 @@ pub table Mark | header: Str {
 }
 
 // There are two cases for a good email, so that about half of those drawn are good. One that's
-// `dated` has a Date line, and may be sent days later.
-pub type Fate = same_day | dated(days_late: OneOfThree) | flawed(Flaw) | marked(Mark)
+// `late` may be sent days after the day in its Date line.
+pub type Fate = same_day | late(days_late: OneOfThree) | flawed(Flaw) | marked(Mark)
 
 pub data Letter {
   place: Place,
@@ -72,7 +72,7 @@ pub fn date_at(offset: Int) -> time.Date { time.Date.from_day_number(day_at(offs
 // The address differs for each email of a mailbox, so a test can tell which one a report is from.
 pub fn sender(number: Int) -> Text { "v{number}@example.org" }
 
-pub fn Letter.is_good(self) -> Bool { @fate is :same_day | :dated(_) }
+pub fn Letter.is_good(self) -> Bool { @fate is :same_day | :late(_) }
 pub fn Letter.low(self) -> Degrees { Degrees.units(min(@readings.0, @readings.1)) }
 pub fn Letter.high(self) -> Degrees { Degrees.units(max(@readings.0, @readings.1)) }
 
@@ -82,7 +82,7 @@ pub fn Letter.site(self) -> Text {
 }
 
 fn Letter.sent_offset(self) -> Int {
-  @offset + if @fate is :dated(late) { late } else { 0 }
+  @offset + if @fate is :late(days) { days } else { 0 }
 }
 
 pub fn Letter.sent_at(self) -> Moment {
@@ -105,8 +105,8 @@ fn Letter.text(self) -> Text {
   low = if @has(:upside_down) { @high() + 0.1 } else { @low() }
   high = if @has(:typo) { @high() * 10 } else { @high() }
   var text = "Site: {@place.spellings[@spelling]}\nMin: {low}\nMax: {high}\nMoths: {@moths}\n"
-  if @fate is :dated(_) { text += "Date: {date_at(@offset)}\n" }
-  if @has(:postdated) { text += "Date: {date_at(@offset + 1)}\n" }
+  date = date_at(if @has(:postdated) { @offset + 1 } else { @offset })
+  if not @has(:bare_reply) { text += "Date: {date}\n" }
   if @has(:two_counts) { text += "Count: 3\n" }
   text
 }
@@ -158,7 +158,7 @@ pub fn busy_season(seed: u64) -> List<Letter> {
       0 => :flawed(Flaw.all[rng.below(Flaw.all.size)])
       1 => :marked(Mark.all[rng.below(Mark.all.size)])
       2..=5 => :same_day
-      else => :dated(rng.below(3))
+      else => :late(rng.below(3))
     },
   })
 }

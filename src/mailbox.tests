@@ -3,7 +3,8 @@ import tasks
 import ./letters { Letter }
 import ./samples { email }
 
-const body = "Site: Hill Farm\nMoths: 4\nMin: 48\nMax: 71"
+const body = "Site: Hill Farm\nDate: 2026-05-03\nMoths: 4\nMin: 48\nMax: 71"
+const undated = "Site: Hill Farm\nMoths: 4\nMin: 48\nMax: 71"
 
 fn moment(text: Str) -> Moment { time.parse(text) else panic("that's a timestamp") }
 
@@ -18,7 +19,7 @@ fn dates(file: Str) -> List<Text> {
 
 fn problems(file: Str) -> List<Problem> { read_all(file).skipped.map(skipped => skipped.problem) }
 
-test "an email becomes a report for the day on the sender's calendar" {
+test "an email becomes a report" {
   report = Report {
     site: "Hill Farm",
     day: moment("2026-05-03T00:00:00Z").seconds() / 86_400,
@@ -34,30 +35,30 @@ test "an email becomes a report for the day on the sender's calendar" {
 }
 
 test "a Date line names the day, but never a later one than the email's" {
-  expect dates(email("Date: 2026-05-01\n{body}")) == ["2026-05-01"]
-  expect dates(email("Date: 2026-05-03\n{body}")) == ["2026-05-03"]
-  expect problems(email("Date: 2026-05-04\n{body}")) == [:day_after_sending]
+  expect dates(email("Date: 2026-05-01\n{undated}")) == ["2026-05-01"]
+  expect dates(email("Date: 2026-05-03\n{undated}")) == ["2026-05-03"]
+  expect problems(email("Date: 2026-05-04\n{undated}")) == [:day_after_sending]
 }
 
 test "a Date line whose year is mistyped into the past gets a warning" {
   date = each("2025-05-03", "26-May-03")
-  expect problems(email("Date: {date}\n{body}")) == [:day_long_before_sending]
+  expect problems(email("Date: {date}\n{undated}")) == [:day_long_before_sending]
 }
 
 test "a report may be 300 days late, and last season's mail is still read" {
-  expect dates(email("Date: 2025-07-07\n{body}")) == ["2025-07-07"]
-  expect problems(email("Date: 2025-07-06\n{body}")) == [:day_long_before_sending]
-  expect dates(email("Date: 2025-05-02\n{body}", "3 May 2025 19:30 -0700")) == ["2025-05-02"]
+  expect dates(email("Date: 2025-07-07\n{undated}")) == ["2025-07-07"]
+  expect problems(email("Date: 2025-07-06\n{undated}")) == [:day_long_before_sending]
+  expect dates(email("Date: 2025-05-02\n{undated}", "3 May 2025 19:30 -0700")) == ["2025-05-02"]
 }
 
 test "a reply has to name its day" {
   headers = "In-Reply-To: <1@example.org>\n"
-  expect problems(email(body, headers: headers)) == [:undated_reply]
-  expect dates(email("Date: 2026-05-01\n{body}", headers: headers)) == ["2026-05-01"]
+  expect problems(email(undated, headers: headers)) == [:undated_reply]
+  expect dates(email("Date: 2026-05-01\n{undated}", headers: headers)) == ["2026-05-01"]
 }
 
 test "so does a reply that has no In-Reply-To header" {
-  expect problems(email(body).replace("Traps", "RE: Traps")) == [:undated_reply]
+  expect problems(email(undated).replace("Traps", "RE: Traps")) == [:undated_reply]
 }
 
 table Subject | written: Str                  | marks_reply: Bool {
@@ -76,7 +77,7 @@ test "an email with any sign of being a reply is never taken for the day it was 
   var headers = ""
   if has_parent { headers += "In-Reply-To: <1@example.org>\n" }
   if has_references { headers += "References: <1@example.org>\n" }
-  file = email(body, headers: headers).replace("Traps", subject.written)
+  file = email(undated, headers: headers).replace("Traps", subject.written)
   is_reply = subject.marks_reply or has_parent or has_references
   expect problems(file) == if is_reply { [Problem.undated_reply] } else { List<Problem>() }
   expect dates(file.replace("Moths", "Date: 2026-05-01\nMoths")) == ["2026-05-01"]
@@ -103,6 +104,7 @@ const multipart_body = """
 
   Site: Pe=F1a Or=
   chard
+  Date: 2026-05-03
   Moths: 4
   Min: 48
   Max: 71
@@ -126,7 +128,7 @@ test "an email that was cut short is skipped, since a number may have lost a dig
 }
 
 test "a mailbox that ends in the middle of a line gives no report from its last email" {
-  whole = email("Site: Hill Farm\nMin: 48\nMax: 71\nMoths: 125")
+  whole = email("Site: Hill Farm\nDate: 2026-05-03\nMin: 48\nMax: 71\nMoths: 125")
   line_end = each("\n", "\r\n")
   (before, _) = (whole + whole).replace("\n", line_end).cut_last('5')
   expect read_all(before).reports.map(report => report.moths) == [125]
@@ -138,7 +140,8 @@ test "a mailbox that ends in the middle of a line gives no report from its last 
 
 test "an encoded email that's cut at the end of a line doesn't lose a digit" {
   headers = "Content-Transfer-Encoding: quoted-printable\n"
-  whole = email("Site: Hill Farm\nMin: 48\nMax: 71\nMoths: 12=\n5", headers: headers)
+  whole =
+    email("Site: Hill Farm\nDate: 2026-05-03\nMin: 48\nMax: 71\nMoths: 12=\n5", headers: headers)
   expect read_all(whole).reports.map(report => report.moths) == [125]
   expect problems(whole.cut_last('5').0) == [:cut_short]
 }
@@ -171,8 +174,8 @@ test "wherever a mailbox is cut, its last email is read in full or is listed" (
   has_crlf: Bool,
 ) {
   line_end = if has_crlf { "\r\n" } else { "\n" }
-  whole = encoded_email("Site: Hill\nMin: 48\nMax: 71\nMoths: {moths}", transfer, width)
-    .replace("\n", line_end)
+  text = "Site: Hill\nDate: 2026-05-03\nMin: 48\nMax: 71\nMoths: {moths}"
+  whole = encoded_email(text, transfer, width).replace("\n", line_end)
   expect read_all(whole).reports.map(report => report.moths) == [moths]
 
   for size in whole.find_or_end('\n') + 1..whole.size {
@@ -322,7 +325,7 @@ test "each email of a mailbox is read as written, listed, or marked as not being
   for at, letter in sent {
     sender = letters.sender(at + 1)
     match letter.fate {
-      :same_day | :dated(_) => reports.push(Report {
+      :same_day | :late(_) => reports.push(Report {
         site: letter.site(),
         day: letters.day_at(letter.offset),
         moths: letter.moths,

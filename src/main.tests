@@ -11,9 +11,14 @@ fn with_mailbox(file: Str, scene: fn()) {
   scenarios.run(main, autostart: false, files: [("in.mbox", file)], scene)
 }
 
-const corrected = email("Site: Hill\nMoths: 1\nMin: 50\nMax: 70", "1 May 2020 18:00 -0700")
-  + email("Site: Hill\nMoths: 60\nMin: 54\nMax: 96", "2 May 2020 18:00 -0700")
-  + email("Site: Hill\nDate: 2020-05-02\nMoths: 6\nMin: 54\nMax: 76", "3 May 2020 07:00 -0700")
+// The five lines of a report for Hill.
+fn hill(date: Str, moths: Int, low: Int, high: Int) -> Text {
+  "Site: Hill\nDate: {date}\nMoths: {moths}\nMin: {low}\nMax: {high}"
+}
+
+const corrected = email(hill("2020-05-01", 1, 50, 70), "1 May 2020 18:00 -0700")
+  + email(hill("2020-05-02", 60, 54, 96), "2 May 2020 18:00 -0700")
+  + email(hill("2020-05-02", 6, 54, 76), "3 May 2020 07:00 -0700")
 
 const corrected_forecast = """
   Degree-days from 2020-05-01, base 50.0°F, cutoff 88.0°F
@@ -34,6 +39,19 @@ test "a file or standard input gives a forecast from the corrected reports" with
   })
 }
 
+const readme: [u8] = embed "../README.md"
+const example: [u8] = embed "../example/reports.mbox"
+
+test "the example in README.md runs as shown, with no warning" with scenarios {
+  text = readme.utf8_lossy()
+  (_, some(rest)) = text.cut_text("tmp/main example/reports.mbox") else panic("it has an example")
+  [options, shown, ..] = rest.split_text("```\n").list() else panic("it shows the output")
+  with_mailbox(example.utf8_lossy(), () => {
+    expect run_command("in.mbox {options.replace("\\\n", "").trim()}")
+      == CommandResult { stdout: shown }
+  })
+}
+
 test "--daily lists the reports that were kept" with scenarios {
   days = """
 
@@ -49,7 +67,9 @@ test "--daily lists the reports that were kept" with scenarios {
 }
 
 test "--scale celsius reads plain numbers as Celsius, and converts Fahrenheit" with scenarios {
-  with_mailbox(email("Site: Hill\nMoths: 1\nMin: 12\nMax: 68F", "1 May 2020 18:00 -0700"), () => {
+  file =
+    email("Site: Hill\nDate: 2020-05-01\nMoths: 1\nMin: 12\nMax: 68F", "1 May 2020 18:00 -0700")
+  with_mailbox(file, () => {
     in_celsius = "in.mbox --scale celsius --start 2020-05-01 --base 10 --stage flight=20"
     lines = run_command("{in_celsius} --cutoff 31").stdout
     expect lines.starts_with("Degree-days from 2020-05-01, base 10.0°C, cutoff 31.0°C\n")

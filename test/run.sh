@@ -9,7 +9,8 @@ awk 'BEGIN {
     for (site = 1; site <= 300; site++) for (hour = 19; hour >= 18; hour--) {
       printf "From - Thu Jan  1 00:00:00 2026\nFrom: volunteer%d@example.org\n", site
       printf "Date: %d %s 2025 %d:00 -0700\n\n", day, months[month], hour
-      printf "Site: Farm %d\nMoths: %d\nMin: 50\nMax: 70\n\n", site, hour == 19 ? 2 : 99
+      printf "Site: Farm %d\nDate: 2025-%02d-%02d\n", site, month, day
+      printf "Moths: %d\nMin: 50\nMax: 70\n\n", hour == 19 ? 2 : 99
     }
 }' > large.mbox
 
