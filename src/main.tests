@@ -99,6 +99,77 @@ test "an unreadable correction is named, and the earlier report stands" with sce
   })
 }
 
+const flight = "in.mbox --start 2026-05-01 --base 50 --cutoff 88 --stage flight=100"
+const may_1 = email(hill("2026-05-01", 3, 55, 75), "Fri, 01 May 2026 18:00:00 -0500")
+const may_2 = email(hill("2026-05-02", 9, 60, 80), "Sat, 02 May 2026 17:00:00 -0500")
+const undated = "Site: Hill\nMoths: 3\nMin: 55\nMax: 75"
+
+const from_may_1_alone = """
+  Degree-days from 2026-05-01, base 50.0°F, cutoff 88.0°F
+
+  Hill
+    Degree-days   15.00 through 2026-05-01, lately 15.00 a day
+    Days          1 reported, 0 missing
+    Moths         3 in all, 3 on the last day, peak of 3 on 2026-05-01
+    flight (100)  projected for 2026-05-07
+
+  """
+
+const from_may_2_alone = """
+  Degree-days from 2026-05-01, base 50.0°F, cutoff 88.0°F
+
+  Hill
+    Degree-days   20.00 through 2026-05-02, lately 20.00 a day
+    Days          1 reported, 1 missing, so the degree-days may be low
+    Moths         9 in all, 9 on the last day, peak of 9 on 2026-05-02
+    flight (100)  projected for 2026-05-06
+
+  """
+
+fn warning(number: Int, reason: Str) -> Text {
+  "trapcast: skipped email {number} (from \"ann@example.org\", subject Traps): {reason}\n"
+}
+
+fn expect_one_skipped(file: Str, number: Int, reason: Str, stdout: Str) {
+  with_mailbox(file, () => {
+    expect run_command(flight)
+      == CommandResult { exit_code: 1, stdout, stderr: warning(number, reason) }
+  })
+}
+
+test "an undated evening report that's stamped in UTC isn't filed a day late" with scenarios {
+  file = email(undated, "Sat, 02 May 2026 00:30:00 +0000") + may_2
+  expect_one_skipped(file, 1, "it has no Date line", from_may_2_alone)
+}
+
+test "a report headed Day doesn't replace that of the day it was sent" with scenarios {
+  file = may_2 + email("Day: 2026-05-01\n{undated}", "Sat, 02 May 2026 19:00:00 -0500")
+  expect_one_skipped(file, 2, "it has no Date line", from_may_2_alone)
+}
+
+test "a report needs a Date line even if it's sent on its own day" with scenarios {
+  file = may_1 + may_2.replace("Date: 2026-05-02\n", "")
+  expect_one_skipped(file, 2, "it has no Date line", from_may_1_alone)
+}
+
+test "the Date line gives the day, and the Date header says which is the latest" with scenarios {
+  file = email(hill("2026-05-01", 30, 55, 75), "Sat, 02 May 2026 00:30:00 +0000")
+    + may_2
+    + email(hill("May 1, 2026", 4, 55, 75), "Sat, 02 May 2026 19:00:00 -0500")
+      .replace("Traps", "Re: Traps")
+  stdout = """
+    Degree-days from 2026-05-01, base 50.0°F, cutoff 88.0°F
+
+    Hill
+      Degree-days   35.00 through 2026-05-02, lately 17.50 a day
+      Days          2 reported, 0 missing
+      Moths         13 in all, 9 on the last day, peak of 9 on 2026-05-02
+      flight (100)  projected for 2026-05-06
+
+    """
+  with_mailbox(file, () => { expect run_command(flight) == CommandResult { stdout } })
+}
+
 fn expect_as_modeled(sent: [Letter], drawn_pest: Pest, lists_days: Bool) {
   daily = if lists_days { " --daily" } else { "" }
   with_mailbox(letters.mailbox_of(sent), () => {
