@@ -139,6 +139,13 @@ fn hides_an_email(bytes: [u8]) -> Bool {
 }
 
 fn read_report(bytes: [u8], scale: Scale, now: Moment, ending: Ending) -> Report {
+  // A report only ever counts for the day in its own Date line.
+  claim if succeeds {
+    any form.parse(_, _) returned filled {
+      filled.date is some(date) and result.day == date.day_number()
+    }
+  }
+
   if hides_an_email(bytes) { fail Problem.runs_on }
   (email, errors) = mime.parse(bytes, mime.Limits {})
   if errors.first() is some(error) { fail Problem.damaged(error) }

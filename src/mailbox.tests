@@ -83,6 +83,45 @@ test "an email with any sign of being a reply is never taken for the day it was 
   expect dates(file.replace("Moths", "Date: 2026-05-01\nMoths")) == ["2026-05-01"]
 }
 
+// Ways to say that a report is for May 1, with no Date line.
+table Hint  | written: Str {
+  nothing   | ""
+  day       | "Day: 2026-05-01"
+  trap_date | "Trap date: 2026-05-01"
+  sentence  | "This is for May 1, 2026."
+  no_colon  | "Date 2026-05-01"
+  bold      | "*Date:* 2026-05-01"
+  quoted    | "> Date: 2026-05-01"
+  signature | "-- \nDate: 2026-05-01"
+  copied    | "-----Original Message-----\nDate: 1 May 2026"
+}
+
+// Each of these is on May 1 or later by the sender's clock, though not always in UTC.
+table Stamp | written: Str {
+  same_day  | "1 May 2026 19:30 -0500"
+  in_utc    | "2 May 2026 00:30 +0000"
+  no_zone   | "2 May 2026 00:30"
+  far_east  | "1 May 2026 06:00 +1200"
+  days_late | "9 May 2026 08:00 -0500"
+}
+
+test "whenever and however it's sent, a report is for the day in its Date line or is listed" (
+  hint: Hint,
+  stamp: Stamp,
+  subject: Subject,
+  has_parent: Bool,
+  has_references: Bool,
+) {
+  var headers = ""
+  if has_parent { headers += "In-Reply-To: <1@example.org>\n" }
+  if has_references { headers += "References: <1@example.org>\n" }
+  file =
+    email("{undated}\n{hint.written}", stamp.written, headers).replace("Traps", subject.written)
+  expect dates(file).is_empty()
+  expect problems(file) == [:mistake(:missing(:date))]
+  expect dates(file.replace("Moths", "Date: 2026-05-01\nMoths")) == ["2026-05-01"]
+}
+
 test "a sending time with no zone is in UTC" {
   expect read_all(email(body, "3 May 2026 19:30")).reports[0].sent_at
     == moment("2026-05-03T19:30:00Z")
