@@ -13,13 +13,8 @@
    There's no list of volunteers, so any sender in the mailbox can report on any site.
 5. **Is 300 days late enough for a report?** An older Date line is taken for a mistyped year, and is
    skipped with a warning, so last year's notebook can't be sent in. Any other report for a day before
-   the start date gets no warning, since an export may hold last season's mail. So a wrong month, or an
-   undated report from a computer whose clock is a year slow, only shows as a missing day.
-6. **Should every report have to have a Date line?** It's optional, which spares volunteers a line. But
-   a report can then land on the wrong day, and replace that day's report, with no warning:
-   - if its day is given another way, such as `Day:`, `Trap date:` or in a sentence or the subject
-   - if its mail service writes the Date header in UTC, so that an American evening is the next day
-   - if it's the mailbox's last, and the export was cut at the end of the line before its Date line.
+   the start date gets no warning, since an export may hold last season's mail. So a wrong month only
+   shows as a missing day.
 7. **Should replies be read at all?** They are, so that a volunteer can correct a report by replying.
    But an unquoted copy of an old report is only known by the English openings below. Under another,
    such as `De:` or "Ann wrote on Friday:", it's read as new, and undoes any correction.
@@ -38,15 +33,14 @@
 4. A stage gets a date only if its threshold has been crossed, or is projected to be.
 5. A predicted date is never earlier than the site's last reported day.
 6. An email that can't be read as a report is never guessed at, and never dropped without a word.
+7. A report only ever counts for the day in its own Date line.
 
 ## Other rules
 - "Latest" goes by the email's Date header, and a tie goes to the later email in the file. A header with
   no known time zone is in UTC.
-- A report with no Date line is for the day in its Date header, on the sender's own calendar. A reply
-  has to have a Date line. That's any email with In-Reply-To, References or a subject that begins "Re:".
 - A Date line is `2026-05-03` or names the month, as in `May 3, 2026`. `5/3/2026` is refused as ambiguous.
-- A report with no proper Date line is skipped if a line looks meant as one, as `Date 2026-05-03`,
-  `*Date:* 2026-05-03` and a Date line in the signature do.
+- A Date line that's set out another way, as `Date 2026-05-03` and `*Date:* 2026-05-03` are, or that's
+  in the signature, doesn't count. The report is skipped because "it has no Date line".
 - A report is skipped if its day is after the day it was sent or over 300 days before it, or if it was
   sent more than 24 hours ahead of this computer's clock.
 - A report is skipped if it has a field twice, has Min above Max, has no sender, has only HTML, or has

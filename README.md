@@ -43,7 +43,7 @@ One email for each site and day, with these lines in its plain text, above any s
     Min: 58
     Max: 91
 
-Without a Date line, the report is for the day it was sent, and a reply has to have one. A temperature
+All five are needed, and the report is for the day in its Date line, whenever it's sent. A temperature
 may name its scale, as in `14°C`. To correct a report, send all five lines again.
 
 ## How it forecasts
@@ -77,12 +77,12 @@ Proved, for every mailbox that can be read:
 - Each skipped email gets a warning before the forecast is printed, and the exit code is then not 0.
 
 Proved, once an email's Date header and Date line have been read:
-- Its report is for the day in the Date line, or else the day it was sent. That's never after it was
-  sent, or a year before, and a report that's up to half a year late isn't refused for its date.
+- Its report is for the day in the Date line. That's never after it was sent, or a year before, and a
+  report that's up to half a year late isn't refused for its date.
 
 Only tested:
 - Splitting the file into messages, noticing one that's cut off or hides another, telling which aren't
-  mail or are replies, reading an email's fields and dates, converting temperatures, and reading the
+  mail, reading an email's fields and dates, converting temperatures, and reading the
   options. Drawn mailboxes mix good, flawed and deleted emails, and each email has to be accounted for.
   All of that mail is made up.
 - Which spellings are one site, and that a site's list keeps the order of the file.

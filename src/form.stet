@@ -5,7 +5,7 @@ import zone
 import ./heat { Temperature }
 import ./scale { Scale }
 
-pub data Form { site: Text, date: time.Date?, moths: u32, low: Temperature, high: Temperature }
+pub data Form { site: Text, date: time.Date, moths: u32, low: Temperature, high: Temperature }
 
 pub table Field | label: Str | expected: Str {
   site          | "Site"     | "a name"
@@ -15,19 +15,13 @@ pub table Field | label: Str | expected: Str {
   high          | "Max"      | "a possible temperature"
 }
 
-pub type Mistake =
-  | missing(Field)
-  | repeated(Field)
-  | unreadable(Field)
-  | stray_date
-  | low_above_high
+pub type Mistake = missing(Field) | repeated(Field) | unreadable(Field) | low_above_high
 
 pub fn Mistake.message(self) -> Text {
   match self {
     :missing(field) => "it has no {field.label} line"
     :repeated(field) => "it has more than one {field.label} line"
     :unreadable(field) => "{field.label} isn't {field.expected}"
-    :stray_date => "its Date line isn't written as Date: 2026-05-03, above any signature"
     :low_above_high => "Min is above Max"
   }
 }
@@ -85,15 +79,6 @@ fn find_values(lines: [Text]) -> Map<Field, Text> {
   values
 }
 
-// Whether the line begins with the word Date, and isn't just a sentence or a name.
-fn looks_like_date_line(line: Str) -> Bool {
-  lower = line.lower_ascii()
-  (lead, some(rest)) = lower.cut_text("date") else return false
-  if lead.bytes.any(c => c.is_letter() or c.is_digit()) { return false }
-  if rest.bytes.first() is some(next) and next.is_letter() { return false }
-  rest.bytes.any(c => c.is_digit() or c == ':') or not rest.bytes.any(c => c.is_letter())
-}
-
 // Phones and mail programs change punctuation as it's typed.
 fn as_typed(c: Char) -> Text {
   match c {
@@ -125,14 +110,9 @@ fn required<T>(values: Map<Field, Text>, field: Field, parse_value: fn(Str) -> T
 }
 
 pub fn parse(body: Str, scale: Scale = :fahrenheit) -> Form {
-  lines = own_lines(body)
-  values = find_values(lines)
+  values = find_values(own_lines(body))
   site = required(values, :site, parse_site)
-  date: time.Date? = if values.has(:date) { required(values, :date, parse_date) } else { none }
-
-  // Passing over such a line would file the report under the day it was sent.
-  if date is none and lines.any(line => looks_like_date_line(line)) { fail Mistake.stray_date }
-
+  date = required(values, :date, parse_date)
   moths = required(values, :moths, parse_count)
   low = required(values, :low, text => scale.parse(text))
   high = required(values, :high, text => scale.parse(text))

@@ -63,7 +63,7 @@ test "a date that's ambiguous, partial or impossible is refused" {
 
 test "a Date line that's in bold, or has lost its colon, isn't passed over" {
   line = each("*Date:* 2026-05-01", "Date 2026-05-01")
-  expect parse("{line}\n{undated}") fails Mistake.stray_date
+  expect parse("{line}\n{undated}") fails Mistake.missing(:date)
 }
 
 test "nor is one with an invisible mark before it" {
@@ -108,7 +108,7 @@ test "however its Date line is set out, a report is for that day or is refused" 
 test "other talk of dates doesn't stop a report" {
   line = each("Date palms are in bloom", "12 Date St", "Dates look good: 9", "> Date: 2026-05-01")
   expect parse("{filled}{line}") == hill_farm
-  expect parse("{undated}{line}").date is none
+  expect parse("{undated}{line}") fails Mistake.missing(:date)
   expect parse("{filled}Date of spray: May 9") == hill_farm
 }
 
@@ -126,7 +126,7 @@ test "quotes, signatures and copies of older emails aren't read" {
 test "a forwarded email's Date header isn't the report's Date line" {
   forwarded = "-------- Forwarded Message --------\nDate: Fri, 1 May 2026 18:00 -0700\nFrom: Bo\n"
   expect parse(filled + forwarded) == hill_farm
-  expect parse(undated + forwarded).date is none
+  expect parse(undated + forwarded) fails Mistake.missing(:date)
 }
 
 test "an old report under a bold From header isn't sent again" {
@@ -174,7 +174,7 @@ test "a report may be written below a quote" {
 }
 
 test "a field has to be there exactly once" {
-  field = each(Field.site, Field.moths, Field.low, Field.high)
+  field = each(Field.all)
   others = filled.lines().filter(line => not line.starts_with(field.label))
   expect parse(others.join("\n")) fails Mistake.missing(field)
   expect parse("{filled}{field.label}: 50") fails Mistake.repeated(field)

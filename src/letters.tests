@@ -35,7 +35,8 @@ pub table Flaw | reason: Str {
   typo         | "Max isn't a possible temperature"
   upside_down  | "Min is above Max"
   postdated    | "its Date line is after the day it was sent"
-  bare_reply   | "it's a reply, so it needs a Date line"
+  undated      | "it has no Date line"
+  bare_reply   | "it has no Date line"
   anonymous    | "its From header has no address"
   timeless     | "its Date header is missing or unreadable"
   wrong_clock  | "its Date header is in the future"
@@ -106,7 +107,7 @@ fn Letter.text(self) -> Text {
   high = if @has(:typo) { @high() * 10 } else { @high() }
   var text = "Site: {@place.spellings[@spelling]}\nMin: {low}\nMax: {high}\nMoths: {@moths}\n"
   date = date_at(if @has(:postdated) { @offset + 1 } else { @offset })
-  if not @has(:bare_reply) { text += "Date: {date}\n" }
+  if not @has(:undated) and not @has(:bare_reply) { text += "Date: {date}\n" }
   if @has(:two_counts) { text += "Count: 3\n" }
   text
 }

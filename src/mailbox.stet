@@ -23,7 +23,6 @@ pub type Problem =
   | sent_in_future
   | no_plain_text
   | mistake(form.Mistake)
-  | undated_reply
   | day_after_sending
   | day_long_before_sending
 
@@ -38,7 +37,6 @@ pub fn Problem.message(self) -> Text {
     :sent_in_future => "its Date header is in the future"
     :no_plain_text => "it has no plain text"
     :mistake(mistake) => mistake.message()
-    :undated_reply => "it's a reply, so it needs a Date line"
     :day_after_sending => "its Date line is after the day it was sent"
     :day_long_before_sending => "its Date line is over {max_days_late} days before it was sent"
   }
@@ -79,12 +77,6 @@ fn when_sent(headers: mime.Headers) -> Sent? {
   Sent { at: written.moment() else local.date.at(local.time), date: local.date }
 }
 
-fn is_a_reply(headers: mime.Headers) -> Bool {
-  headers.get("in-reply-to") is not none
-    or headers.get("references") is not none
-    or (headers.get_text("subject") else "").lower_ascii().starts_with("re:")
-}
-
 fn plain_text(email: mime.Part) -> Text? {
   parts = email.body_parts("text/plain").filter(part => part.headers.content_type() == "text/plain")
 
@@ -96,26 +88,18 @@ fn plain_text(email: mime.Part) -> Text? {
   if parts.is_empty() { none } else { parts.map(part => part.text_lossy()).join("\n") }
 }
 
-// A reply often corrects an earlier day, so the day it was sent would be a guess. And a mistyped
-// year mustn't become the site's last reported day, which would hold back every predicted date.
-// Nor must it put the report in an earlier season, where it would be lost.
-fn reported_date(written: time.Date?, sent: Sent, is_reply: Bool) -> time.Date {
-  claim if succeeds { result <= sent.date and result == (written else sent.date) }
+// A mistyped year mustn't become the site's last reported day, which would hold back every
+// predicted date. Nor must it put the report in an earlier season, where it would be lost.
+fn check_date(date: time.Date, sent: Sent) {
+  claim if succeeds { date <= sent.date }
 
   // A day that's a year out is never believed, and a report that's up to half a year late is.
-  claim if succeeds { sent.date.day_number() - result.day_number() < 364 }
-  claim if written is some(day)
-      and day <= sent.date
-      and sent.date.day_number() - day.day_number() <= 183 {
-    succeeds
-  }
+  claim if succeeds { sent.date.day_number() - date.day_number() < 364 }
+  claim if date <= sent.date and sent.date.day_number() - date.day_number() <= 183 { succeeds }
 
-  if written is none and is_reply { fail Problem.undated_reply }
-  date = written else sent.date
   if date > sent.date { fail Problem.day_after_sending }
   days_late = sent.date.day_number() - date.day_number()
   if days_late > max_days_late { fail Problem.day_long_before_sending }
-  date
 }
 
 // Joining two exports can leave a separator in the middle of a line.
@@ -142,7 +126,7 @@ fn read_report(bytes: [u8], scale: Scale, now: Moment, ending: Ending) -> Report
   // A report only ever counts for the day in its own Date line.
   claim if succeeds {
     any form.parse(_, _) returned filled {
-      filled.date is some(date) and result.day == date.day_number()
+      result.day == filled.date.day_number() and check_date(filled.date) returned _
     }
   }
 
@@ -167,10 +151,10 @@ fn read_report(bytes: [u8], scale: Scale, now: Moment, ending: Ending) -> Report
   }
 
   filled = form.parse(body, scale) catch mistake { fail Problem.mistake(mistake) }
-  day = reported_date(filled.date, sent, is_a_reply(email.headers)).day_number()
+  check_date(filled.date, sent)
   Report {
     site: filled.site,
-    day,
+    day: filled.date.day_number(),
     moths: filled.moths,
     low: filled.low,
     high: filled.high,

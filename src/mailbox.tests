@@ -53,34 +53,20 @@ test "a report may be 300 days late, and last season's mail is still read" {
 
 test "a reply has to name its day" {
   headers = "In-Reply-To: <1@example.org>\n"
-  expect problems(email(undated, headers: headers)) == [:undated_reply]
+  expect problems(email(undated, headers: headers)) == [:mistake(:missing(:date))]
   expect dates(email("Date: 2026-05-01\n{undated}", headers: headers)) == ["2026-05-01"]
 }
 
 test "so does a reply that has no In-Reply-To header" {
-  expect problems(email(undated).replace("Traps", "RE: Traps")) == [:undated_reply]
+  expect problems(email(undated).replace("Traps", "RE: Traps")) == [:mistake(:missing(:date))]
 }
 
-table Subject | written: Str                  | marks_reply: Bool {
-  fresh       | "Traps"                       | false
-  look_alike  | "Report: Traps"               | false
-  reply       | "Re: Traps"                   | true
-  upper       | "RE:Traps"                    | true
-  encoded     | "=?UTF-8?Q?Re=3A_Pe=C3=B1a?=" | true
-}
-
-test "an email with any sign of being a reply is never taken for the day it was sent" (
-  subject: Subject,
-  has_parent: Bool,
-  has_references: Bool,
-) {
-  var headers = ""
-  if has_parent { headers += "In-Reply-To: <1@example.org>\n" }
-  if has_references { headers += "References: <1@example.org>\n" }
-  file = email(undated, headers: headers).replace("Traps", subject.written)
-  is_reply = subject.marks_reply or has_parent or has_references
-  expect problems(file) == if is_reply { [Problem.undated_reply] } else { List<Problem>() }
-  expect dates(file.replace("Moths", "Date: 2026-05-01\nMoths")) == ["2026-05-01"]
+table Subject | written: Str {
+  fresh       | "Traps"
+  look_alike  | "Report: Traps"
+  reply       | "Re: Traps"
+  upper       | "RE:Traps"
+  encoded     | "=?UTF-8?Q?Re=3A_Pe=C3=B1a?="
 }
 
 // Ways to say that a report is for May 1, with no Date line.
