@@ -170,6 +170,20 @@ test "the Date line gives the day, and the Date header says which is the latest"
   with_mailbox(file, () => { expect run_command(flight) == CommandResult { stdout } })
 }
 
+test "a second report below a -- line isn't lost without a word" with scenarios {
+  creek = "Site: Creek\nDate: 2026-05-02\nCount: 8\nMin: 58\nMax: 78"
+  file = may_1 + email("{hill("2026-05-02", 9, 60, 80)}\n--\n{creek}")
+  expect_one_skipped(file, 2, "it has a Moths line in its signature", from_may_1_alone)
+}
+
+test "a signature may have other labels, and a quote or an older email below it" with scenarios {
+  signature = "-- \nAnn\nSite: hill.example.org\n\n> Moths: 40\n"
+  older = "-----Original Message-----\nFrom: Ann\n\n{hill("2026-05-01", 30, 55, 75)}"
+  with_mailbox(email("{hill("2026-05-01", 3, 55, 75)}\n{signature}\n{older}"), () => {
+    expect run_command(flight) == CommandResult { stdout: from_may_1_alone }
+  })
+}
+
 fn expect_as_modeled(sent: [Letter], drawn_pest: Pest, lists_days: Bool) {
   daily = if lists_days { " --daily" } else { "" }
   with_mailbox(letters.mailbox_of(sent), () => {
