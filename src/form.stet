@@ -66,7 +66,16 @@ fn own_lines(body: Str) -> List<Text> {
   own
 }
 
+spec fn is_moths_line(line: Str) -> Bool {
+  line.cut(':') is (label, some(_)) and field_labeled(label) == :moths
+}
+
 fn find_values(lines: [Text]) -> Map<Field, Text> {
+  // No count is passed over, wherever it is.
+  claim if succeeds {
+    lines.count(is_moths_line) == if result.has(:moths) { 1 } else { 0 }
+  }
+
   var values = Map<Field, Text>()
   for line in lines {
     if line == "--" { break }  // The rest is a signature.

@@ -167,6 +167,44 @@ test "a copy of an older email never changes what's read" (
   expect reading("{own}\n{opening.written}\n\n{older}") == reading(own)
 }
 
+// What a volunteer may write below a -- line.
+table Closing | written: Str             | is_count: Bool {
+  name_only   | "Ann Lee"                | false
+  blank       | ""                       | false
+  rule        | "--"                     | false
+  site        | "Site: hill.example.org" | false
+  date        | "Date: 2026-05-01"       | false
+  low         | "Min: 58"                | false
+  high        | "High: 78"               | false
+  motto       | "Moths matter"           | false
+  look_alike  | "County: Yolo"           | false
+  quoted      | "> Moths: 40"            | false
+  moths       | "Moths: 8"               | true
+  same        | "Moths: 4"               | true
+  count       | "count:8"                | true
+  moth_count  | "  MOTH  COUNT : 8"      | true
+  in_words    | "Moths: a few"           | true
+  no_value    | "Moths:"                 | true
+  marked      | "\u{200e}Moths: 8"       | true
+}
+
+test "a signature never changes a report, and never hides a count" (
+  closing: List<Closing>,
+  has_space: Bool,
+  opening: Opening?,
+) {
+  var body = "{filled}--{if has_space { " " } else { "" }}\n"
+  for line in closing { body += "{line.written}\n" }
+  if opening is some(copied) { body += "{copied.written}\n\nMoths: 70\n" }
+  match reading(body) {
+    :form(form) => expect form == hill_farm and not closing.any(line => line.is_count)
+    :mistake(mistake) => {
+      expect closing.any(line => line.is_count)
+      expect mistake.message() == "it has a Moths line in its signature"
+    }
+  }
+}
+
 test "a report may be written below a quote" {
   opening = each("On Monday, Ann wrote:", "-----Original Message-----")
   expect parse("{opening}\n\n> From: Ann\n> Site: Creek\n\n{filled}") == hill_farm
