@@ -23,8 +23,6 @@
    as `X-Status: Delivered`. Gmail's Spam counts, and so does its Trash under a name that isn't English.
 9. **Which of two reports is the latest if their Date headers are the same?** The later in the file,
    which is the older one if the export puts the newest first. Both could be named in a warning instead.
-10. **Can one email hold two reports?** It's skipped with a warning, unless a `--` line is between them.
-    The second is then taken for a signature, and is left out with no warning.
 
 ## Rules that must always hold
 1. A day never adds less than zero degree-days, or more than the cutoff minus the base.
@@ -48,13 +46,14 @@
   a correction is skipped, the earlier report stands.
 - The last email is skipped if the mailbox ends in the middle of a line. So is an encoded one whose
   text ends in the middle of a line, unless an empty line or a closing MIME boundary follows it.
-- Labels ignore case. `Count` and `Moth count` also mean Moths, `Minimum` and `Low` mean Min, and
-  `Maximum` and `High` mean Max.
+- Labels ignore case and extra spaces. `Count` and `Moth count` also mean Moths, `Minimum` and `Low`
+  mean Min, and `Maximum` and `High` mean Max.
 - Invisible characters in an email's text are ignored. A line that a mail program has wrapped isn't
   joined up again, so a site's name of over some 65 letters may lose its end.
-- Quoted lines aren't read. Nor is anything from a `--` signature line, a `From:` line or an unquoted
-  copy after "… wrote:", "Original Message" or "Forwarded Message" onward, so a forwarded report is
-  skipped.
+- Quoted lines aren't read. Nor is anything from a `From:` line or an unquoted copy after "… wrote:",
+  "Original Message" or "Forwarded Message" onward, so a forwarded report is skipped.
+- What's below a `--` line is a signature. An email is skipped if that has a Moths line, under any of
+  its labels and with any value. Other labels there are ignored.
 - Emails that an X-Status or X-Mozilla-Status header marks as deleted or as drafts are left out with no
   warning. So are those that Gmail labels Trash, Draft or Drafts, and a first message with an X-IMAP
   header, which is a mail program's own record.

@@ -46,6 +46,8 @@ One email for each site and day, with these lines in its plain text, above any s
 All five are needed, and the report is for the day in its Date line, whenever it's sent. A temperature
 may name its scale, as in `14°C`. To correct a report, send all five lines again.
 
+An email holds one report. One with a second Moths line is skipped, even if that's below a `--` line.
+
 ## How it forecasts
 
 A day's minimum and maximum are each moved into the range from the base to the cutoff, and its

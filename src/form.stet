@@ -15,19 +15,25 @@ pub table Field | label: Str | expected: Str {
   high          | "Max"      | "a possible temperature"
 }
 
-pub type Mistake = missing(Field) | repeated(Field) | unreadable(Field) | low_above_high
+pub type Mistake =
+  | missing(Field)
+  | repeated(Field)
+  | unreadable(Field)
+  | moths_in_signature
+  | low_above_high
 
 pub fn Mistake.message(self) -> Text {
   match self {
     :missing(field) => "it has no {field.label} line"
     :repeated(field) => "it has more than one {field.label} line"
     :unreadable(field) => "{field.label} isn't {field.expected}"
+    :moths_in_signature => "it has a Moths line in its signature"
     :low_above_high => "Min is above Max"
   }
 }
 
 fn field_labeled(label: Str) -> Field? {
-  match unicode.name_key(label) {
+  match unicode.name_key(unicode.words(label).join(" ")) {
     "site" => :site
     "date" => :date
     "moths" | "moth count" | "count" => :moths
@@ -76,11 +82,19 @@ fn find_values(lines: [Text]) -> Map<Field, Text> {
     lines.count(is_moths_line) == if result.has(:moths) { 1 } else { 0 }
   }
 
-  var values = Map<Field, Text>()
-  for line in lines {
-    if line == "--" { break }  // The rest is a signature.
+  var values = Map<Field, Text>(), is_in_signature = false
+  for at, line in lines {
+    invariant lines[..at].count(is_moths_line) == if values.has(:moths) { 1 } else { 0 }
+
+    if line == "--" { is_in_signature = true }
     (label, some(value)) = line.cut(':') else continue
     field = field_labeled(label) else continue
+    if is_in_signature {
+      // A signature may name a web site, but a count there is a second report.
+      if field is :moths { fail Mistake.moths_in_signature }
+      continue
+    }
+
     if values.has(field) { fail Mistake.repeated(field) }
     values[field] = unicode.trim(value)
   }

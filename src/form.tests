@@ -205,6 +205,12 @@ test "a signature never changes a report, and never hides a count" (
   }
 }
 
+test "odd spaces in its label don't hide a count" {
+  label = each("MOTH  COUNT ", "Moth\u{a0}count")
+  expect parse(filled.replace("Moths", label)) == hill_farm
+  expect parse("{filled}--\n{label}: 8") fails Mistake.moths_in_signature
+}
+
 test "a report may be written below a quote" {
   opening = each("On Monday, Ann wrote:", "-----Original Message-----")
   expect parse("{opening}\n\n> From: Ann\n> Site: Creek\n\n{filled}") == hill_farm

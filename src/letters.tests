@@ -32,6 +32,7 @@ pub type Wrapping = plain | base64 | multipart | above_a_quote
 pub table Flaw | reason: Str {
   chatter      | "it has no Site line"
   two_counts   | "it has more than one Moths line"
+  two_reports  | "it has a Moths line in its signature"
   typo         | "Max isn't a possible temperature"
   upside_down  | "Min is above Max"
   postdated    | "its Date line is after the day it was sent"
@@ -109,6 +110,7 @@ fn Letter.text(self) -> Text {
   date = date_at(if @has(:postdated) { @offset + 1 } else { @offset })
   if not @has(:undated) and not @has(:bare_reply) { text += "Date: {date}\n" }
   if @has(:two_counts) { text += "Count: 3\n" }
+  if @has(:two_reports) { text += "--\n{text.replace("Site: ", "Site: Upper ")}" }
   text
 }
 
