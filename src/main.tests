@@ -184,6 +184,33 @@ test "a signature may have other labels, and a quote or an older email below it"
   })
 }
 
+test "deleted emails and drafts are counted, but not the folder's own record" with scenarios {
+  file = email("Not a real message.", headers: "X-IMAP: 1 2\n")
+    + may_1
+    + email(hill("2026-05-01", 30, 55, 75), headers: "X-Gmail-Labels: Drafts\n")
+    + email(hill("2026-05-02", 9, 60, 80), headers: "X-Status: D\n")
+  with_mailbox(file, () => {
+    expect run_command(flight) == CommandResult {
+      stdout: from_may_1_alone,
+      stderr: "trapcast: emails left out as deleted or drafts: 2\n",
+    }
+  })
+}
+
+test "their count comes after the warnings, and a deleted email gets no warning" with scenarios {
+  file = email(undated, headers: "X-Gmail-Labels: Trash,Opened\n")
+    + may_2
+    + email("Date 2026-05-01\n{undated}")
+  with_mailbox(file, () => {
+    expect run_command(flight) == CommandResult {
+      exit_code: 1,
+      stdout: from_may_2_alone,
+      stderr: warning(3, "it has no Date line")
+        + "trapcast: emails left out as deleted or drafts: 1\n",
+    }
+  })
+}
+
 fn expect_as_modeled(sent: [Letter], drawn_pest: Pest, lists_days: Bool) {
   daily = if lists_days { " --daily" } else { "" }
   with_mailbox(letters.mailbox_of(sent), () => {
