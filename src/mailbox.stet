@@ -45,7 +45,8 @@ pub fn Problem.message(self) -> Text {
 // `number` counts the mailbox's messages from 1. The other fields help a person find the email.
 pub data Skipped { number: Int, sender: Text?, subject: Text?, problem: Problem }
 
-pub data Contents { reports: List<Report> = [], skipped: List<Skipped> = [] }
+// `discarded` counts the emails that were left out as deleted or drafts.
+pub data Contents { reports: List<Report> = [], skipped: List<Skipped> = [], discarded: Int = 0 }
 
 // `date` is the day on the sender's own calendar, which in the evening may not be the day in UTC.
 data Sent { at: Moment, date: time.Date }
@@ -177,8 +178,9 @@ fn is_mail(edit message: mbox.Message, is_first: Bool) -> Bool {
   not is_marked or hides_an_email(message.bytes)
 }
 
-spec fn accounted_for(contents: Contents) -> Int {
-  contents.reports.size + contents.skipped.size + is_mail.calls.count(call => call.result == false)
+spec fn accounts_for(contents: Contents, messages: Int) -> Bool {
+  told = contents.reports.size + contents.skipped.size + contents.discarded
+  told == messages or (told == messages - 1 and mbox.Message.is_folder_data returned true)
 }
 
 // `next_chunk` supplies the file a piece at a time, so that only one email is in memory at once.
@@ -187,16 +189,21 @@ pub fn read<E>(
   now: Moment,
   next_chunk: fn() -> List<u8>? fails E | mbox.FormatError | mbox.TooLargeError,
 ) -> Contents {
-  // It reads to the end of the file. Each message is a report, is listed as skipped, or isn't mail.
+  // It reads to the end of the file. Each message is a report, is listed as skipped or is counted
+  // as discarded, except that the first may be a mail program's own record.
   claim if succeeds { last mbox.Reader.next returned none }
-  claim if succeeds { accounted_for(result) == mbox.Reader.next.calls.size - 1 }
+  claim if succeeds {
+    accounts_for(result, messages: mbox.Reader.next.calls.size - 1)
+  }
+
+  claim before mbox.Message.is_folder_data(_) { mbox.Reader.next.calls.size == 1 }
 
   var reader = mbox.Reader.new(), contents = Contents {}, ending = Ending {}, number = 0
 
   // A sender can write this header, and a wrong one would make the next email part of theirs.
   reader.trusts_content_length = false
   loop {
-    invariant accounted_for(contents) == mbox.Reader.next.calls.size
+    invariant number == mbox.Reader.next.calls.size, accounts_for(contents, messages: number)
 
     var message = reader.next(() => {
       chunk = next_chunk()

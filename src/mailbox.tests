@@ -341,7 +341,7 @@ test "a damaged email is read or listed, and never hangs" (position: u16, new_by
 
 type ChunkBytes = Int where 1 <= it <= 600
 
-test "each email of a mailbox is read as written, listed, or marked as not being mail" (
+test "each email of a mailbox is read as written, listed, or counted as discarded" (
   sent: List<Letter>,
   has_crlf: Bool,
   chunk_bytes: ChunkBytes,
@@ -371,4 +371,5 @@ test "each email of a mailbox is read as written, listed, or marked as not being
   contents = read(:fahrenheit, moment("2026-06-01T00:00:00Z"), () => unread.pop())
   expect contents.reports == reports
   expect contents.skipped.map(one => (one.number, one.sender, one.problem.message())) == skipped
+  expect contents.discarded == sent.count(letter => letter.fate is :marked(_))
 }

@@ -217,7 +217,7 @@ fn expect_as_modeled(sent: [Letter], drawn_pest: Pest, lists_days: Bool) {
     ran = run_command("in.mbox {drawn_pest.arguments()}{daily}")
     expect ran.stdout.lines().map(line => line.words().list().join(" "))
       == drawn_pest.bulletin(sent, lists_days)
-    expect ran.stderr == model.warnings(sent)
+    expect ran.stderr == model.stderr(sent)
     expect ran.exit_code == if sent.any(letter => letter.fate is :flawed(_)) { 1 } else { 0 }
   })
 }

@@ -134,12 +134,17 @@ pub fn Pest.bulletin(self, sent: [Letter], lists_days: Bool) -> List<Text> {
 }
 
 // All of standard error.
-pub fn warnings(sent: [Letter]) -> Text {
+pub fn stderr(sent: [Letter]) -> Text {
   var text = ""
   for at, letter in sent {
     :flawed(flaw) = letter.fate else continue
     sender = if flaw is :anonymous { "nobody" } else { "\"{letters.sender(at + 1)}\"" }
     text += "trapcast: skipped email {at + 1} (from {sender}, subject Traps): {flaw.reason}\n"
+  }
+
+  marked = sent.count(letter => letter.fate is :marked(_))
+  if marked > 0 {
+    text += "trapcast: emails left out as deleted or drafts: {marked}\n"
   }
 
   text
