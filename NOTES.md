@@ -18,9 +18,6 @@
 7. **Should replies be read at all?** They are, so that a volunteer can correct a report by replying.
    But an unquoted copy of an old report is only known by the English openings below. Under another,
    such as `De:` or "Ann wrote on Friday:", it's read as new, and undoes any correction.
-8. **Should emails that are marked as deleted or as drafts get a warning?** They get none. So a report
-   that the agent deleted after reading it is left out, and so is one whose sender wrote a header such
-   as `X-Status: Delivered`. Gmail's Spam counts, and so does its Trash under a name that isn't English.
 9. **Which of two reports is the latest if their Date headers are the same?** The later in the file,
    which is the older one if the export puts the newest first. Both could be named in a warning instead.
 
@@ -32,6 +29,8 @@
 5. A predicted date is never earlier than the site's last reported day.
 6. An email that can't be read as a report is never guessed at, and never dropped without a word.
 7. A report only ever counts for the day in its own Date line.
+8. Every email is read as a report, named in a warning, or counted in the line about deleted emails and
+   drafts. The only exception is a mail program's own first record.
 
 ## Other rules
 - "Latest" goes by the email's Date header, and a tie goes to the later email in the file. A header with
@@ -54,9 +53,10 @@
   "Original Message" or "Forwarded Message" onward, so a forwarded report is skipped.
 - What's below a `--` line is a signature. An email is skipped if that has a Moths line, under any of
   its labels and with any value. Other labels there are ignored.
-- Emails that an X-Status or X-Mozilla-Status header marks as deleted or as drafts are left out with no
-  warning. So are those that Gmail labels Trash, Draft or Drafts, and a first message with an X-IMAP
-  header, which is a mail program's own record.
+- An email is deleted or a draft if an X-Status or X-Mozilla-Status header marks it so, whoever wrote
+  that, or if Gmail labels it Trash, Draft or Drafts, in English. It's counted, whatever its flaws,
+  unless another email is hidden in it, which gets a warning instead.
+- A first message with an X-IMAP header is a mail program's own record, even if it's marked as deleted.
 - An email ends at the next `From ` separator line, whatever its Content-Length says. If another email's
   header follows a line that isn't a proper separator, such as `From root`, both emails are skipped,
   with one warning. So is an email that has a piece of a mailbox pasted into it.

@@ -33,6 +33,11 @@ An email that isn't a readable report is skipped, and named on standard error wi
 code is then 1, and the forecast is still printed. It's 2 for a wrong option or an unreadable mailbox,
 and 3 if output was lost.
 
+To withdraw a bad report, delete its email. Deleted emails and drafts are left out, and if there are
+any, a line on standard error counts them, after any warnings. It doesn't change the exit code.
+
+    trapcast: emails left out as deleted or drafts: 2
+
 ## What volunteers write
 
 One email for each site and day, with these lines in its plain text, above any signature or older email:
@@ -75,8 +80,9 @@ Proved, for every list of reports:
 
 Proved, for every mailbox that can be read:
 - It's read to its end, and its messages number exactly the reports, the skipped emails and those
-  that were taken not to be mail, such as drafts.
+  counted as deleted or drafts. There may be one more, if the first is a mail program's own record.
 - Each skipped email gets a warning before the forecast is printed, and the exit code is then not 0.
+- If any were counted as deleted or drafts, a line about them comes before the forecast too.
 
 Proved, once an email's Date header and Date line have been read:
 - Its report is for the day in the Date line. That's never after it was sent, or a year before, and a

@@ -46,7 +46,7 @@ pub fn Problem.message(self) -> Text {
 pub data Skipped { number: Int, sender: Text?, subject: Text?, problem: Problem }
 
 // `discarded` counts the emails that were left out as deleted or drafts.
-pub data Contents { reports: List<Report> = [], skipped: List<Skipped> = [], discarded: Int = 0 }
+pub data Contents { reports: List<Report> = [], skipped: List<Skipped> = [], discarded: Size = 0 }
 
 // `date` is the day on the sender's own calendar, which in the evening may not be the day in UTC.
 data Sent { at: Moment, date: time.Date }
@@ -169,13 +169,17 @@ fn is_discarded_in_gmail(headers: mime.Headers) -> Bool {
   labels.split(',').any(label => label.trim() is "Trash" | "Draft" | "Drafts")
 }
 
+type Kind = mail | discarded | own_record
+
 // Mail programs leave deleted messages and drafts in the file, and some begin it with a record of
 // their own. Such a mark says nothing about an email that's hidden in the message.
-fn is_mail(edit message: mbox.Message, is_first: Bool) -> Bool {
-  is_marked = (is_first and message.is_folder_data())
+fn kind_of(edit message: mbox.Message, is_first: Bool) -> Kind {
+  is_own_record = is_first and message.is_folder_data()
+  is_marked = is_own_record
     or message.take_flags().standard.any(flag => flag is :deleted | :draft)
     or is_discarded_in_gmail(mime.Headers.parse(message.bytes))
-  not is_marked or hides_an_email(message.bytes)
+  if not is_marked or hides_an_email(message.bytes) { return :mail }
+  if is_own_record { :own_record } else { :discarded }
 }
 
 spec fn accounts_for(contents: Contents, messages: Int) -> Bool {
@@ -212,7 +216,9 @@ pub fn read<E>(
     }) else return contents
 
     number += 1
-    if not is_mail(edit message, is_first: number == 1) { continue }
+    kind = kind_of(edit message, is_first: number == 1)
+    if kind is :discarded { contents.discarded += 1 }
+    if kind is not :mail { continue }
     report = read_report(message.bytes, scale, now, ending) catch problem {
       headers = mime.Headers.parse(message.bytes)
       subject = headers.get_text("subject")

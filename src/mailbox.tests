@@ -241,14 +241,14 @@ test "a skipped email is listed, and doesn't stop the others" {
   ]
 }
 
-test "deleted emails and drafts aren't mail" {
+test "deleted emails and drafts are only counted" {
   headers = each("X-Status: D\n", "X-Status: T\n", "X-Mozilla-Status: 0009\n")
-  expect read_all(email(body, headers: headers)) == Contents {}
+  expect read_all(email(body, headers: headers)) == Contents { discarded: 1 }
 }
 
-test "nor is what Gmail exports from its Trash and Drafts" {
+test "so is what Gmail exports from its Trash and Drafts" {
   labels = each("Trash", "Drafts", "Archived,Trash,Opened")
-  expect read_all(email(body, headers: "X-Gmail-Labels: {labels}\n")) == Contents {}
+  expect read_all(email(body, headers: "X-Gmail-Labels: {labels}\n")) == Contents { discarded: 1 }
 }
 
 table Label  | written: Str            | is_discarded: Bool {
@@ -269,7 +269,8 @@ test "whatever its labels, an email counts unless it was thrown away or never se
   value = labels.map(label => label.written).join(if is_folded { ",\n " } else { "," })
   file = email(body, headers: "X-Gmail-Labels: {value}\n")
   is_discarded = labels.any(label => label.is_discarded)
-  expect read_all(file) == if is_discarded { Contents {} } else { read_all(email(body)) }
+  expect read_all(file)
+    == if is_discarded { Contents { discarded: 1 } } else { read_all(email(body)) }
 }
 
 test "a Content-Length header can't hide the next email" {
@@ -305,6 +306,7 @@ test "two emails that run together get a warning, whatever the first one is" (
   contents = read_all(file.replace("\n", if has_crlf { "\r\n" } else { "\n" }))
   expect contents.skipped.map(skipped => skipped.number) == [1]
   expect contents.reports == read_all(email(body)).reports
+  expect contents.discarded == 0
 }
 
 test "a volunteer's own From isn't taken for another email" {
@@ -321,6 +323,17 @@ test "only the first message can be the folder's own record" {
   expect read_all(record) == Contents {}
   expect problems(email(body) + record) == [:mistake(:missing(:site))]
   expect read_all(email(body) + email(body, headers: "X-IMAP: 1 2\n")).reports.size == 2
+}
+
+test "the folder's own record isn't counted, even if it's marked as deleted" {
+  mark = each(letters.Mark.all)
+  record = email("This is not a real message.", headers: "X-IMAP: 1 2\n{mark.header}")
+  expect read_all(record) == Contents {}
+  expect read_all(record + record) == Contents { discarded: 1 }
+}
+
+test "a first email that also holds the folder's data is still read" {
+  expect read_all(email(body, headers: "X-IMAPbase: 1 2\n")) == read_all(email(body))
 }
 
 test "a file has to be a mailbox, though it may be empty" {

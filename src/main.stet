@@ -56,11 +56,19 @@ fn warn(skipped: mailbox.Skipped) {
   Log.line("trapcast: skipped email {skipped.number} (from {sender}, subject {subject}): {why}")
 }
 
+fn note_discarded(count: Size) {
+  claim Log.line called
+
+  Log.line("trapcast: emails left out as deleted or drafts: {count}")
+}
+
 fn main() -> u8 {
-  // No forecast is printed until each skipped email has had its warning.
+  // No forecast is printed until each skipped email has had its warning, and any that were
+  // discarded have been counted.
   claim before io.write_stdout(_) {
     any read_mailbox(_, _) returned contents {
-      every skipped in contents.skipped { warn(skipped) called }
+      (every skipped in contents.skipped { warn(skipped) called })
+        and (contents.discarded == 0 or note_discarded(contents.discarded) called)
     }
   }
 
@@ -79,6 +87,8 @@ fn main() -> u8 {
 
     warn(skipped)
   }
+
+  if contents.discarded > 0 { note_discarded(contents.discarded) }
 
   io.write_stdout(bulletin.write(contents.reports, options.model(), options.daily)) catch e {
     return io.report(3, "trapcast: the output is incomplete: {e}")
