@@ -1,25 +1,7 @@
 # Notes
 
 ## Open questions
-1. **What date does a stage get once its threshold has been crossed?** SPEC.md says that a predicted
-   date is never earlier than the last reported day, though the crossing may be weeks old. We follow
-   that: the stage is shown as "reached by" the last reported day, so its date moves with each new
-   report. `--daily` shows the day of the crossing.
-2. **Should days that nobody reported be estimated?** SPEC.md accumulates "the temperatures they
-   report", so such days add nothing, which makes the forecast late. The output says how many there are.
-3. **Which degree-day formula?** SPEC.md names none. We use the modified average. Thresholds that were
-   published for the sine method will be a little off, most of all in a cool spring.
-4. **What if two volunteers report the same site and day?** The latest report wins, whoever sent it.
-   There's no list of volunteers, so any sender in the mailbox can report on any site.
-5. **Is 300 days late enough for a report?** An older Date line is taken for a mistyped year, and is
-   skipped with a warning, so last year's notebook can't be sent in. Any other report for a day before
-   the start date gets no warning, since an export may hold last season's mail. So a wrong month only
-   shows as a missing day.
-7. **Should replies be read at all?** They are, so that a volunteer can correct a report by replying.
-   But an unquoted copy of an old report is only known by the English openings below. Under another,
-   such as `De:` or "Ann wrote on Friday:", it's read as new, and undoes any correction.
-9. **Which of two reports is the latest if their Date headers are the same?** The later in the file,
-   which is the older one if the export puts the newest first. Both could be named in a warning instead.
+None.
 
 ## Rules that must always hold
 1. A day never adds less than zero degree-days, or more than the cutoff minus the base.
@@ -33,8 +15,8 @@
    drafts. The only exception is a mail program's own first record.
 
 ## Other rules
-- "Latest" goes by the email's Date header, and a tie goes to the later email in the file. A header with
-  no known time zone is in UTC.
+- "Latest" goes by the email's Date header, whoever sent it. A header with no known time zone is in UTC.
+- Any sender in the mailbox can report on any site. Replies are read, and so is mail labeled Spam.
 - A Date line is `2026-05-03` or names the month, as in `May 3, 2026`. `5/3/2026` is refused as ambiguous.
 - A Date line that's set out another way, as `Date 2026-05-03` and `*Date:* 2026-05-03` are, or that's
   in the signature, doesn't count. The report is skipped because "it has no Date line".
@@ -65,7 +47,8 @@
   other misspelling makes a new site.
 - A reported temperature is rounded to a tenth of a degree, and has to be from -130 to 140°F, or -90
   to 60°C. A count is at most 4,294,967,295, and a threshold is above 0 and at most 1,000,000.
-- Reports for days before the start date add neither degree-days nor moths.
+- Reports for days before the start date add neither degree-days nor moths, and get no warning. So a
+  wrong month may only show as a missing day.
 - Days are counted as missing from the start date to the site's last reported day.
 - A projection has no horizon but the year 9999, so a cool week can give a very distant date.
 - An email of more than 256 MiB, which is the mbox reader's limit, makes the mailbox unreadable.

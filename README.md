@@ -51,12 +51,19 @@ One email for each site and day, with these lines in its plain text, above any s
 All five are needed, and the report is for the day in its Date line, whenever it's sent. A temperature
 may name its scale, as in `14°C`. To correct a report, send all five lines again.
 
-An email holds one report. One with a second Moths line is skipped, even if that's below a `--` line.
+## Limits
+
+- An email holds one report. One with a second Moths line is skipped, even if that's below a `--` line.
+- An unquoted old report is only known by a few English openings, such as `From:` and "… wrote:". Under
+  another, such as `De:`, it's read as new, and can undo a correction. A `Date:` header in such a copy
+  is read as a Date line.
+- If two reports for a site and day have the same time in their Date headers, the later in the file
+  wins. So a tie depends on the export's order, and goes to the older email if the newest come first.
 
 ## How it forecasts
 
 A day's minimum and maximum are each moved into the range from the base to the cutoff, and its
-degree-days are their mean minus the base. A day with no report adds nothing.
+degree-days are their mean minus the base (the modified average). A day with no report adds nothing.
 
 A stage whose threshold has been met is "reached by" the last reported day. Any other is projected
 forward at the average of the reports in the site's last seven days, and has no date if they gained
@@ -84,19 +91,22 @@ Proved, for every mailbox that can be read:
 - Each skipped email gets a warning before the forecast is printed, and the exit code is then not 0.
 - If any were counted as deleted or drafts, a line about them comes before the forecast too.
 
-Proved, once an email's Date header and Date line have been read:
+Proved, once the volunteer's own lines have been picked out of an email, and its labels and dates read:
+- It gives no report if it has a second Moths line, even in its signature.
 - Its report is for the day in the Date line. That's never after it was sent, or a year before, and a
   report that's up to half a year late isn't refused for its date.
 
 Only tested:
-- Splitting the file into messages, noticing one that's cut off or hides another, telling which aren't
-  mail, reading an email's fields and dates, converting temperatures, and reading the
-  options. Drawn mailboxes mix good, flawed and deleted emails, and each email has to be accounted for.
-  All of that mail is made up.
+- Splitting the file into messages, noticing one that's cut off or hides another, and telling which are
+  deleted, drafts or a mail program's own record. Drawn mailboxes mix good, flawed and deleted emails,
+  and each email has to be accounted for. All of that mail is made up.
+- Leaving out quotes and older emails, reading an email's labels, values and dates, converting
+  temperatures, and reading the options.
 - Which spellings are one site, and that a site's list keeps the order of the file.
 - Passing each step's answer to the next, counting moths and missing days, and all wording and
   printing. The whole command is run on drawn mailboxes and options, in Fahrenheit, and its output,
-  warnings and exit code have to match a plain model's (src/model.tests). Celsius has fixed cases.
+  warnings and exit code have to match a plain model's (src/model.tests). Celsius has fixed cases, and
+  the example above is run as shown.
 
 The ranges of numbers are checked as they're read. Working out the recent average and a date is proved
 never to overflow, and other arithmetic is checked at run time.
