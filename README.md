@@ -48,7 +48,7 @@ One email for each site and day, with these lines in its plain text, above any s
     Min: 58
     Max: 91
 
-All five are needed, and the report is for the day in its Date line, whenever it's sent. A temperature
+All five are needed, and a report only ever counts for the day in its own Date line. A temperature
 may name its scale, as in `14°C`. To correct a report, send all five lines again.
 
 ## Limits
