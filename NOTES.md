@@ -10,9 +10,15 @@ None.
 4. A stage gets a date only if its threshold has been crossed, or is projected to be.
 5. A predicted date is never earlier than the site's last reported day.
 6. An email that can't be read as a report is never guessed at, and never dropped without a word.
-7. A report only ever counts for the day in its own Date line.
+7. A report only ever counts for the day in its own Date line. An estimate may draw on it, but is never
+   taken for a report.
 8. Every email is read as a report, named in a warning, or counted in the line about deleted emails and
    drafts. The only exception is a mail program's own first record.
+9. An estimate never replaces or changes a reported day, and always lies between the least and the most
+   degree-days of the reports that it's drawn from.
+10. A stage is never called plainly "reached" on the strength of an estimate.
+11. Estimating never lowers a site's accumulation, and never makes a predicted date later or takes one
+    away.
 
 ## Other rules
 - "Latest" goes by the email's Date header, whoever sent it. A header with no known time zone is in UTC.
@@ -48,7 +54,15 @@ None.
 - A reported temperature is rounded to a tenth of a degree, and has to be from -130 to 140°F, or -90
   to 60°C. A count is at most 4,294,967,295, and a threshold is above 0 and at most 1,000,000.
 - Reports for days before the start date add neither degree-days nor moths, and get no warning. So a
-  wrong month may only show as a missing day.
-- Days are counted as missing from the start date to the site's last reported day.
+  wrong month may only show as a missing or an estimated day.
+- Days are counted as missing from the start date to the site's last reported day, unless they're
+  estimated. Nothing is estimated outside those days.
+- A short gap may begin with a report from before the start date. Its length is then counted from that
+  report, so it includes the unreported days before the start.
+- Estimates draw only on kept reports: never on a replaced, skipped or deleted one, or on another
+  estimate. A day whose only email was skipped or deleted is estimated like any other.
+- With `--estimate`, the summary gives the estimated degree-days and days even if there are none, and
+  only says that the degree-days may be low if a day is still missing. Such a day has no `--daily` row.
+  A site with no reports since the start date gets no estimates. No warning or exit code changes.
 - A projection has no horizon but the year 9999, so a cool week can give a very distant date.
 - An email of more than 256 MiB, which is the mbox reader's limit, makes the mailbox unreadable.
