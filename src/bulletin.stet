@@ -1,6 +1,7 @@
 // The text that the extension agent reads.
 import time { DayNumber }
 import unicode
+import ./estimate { Basis }
 import ./forecast { Outlook, Standing, Threshold }
 import ./heat { GrowthRange }
 import ./reports { Report, Site }
@@ -26,17 +27,18 @@ fn describe_coverage(season: Season) -> Text {
 }
 
 fn describe_moths(season: Season) -> Text {
-  total = season.days.sum(day => Int(day.report.moths))
+  counted = season.days.filter_map(day => day.report())
+  total = counted.sum(report => Int(report.moths))
   if total == 0 { return "none caught" }
-  last = season.days.last() else panic("some day has moths")
-  peak = season.days.max_by(day => day.report.moths) else panic("some day has moths")
-  "{total} in all, {last.report.moths} on the last day, "
-    + "peak of {peak.report.moths} on {date(peak.report.day)}"
+  last = counted.last() else panic("some day has moths")
+  peak = counted.max_by(report => report.moths) else panic("some day has moths")
+  "{total} in all, {last.moths} on the last day, " + "peak of {peak.moths} on {date(peak.day)}"
 }
 
 fn describe_outlook(outlook: Outlook) -> Text {
   match outlook {
     :reached(day) => "reached by {date(day)}"
+    :probably_reached(day) => "probably reached by {date(day)}"
     :projected(day) => "projected for {date(day)}"
     :not_in_sight => "no date, too cold lately to project"
   }
@@ -58,17 +60,21 @@ fn summary(season: Season, stages: [Stage]) -> List<List<Text>> {
   rows
 }
 
+fn describe_basis(basis: Basis) -> Text {
+  match basis {
+    :this_site => "estimated from this site"
+    :other_sites(1) => "estimated from 1 other site"
+    :other_sites(count) => "estimated from {count} other sites"
+  }
+}
+
 fn day_row(day: Day) -> List<Text> {
-  report = day.report
-  [
-    "{date(report.day)}",
-    "{report.moths}",
-    "{report.low}",
-    "{report.high}",
-    "{day.gained}",
-    "{day.total}",
-    report.sender,
-  ]
+  (moths, low, high, from): (Text, Text, Text, Text) = match day.source {
+    :reported(report) => ("{report.moths}", "{report.low}", "{report.high}", report.sender)
+    :estimated(basis) => ("-", "-", "-", describe_basis(basis))
+  }
+
+  ["{date(day.number)}", moths, low, high, "{day.gained}", "{day.total}", from]
 }
 
 fn daily_table(season: Season) -> Text {

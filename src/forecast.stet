@@ -13,22 +13,24 @@ pub type PaceDays = Int where 1 <= it <= pace_window_days
 // The degree-days that were gained over a number of reported days.
 pub data Pace { gained: DegreeDays, days: PaceDays }
 
-// Where a site stands at the end of its last reported day.
-pub data Standing { day: DayNumber, total: DegreeDays, pace: Pace } where total >= 0
+// Where a site stands at the end of its last reported day. `estimated` is the part of `total` that
+// wasn't reported.
+pub data Standing { day: DayNumber, total: DegreeDays, estimated: DegreeDays, pace: Pace }
+  where 0 <= estimated <= total
 
 // The reported days of the week that ends on `last`. The 7 is README.md's, and is written out so
 // that the claims notice a change to `pace_window_days`.
 spec fn last_week(season: Season, last: DayNumber) -> [Day] {
-  season.days.filter(day => last - day.report.day < 7)
+  season.days.filter(day => day.is_reported() and last - day.number < 7)
 }
 
 // The pace covers the reports of the week that ends on the last reported day. A day with no report
-// is left out, since it says nothing about the weather.
+// is left out, even if it was estimated, since it says nothing more about the weather.
 pub fn standing(season: Season) -> Standing? {
   claim never panics
   claim (result is none) == season.days.is_empty()
   claim if result is some(now) {
-    season.days.last() is some(last) and now.day == last.report.day and now.total == last.total
+    season.days.last() is some(last) and now.day == last.number and now.total == last.total
   }
 
   claim if result is some(now) {
@@ -37,14 +39,21 @@ pub fn standing(season: Season) -> Standing? {
   }
 
   last = try season.days.last()
-  recent = season.days.filter(day => day.report.day > last.report.day - pace_window_days)
-  proof pigeonhole_in_range(recent, day => last.report.day - day.report.day, 0, pace_window_days)
+  recent =
+    season.days.filter(day => day.is_reported() and day.number > last.number - pace_window_days)
+  proof pigeonhole_in_range(recent, day => last.number - day.number, 0, pace_window_days)
   pace = Pace { gained: recent.sum(day => day.gained), days: recent.size }
-  Standing { day: last.report.day, total: last.total, pace }
+  estimated = season.days.filter(day => not day.is_reported()).sum(day => day.gained)
+  Standing { day: last.number, total: last.total, estimated, pace }
 }
 
-// `reached` holds the last reported day, however long ago the threshold was crossed.
-pub type Outlook = reached(DayNumber) | projected(DayNumber) | not_in_sight
+// The first two hold the last reported day, however long ago the threshold was crossed. A stage is
+// only `probably_reached` if it takes the estimates to get there.
+pub type Outlook =
+  | reached(DayNumber)
+  | probably_reached(DayNumber)
+  | projected(DayNumber)
+  | not_in_sight
 
 // Whether the accumulation would be at the threshold by the end of `day`, if the pace kept up.
 spec fn gets_there_by(now: Standing, threshold: Threshold, day: Int) -> Bool {
@@ -53,8 +62,9 @@ spec fn gets_there_by(now: Standing, threshold: Threshold, day: Int) -> Bool {
 
 pub fn Standing.outlook(self, threshold: Threshold) -> Outlook {
   claim never panics
-  claim (result is :reached(_)) == (@total >= threshold)
-  claim if result is :reached(day) { day == @day }
+  claim (result is :reached(_)) == (@total - @estimated >= threshold)
+  claim (result is :probably_reached(_)) == (@total - @estimated < threshold <= @total)
+  claim if result is :reached(day) | :probably_reached(day) { day == @day }
 
   // A projected day is the first on which the pace gets there.
   claim if result is :projected(day) {
@@ -68,18 +78,21 @@ pub fn Standing.outlook(self, threshold: Threshold) -> Outlook {
     every day: DayNumber { day < @day or not gets_there_by(self, threshold, day) }
   }
 
-  if @total >= threshold { return :reached(@day) }
+  if @total - @estimated >= threshold { return :reached(@day) }
+  if @total >= threshold { return :probably_reached(@day) }
   if @pace.gained <= 0 { return :not_in_sight }
   days_left = ((threshold - @total).units * @pace.days).ceil_div(@pace.gained.units)
   day = DayNumber.of(@day + days_left) else return :not_in_sight
   :projected(day)
 }
 
-// A stage is called reached exactly when the reported days have added up to it.
+// A stage is called reached exactly when the reported days have added up to it, whatever was
+// estimated.
 pub proof fn reached_only_by_reported_heat(season: Season, threshold: Threshold) {
   claim if standing(season) is some(now) {
     (now.outlook(threshold) is :reached(_))
-      == (season.days.sum(day => day.gained.units) >= threshold.units)
+      == (season.days.filter(day => day.is_reported()).sum(day => day.gained.units)
+        >= threshold.units)
   }
 }
 
@@ -103,11 +116,17 @@ pub proof fn never_counts_on_more_heat(season: Season, threshold: Threshold, bes
   }
 }
 
+spec fn date_of(outlook: Outlook) -> DayNumber? {
+  match outlook {
+    :reached(day) | :probably_reached(day) | :projected(day) => day
+    :not_in_sight => none
+  }
+}
+
 // No predicted date is earlier than a day that was reported.
 pub proof fn never_predicts_the_past(season: Season, threshold: Threshold) {
-  claim if standing(season) is some(now)
-      and now.outlook(threshold) is :reached(date) | :projected(date) {
-    every day in season.days { day.report.day <= date }
+  claim if standing(season) is some(now) and date_of(now.outlook(threshold)) is some(date) {
+    every day in season.days { day.number <= date }
   }
 }
 
@@ -115,7 +134,7 @@ pub proof fn never_predicts_the_past(season: Season, threshold: Threshold) {
 pub proof fn stages_stay_in_order(now: Standing, early: Threshold, late: Threshold) {
   require early <= late
 
-  claim if now.outlook(late) is :reached(late_date) | :projected(late_date) {
-    now.outlook(early) is :reached(early_date) | :projected(early_date) and early_date <= late_date
+  claim if date_of(now.outlook(late)) is some(late_date) {
+    date_of(now.outlook(early)) is some(early_date) and early_date <= late_date
   }
 }

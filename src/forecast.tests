@@ -33,3 +33,13 @@ test "a projection stops at the calendar's end" {
   expect outlook_after([(last_day - 1, 1)], 2) == :projected(last_day)
   expect outlook_after([(last_day - 1, 1)], 1_000_000) == :not_in_sight
 }
+
+test "a stage that it takes the estimates to get to is only probably reached" {
+  now = standing(season_of([(0, 10), (2, 20)], estimates: true)) else panic("it has reports")
+  expect now == Standing { day: 2, total: 45, estimated: 15, pace: Pace { gained: 30, days: 2 } }
+  expect now.outlook(30) == :reached(2)
+  expect now.outlook(30.01) == :probably_reached(2)
+  expect now.outlook(45) == :probably_reached(2)
+  expect now.outlook(45.01) == :projected(3)
+  expect now.outlook(60.01) == :projected(4)
+}

@@ -1,5 +1,6 @@
 // Sample data that several modules' tests use.
 import time { DayNumber }
+import ./estimate { County }
 import ./heat { Degrees, GrowthRange }
 import ./reports { Report, by_site }
 import ./season { Season }
@@ -7,14 +8,20 @@ import ./season { Season }
 pub type Gain = Int where 0 <= it <= 38
 
 // Makes a season from each reported day's number and the degree-days that it gains.
-pub fn season_of(days: [(DayNumber, Gain)], start: DayNumber = 0) -> Season {
+pub fn season_of(
+  days: [(DayNumber, Gain)],
+  start: DayNumber = 0,
+  estimates: Bool = false,
+) -> Season {
   sites = by_site(days.map(((day, gain)) => {
     steady = Degrees(50 + gain)
     sent_at = Moment.epoch()
     Report { site: "Hill", day, moths: 0, low: steady, high: steady, sender: "ann", sent_at }
   }))
 
-  Season(sites.flat_map(site => site.reports), start, GrowthRange { base: 50, cutoff: 88 })
+  range = GrowthRange { base: 50, cutoff: 88 }
+  county = if estimates { County(sites, range) } else { none }
+  Season(sites.flat_map(site => site.reports), start, range, county)
 }
 
 // One message of a mailbox, from Ann. Each of the other headers has to end with a line break.

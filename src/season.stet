@@ -1,32 +1,55 @@
 // Adds up one site's degree-days from the start date.
 import time { DayNumber }
+import ./estimate { Basis, County }
 import ./heat { DegreeDays, GrowthRange }
 import ./reports { Report, is_one_a_day }
 
-// `total` is the accumulation at the end of the day.
-pub data Day { report: Report, gained: DegreeDays, total: DegreeDays }
+pub type Source = reported(Report) | estimated(Basis)
 
-// The days that were reported. A day with no report adds nothing.
+// `total` is the accumulation at the end of the day.
+pub data Day { number: DayNumber, source: Source, gained: DegreeDays, total: DegreeDays }
+
+pub fn Day.is_reported(self) -> Bool { @source is :reported(_) }
+
+pub fn Day.report(self) -> read Report? {
+  if @source is :reported(report) { report } else { none }
+}
+
+// The days that were reported or estimated. Any other day adds nothing.
 pub type Season { pub readonly start: DayNumber, pub readonly days: List<Day> }
-  claim every day in @days { day.report.day >= @start and 0 <= day.gained <= day.total }
+  claim every day in @days { day.number >= @start and 0 <= day.gained <= day.total }
+  claim every day in @days {
+    if day.source is :reported(report) { day.number == report.day }
+  }
 
   // The days are in order, and the accumulation never goes down.
   claim every i in 0..@days.size {
     every j in 0..i {
-      @days[j].report.day < @days[i].report.day and @days[j].total <= @days[i].total
+      @days[j].number < @days[i].number and @days[j].total <= @days[i].total
     }
   }
 
   // The season's accumulation is all that its days gained, and nothing else.
   claim if @days.last() is some(last) { last.total.units == @days.sum(day => day.gained.units) }
 
-pub fn Season.new(reports: [Report], start: DayNumber, range: GrowthRange) -> Season {
+  // Nothing is estimated after the last reported day.
+  claim if @days.last() is some(last) { last.is_reported() }
+
+// Nothing is estimated unless there's a `county`.
+pub fn Season.new(
+  reports: [Report],
+  start: DayNumber,
+  range: GrowthRange,
+  county: County? = none,
+) -> Season {
   proved require is_one_a_day(reports)
 
   claim result.start == start
-  claim result.days.map(day => day.report) == reports.filter(report => report.day >= start)
+  claim result.days.filter(day => day.is_reported()).map(day => day.source)
+    == reports.filter(report => report.day >= start).map(report => Source.reported(report))
+  claim if county is none { result.days.all(day => day.is_reported()) }
   claim every day in result.days {
-    day.gained == range.degree_days(day.report.low, day.report.high)
+    if day.source is :reported(report) { day.gained == range.degree_days(report.low, report.high) }
   }
 
   claim every i, day in result.days {
@@ -34,18 +57,25 @@ pub fn Season.new(reports: [Report], start: DayNumber, range: GrowthRange) -> Se
   }
 
   var days = List<Day>(), total: DegreeDays = 0
-  for report in reports {
+  for at, report in reports {
     if report.day < start { continue }
+    if county is some(others) {
+      for one in others.fill_gap(reports.get(at - 1), report, start) {
+        total += one.gained
+        days.push(Day { number: one.day, source: :estimated(one.basis), gained: one.gained, total })
+      }
+    }
+
     gained = range.degree_days(report.low, report.high)
     total += gained
-    days.push(Day { report, gained, total })
+    days.push(Day { number: report.day, source: :reported(report), gained, total })
   }
 
   Season { start, days }
 }
 
-// How many days have no report, from the start to the last reported day.
+// How many days have no report and no estimate, from the start to the last reported day.
 pub fn Season.missing_days(self) -> Int {
   last = @days.last() else return 0
-  last.report.day - @start + 1 - @days.size
+  last.number - @start + 1 - @days.size
 }
