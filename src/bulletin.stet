@@ -1,7 +1,7 @@
 // The text that the extension agent reads.
 import time { DayNumber }
 import unicode
-import ./estimate { Basis }
+import ./estimate { Basis, County }
 import ./forecast { Outlook, Standing, Threshold }
 import ./heat { GrowthRange }
 import ./reports { Report, Site }
@@ -15,15 +15,18 @@ pub data Model { start: DayNumber, scale: Scale, range: GrowthRange, stages: Lis
 
 fn date(day: DayNumber) -> time.Date { time.Date.from_day_number(day) }
 
-fn describe_heat(now: Standing) -> Text {
+fn describe_heat(now: Standing, estimates: Bool) -> Text {
   daily = now.pace.gained.div(now.pace.days, :half_even)
-  "{now.total} through {date(now.day)}, lately {daily} a day"
+  part = if estimates { " ({now.estimated} estimated)" } else { "" }
+  "{now.total} through {date(now.day)}{part}, lately {daily} a day"
 }
 
-fn describe_coverage(season: Season) -> Text {
+fn describe_coverage(season: Season, estimates: Bool) -> Text {
+  reported = season.days.count(day => day.is_reported())
+  estimated = if estimates { "{season.days.size - reported} estimated, " } else { "" }
   missing = season.missing_days()
   warning = if missing > 0 { ", so the degree-days may be low" } else { "" }
-  "{season.days.size} reported, {missing} missing{warning}"
+  "{reported} reported, {estimated}{missing} missing{warning}"
 }
 
 fn describe_moths(season: Season) -> Text {
@@ -44,11 +47,11 @@ fn describe_outlook(outlook: Outlook) -> Text {
   }
 }
 
-fn summary(season: Season, stages: [Stage]) -> List<List<Text>> {
+fn summary(season: Season, stages: [Stage], estimates: Bool) -> List<List<Text>> {
   now = forecast.standing(season) else return [["No reports since the start date"]]
   var rows: List<List<Text>> = [
-    ["Degree-days", describe_heat(now)],
-    ["Days", describe_coverage(season)],
+    ["Degree-days", describe_heat(now, estimates)],
+    ["Days", describe_coverage(season, estimates)],
     ["Moths", describe_moths(season)],
   ]
 
@@ -86,21 +89,29 @@ fn daily_table(season: Season) -> Text {
 fn indented(text: Str) -> Text { text.lines().map(line => "  {line}\n").join("") }
 
 // Everything from an email goes through `format_table`, which replaces control characters.
-fn section(site: Site, model: Model, lists_days: Bool) -> Text {
+fn section(site: Site, model: Model, county: County?, lists_days: Bool) -> Text {
   proved require reports.is_one_a_day(site.reports)
 
-  season = Season(site.reports, model.start, model.range)
+  season = Season(site.reports, model.start, model.range, county)
   var text = unicode.format_table([[site.name]], [])
-  text += indented(unicode.format_table(summary(season, model.stages), []))
+  rows = summary(season, model.stages, estimates: county is not none)
+  text += indented(unicode.format_table(rows, []))
   if lists_days and not season.days.is_empty() { text += "\n{indented(daily_table(season))}" }
   text
 }
 
-pub fn write(all_reports: [Report], model: Model, lists_days: Bool = false) -> Text {
+pub fn write(
+  all_reports: [Report],
+  model: Model,
+  lists_days: Bool = false,
+  estimates: Bool = false,
+) -> Text {
   base = "{model.range.base}°{model.scale.letter}"
   cutoff = "{model.range.cutoff}°{model.scale.letter}"
   var text = "Degree-days from {date(model.start)}, base {base}, cutoff {cutoff}\n"
   if all_reports.is_empty() { text += "\nNo reports\n" }
-  for site in reports.by_site(all_reports) { text += "\n{section(site, model, lists_days)}" }
+  sites = reports.by_site(all_reports)
+  county = if estimates { County(sites, model.range) } else { none }
+  for site in sites { text += "\n{section(site, model, county, lists_days)}" }
   text
 }

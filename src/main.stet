@@ -18,6 +18,7 @@ data Options {
   stages: List<(Text, Threshold)>,  // a life stage and its degree-days; give one for each stage
   scale: Scale = :fahrenheit,       // the scale of the options, the output and the reports
   daily: Bool,                      // also list each day's count, temperatures and degree-days
+  estimate: Bool,                   // estimate the degree-days of days that have no report
 }
   where base < cutoff, "--cutoff has to be above --base",
     scale.is_possible(base) and scale.is_possible(cutoff),
@@ -90,7 +91,8 @@ fn main() -> u8 {
 
   if contents.discarded > 0 { note_discarded(contents.discarded) }
 
-  io.write_stdout(bulletin.write(contents.reports, options.model(), options.daily)) catch e {
+  text = bulletin.write(contents.reports, options.model(), options.daily, options.estimate)
+  io.write_stdout(text) catch e {
     return io.report(3, "trapcast: the output is incomplete: {e}")
   }
 

@@ -1,6 +1,7 @@
 // These tests run the real main on a simulated machine.
 import extra/mbox
 import server/scenarios { CommandResult, run_command, start_command }
+import ./heat { Degrees }
 import ./letters { Letter }
 import ./model { Pest }
 import ./samples { email }
@@ -209,6 +210,269 @@ test "their count comes after the warnings, and a deleted email gets no warning"
         + "trapcast: emails left out as deleted or drafts: 1\n",
     }
   })
+}
+
+// A report that's sent at `hour` on its own day, which is in April or May of 2026.
+fn trap(site: Str, day: Str, moths: Int, low: Degrees, high: Degrees, hour: Int = 18) -> Text {
+  sender = match site.lower_ascii() {
+    "ash" => "cy"
+    "creek" => "bo"
+    else => "ann"
+  }
+
+  body = "Site: {site}\nDate: {day}, 2026\nMoths: {moths}\nMin: {low}\nMax: {high}"
+  email(body, "{day} 2026 {hour}:00 -0500").replace("ann@", "{sender}@")
+}
+
+fn expect_forecast(file: Str, arguments: Str, stdout: Str) {
+  with_mailbox(file, () => { expect run_command(arguments) == CommandResult { stdout } })
+}
+
+const weekend_off = trap("Hill", "May 1", 2, 55, 75) + trap("Hill", "May 4", 6, 60, 80.1)
+
+const four_stages = "in.mbox --start 2026-05-01 --base 50 --cutoff 88 --stage flight=35.05 "
+  + "--stage eggs=70.09 --stage hatch=70.1 --stage pupae=200 --daily"
+
+test "--estimate fills a short gap, and says which stages depend on that" with scenarios {
+  stdout = """
+    Degree-days from 2026-05-01, base 50.0°F, cutoff 88.0°F
+
+    Hill
+      Degree-days     70.09 through 2026-05-04 (35.04 estimated), lately 17.52 a day
+      Days            2 reported, 2 estimated, 0 missing
+      Moths           8 in all, 6 on the last day, peak of 6 on 2026-05-04
+      flight (35.05)  reached by 2026-05-04
+      eggs (70.09)    probably reached by 2026-05-04
+      hatch (70.1)    projected for 2026-05-05
+      pupae (200)     projected for 2026-05-12
+
+      Date        Moths   Min   Max  Gained  Total  From
+      2026-05-01      2  55.0  75.0   15.00  15.00  ann@example.org
+      2026-05-02      -     -     -   17.52  32.52  estimated from this site
+      2026-05-03      -     -     -   17.52  50.04  estimated from this site
+      2026-05-04      6  60.0  80.1   20.05  70.09  ann@example.org
+
+    """
+  expect_forecast(weekend_off, "{four_stages} --estimate", stdout)
+}
+
+test "without --estimate, the same gap adds nothing" with scenarios {
+  stdout = """
+    Degree-days from 2026-05-01, base 50.0°F, cutoff 88.0°F
+
+    Hill
+      Degree-days     35.05 through 2026-05-04, lately 17.52 a day
+      Days            2 reported, 2 missing, so the degree-days may be low
+      Moths           8 in all, 6 on the last day, peak of 6 on 2026-05-04
+      flight (35.05)  reached by 2026-05-04
+      eggs (70.09)    projected for 2026-05-06
+      hatch (70.1)    projected for 2026-05-06
+      pupae (200)     projected for 2026-05-14
+
+      Date        Moths   Min   Max  Gained  Total  From
+      2026-05-01      2  55.0  75.0   15.00  15.00  ann@example.org
+      2026-05-04      6  60.0  80.1   20.05  35.05  ann@example.org
+
+    """
+  expect_forecast(weekend_off, four_stages, stdout)
+}
+
+test "a farm that joins late is estimated from the others' kept reports" with scenarios {
+  file = trap("Ash", "May 1", 0, 50, 70)
+    + trap("Creek", "May 1", 1, 54, 72.1)
+    + trap("Creek", "May 2", 0, 56, 76, hour: 20)
+    + trap("creek", "May 2", 0, 70, 88)
+    + trap("Creek", "May 3", 4, 58, 78)
+    + trap("Hill", "May 3", 5, 60, 80)
+  stdout = """
+    Degree-days from 2026-05-01, base 50.0°F, cutoff 88.0°F
+
+    Ash
+      Degree-days   10.00 through 2026-05-01 (0.00 estimated), lately 10.00 a day
+      Days          1 reported, 0 estimated, 0 missing
+      Moths         none caught
+      flight (100)  projected for 2026-05-10
+
+      Date        Moths   Min   Max  Gained  Total  From
+      2026-05-01      0  50.0  70.0   10.00  10.00  cy@example.org
+
+    Creek
+      Degree-days   47.05 through 2026-05-03 (0.00 estimated), lately 15.68 a day
+      Days          3 reported, 0 estimated, 0 missing
+      Moths         5 in all, 4 on the last day, peak of 4 on 2026-05-03
+      flight (100)  projected for 2026-05-07
+
+      Date        Moths   Min   Max  Gained  Total  From
+      2026-05-01      1  54.0  72.1   13.05  13.05  bo@example.org
+      2026-05-02      0  56.0  76.0   16.00  29.05  bo@example.org
+      2026-05-03      4  58.0  78.0   18.00  47.05  bo@example.org
+
+    Hill
+      Degree-days   47.52 through 2026-05-03 (27.52 estimated), lately 20.00 a day
+      Days          1 reported, 2 estimated, 0 missing
+      Moths         5 in all, 5 on the last day, peak of 5 on 2026-05-03
+      flight (100)  projected for 2026-05-06
+
+      Date        Moths   Min   Max  Gained  Total  From
+      2026-05-01      -     -     -   11.52  11.52  estimated from 2 other sites
+      2026-05-02      -     -     -   16.00  27.52  estimated from 1 other site
+      2026-05-03      5  60.0  80.0   20.00  47.52  ann@example.org
+
+    """
+  expect_forecast(file, "{flight} --daily --estimate", stdout)
+}
+
+test "a gap of four days takes other sites' reports, but never their estimates" with scenarios {
+  file = trap("Hill", "May 1", 1, 50, 70)
+    + trap("Hill", "May 5", 2, 60, 80)
+    + trap("Hill", "May 10", 3, 64, 84)
+    + trap("Creek", "May 3", 0, 70, 88)
+    + trap("Creek", "May 6", 0, 52, 72)
+    + trap("Creek", "May 8", 1, 56, 76)
+    + trap("Creek", "May 9", 2, 58, 78)
+  stdout = """
+    Degree-days from 2026-05-01, base 50.0°F, cutoff 88.0°F
+
+    Creek
+      Degree-days   140.00 through 2026-05-09 (65.00 estimated), lately 18.75 a day
+      Days          4 reported, 4 estimated, 1 missing, so the degree-days may be low
+      Moths         3 in all, 2 on the last day, peak of 2 on 2026-05-09
+      flight (200)  projected for 2026-05-13
+
+      Date        Moths   Min   Max  Gained   Total  From
+      2026-05-01      -     -     -   10.00   10.00  estimated from 1 other site
+      2026-05-03      0  70.0  88.0   29.00   39.00  bo@example.org
+      2026-05-04      -     -     -   20.50   59.50  estimated from this site
+      2026-05-05      -     -     -   20.50   80.00  estimated from this site
+      2026-05-06      0  52.0  72.0   12.00   92.00  bo@example.org
+      2026-05-07      -     -     -   14.00  106.00  estimated from this site
+      2026-05-08      1  56.0  76.0   16.00  122.00  bo@example.org
+      2026-05-09      2  58.0  78.0   18.00  140.00  bo@example.org
+
+    Hill
+      Degree-days   145.00 through 2026-05-10 (91.00 estimated), lately 22.00 a day
+      Days          3 reported, 6 estimated, 1 missing, so the degree-days may be low
+      Moths         6 in all, 3 on the last day, peak of 3 on 2026-05-10
+      flight (200)  projected for 2026-05-13
+
+      Date        Moths   Min   Max  Gained   Total  From
+      2026-05-01      1  50.0  70.0   10.00   10.00  ann@example.org
+      2026-05-02      -     -     -   15.00   25.00  estimated from this site
+      2026-05-03      -     -     -   15.00   40.00  estimated from this site
+      2026-05-04      -     -     -   15.00   55.00  estimated from this site
+      2026-05-05      2  60.0  80.0   20.00   75.00  ann@example.org
+      2026-05-06      -     -     -   12.00   87.00  estimated from 1 other site
+      2026-05-08      -     -     -   16.00  103.00  estimated from 1 other site
+      2026-05-09      -     -     -   18.00  121.00  estimated from 1 other site
+      2026-05-10      3  64.0  84.0   24.00  145.00  ann@example.org
+
+    """
+  expect_forecast(file, "{flight.replace("=100", "=200")} --daily --estimate", stdout)
+}
+
+test "a gap is counted from a report that's before the start date" with scenarios {
+  file = trap("Ash", "Apr 29", 9, 50, 70)
+    + trap("Creek", "Apr 28", 9, 50, 70)
+    + trap("Creek", "May 3", 1, 54, 74)
+    + trap("Hill", "Apr 29", 9, 52, 72)
+    + trap("Hill", "May 3", 2, 60, 80)
+  stdout = """
+    Degree-days from 2026-05-01, base 50.0°F, cutoff 88.0°F
+
+    Ash
+      No reports since the start date
+
+    Creek
+      Degree-days   14.00 through 2026-05-03 (0.00 estimated), lately 14.00 a day
+      Days          1 reported, 0 estimated, 2 missing, so the degree-days may be low
+      Moths         1 in all, 1 on the last day, peak of 1 on 2026-05-03
+      flight (100)  projected for 2026-05-10
+
+      Date        Moths   Min   Max  Gained  Total  From
+      2026-05-03      1  54.0  74.0   14.00  14.00  bo@example.org
+
+    Hill
+      Degree-days   52.00 through 2026-05-03 (32.00 estimated), lately 20.00 a day
+      Days          1 reported, 2 estimated, 0 missing
+      Moths         2 in all, 2 on the last day, peak of 2 on 2026-05-03
+      flight (100)  projected for 2026-05-06
+
+      Date        Moths   Min   Max  Gained  Total  From
+      2026-05-01      -     -     -   16.00  16.00  estimated from this site
+      2026-05-02      -     -     -   16.00  32.00  estimated from this site
+      2026-05-03      2  60.0  80.0   20.00  52.00  ann@example.org
+
+    """
+  expect_forecast(file, "{flight} --daily --estimate", stdout)
+}
+
+test "a deleted or skipped email isn't drawn on, and is mentioned as ever" with scenarios {
+  file = trap("Creek", "May 1", 0, 52, 72)
+    + trap("Creek", "May 2", 0, 70, 88).replace("Traps\n", "Traps\nX-Status: D\n")
+    + email("Site: Ash\nMoths: 0\nMin: 70\nMax: 88", "Fri, 01 May 2026 18:00:00 -0500")
+    + trap("Hill", "May 3", 2, 60, 80)
+  stdout = """
+    Degree-days from 2026-05-01, base 50.0°F, cutoff 88.0°F
+
+    Creek
+      Degree-days   12.00 through 2026-05-01 (0.00 estimated), lately 12.00 a day
+      Days          1 reported, 0 estimated, 0 missing
+      Moths         none caught
+      flight (100)  projected for 2026-05-09
+
+      Date        Moths   Min   Max  Gained  Total  From
+      2026-05-01      0  52.0  72.0   12.00  12.00  bo@example.org
+
+    Hill
+      Degree-days   32.00 through 2026-05-03 (12.00 estimated), lately 20.00 a day
+      Days          1 reported, 1 estimated, 1 missing, so the degree-days may be low
+      Moths         2 in all, 2 on the last day, peak of 2 on 2026-05-03
+      flight (100)  projected for 2026-05-07
+
+      Date        Moths   Min   Max  Gained  Total  From
+      2026-05-01      -     -     -   12.00  12.00  estimated from 1 other site
+      2026-05-03      2  60.0  80.0   20.00  32.00  ann@example.org
+
+    """
+  stderr = warning(3, "it has no Date line") + "trapcast: emails left out as deleted or drafts: 1\n"
+  with_mailbox(file, () => {
+    expect run_command("{flight} --daily --estimate")
+      == CommandResult { exit_code: 1, stdout, stderr }
+  })
+}
+
+test "estimates work in Celsius, and add nothing to the pace" with scenarios {
+  file = trap("Ash", "May 1", 3, 32, 40)
+    + trap("Ash", "May 2", 4, 8, 15)
+    + trap("Creek", "May 1", 0, 12, 20.3)
+    + trap("Hill", "May 3", 0, 2, 9)
+  stdout = """
+    Degree-days from 2026-05-01, base 10.0°C, cutoff 30.0°C
+
+    Ash
+      Degree-days  22.50 through 2026-05-02 (0.00 estimated), lately 11.25 a day
+      Days         2 reported, 0 estimated, 0 missing
+      Moths        7 in all, 4 on the last day, peak of 4 on 2026-05-02
+      flight (15)  reached by 2026-05-02
+      hatch (16)   reached by 2026-05-02
+
+    Creek
+      Degree-days  6.15 through 2026-05-01 (0.00 estimated), lately 6.15 a day
+      Days         1 reported, 0 estimated, 0 missing
+      Moths        none caught
+      flight (15)  projected for 2026-05-03
+      hatch (16)   projected for 2026-05-03
+
+    Hill
+      Degree-days  15.57 through 2026-05-03 (15.57 estimated), lately 0.00 a day
+      Days         1 reported, 2 estimated, 0 missing
+      Moths        none caught
+      flight (15)  probably reached by 2026-05-03
+      hatch (16)   no date, too cold lately to project
+
+    """
+  arguments = "in.mbox --start 2026-05-01 --base 10 --cutoff 30 --stage flight=15 --stage hatch=16"
+  expect_forecast(file, "{arguments} --scale celsius --estimate", stdout)
 }
 
 fn expect_as_modeled(sent: [Letter], drawn_pest: Pest, lists_days: Bool) {
