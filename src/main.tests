@@ -475,14 +475,18 @@ test "estimates work in Celsius, and add nothing to the pace" with scenarios {
   expect_forecast(file, "{arguments} --scale celsius --estimate", stdout)
 }
 
+// Runs the command without --estimate, and then with it.
 fn expect_as_modeled(sent: [Letter], drawn_pest: Pest, lists_days: Bool) {
   daily = if lists_days { " --daily" } else { "" }
   with_mailbox(letters.mailbox_of(sent), () => {
-    ran = run_command("in.mbox {drawn_pest.arguments()}{daily}")
-    expect ran.stdout.lines().map(line => line.words().list().join(" "))
-      == drawn_pest.bulletin(sent, lists_days)
-    expect ran.stderr == model.stderr(sent)
-    expect ran.exit_code == if sent.any(letter => letter.fate is :flawed(_)) { 1 } else { 0 }
+    for estimates in [false, true] {
+      estimate = if estimates { " --estimate" } else { "" }
+      ran = run_command("in.mbox {drawn_pest.arguments()}{daily}{estimate}")
+      expect ran.stdout.lines().map(line => line.words().list().join(" "))
+        == drawn_pest.bulletin(sent, lists_days, estimates)
+      expect ran.stderr == model.stderr(sent)
+      expect ran.exit_code == if sent.any(letter => letter.fate is :flawed(_)) { 1 } else { 0 }
+    }
   })
 }
 
@@ -496,6 +500,12 @@ test "any mailbox prints what the model does" (
 
 test "a busy season prints what the model does" (seed: u64, drawn_pest: Pest) with scenarios {
   expect_as_modeled(letters.busy_season(seed), drawn_pest, lists_days: true)
+}
+
+// The first quarter of a busy season's emails leave gaps of all lengths.
+test "a patchy season prints what the model does" (seed: u64, drawn_pest: Pest) with scenarios {
+  busy = letters.busy_season(seed)
+  expect_as_modeled(busy[..busy.size / 4], drawn_pest, lists_days: true)
 }
 
 test "a mailbox that can't be read gives no forecast" with scenarios {

@@ -37,6 +37,33 @@ fn Pest.gain(self, letter: Letter) -> Int {
   (low + high) / 2 - base
 }
 
+// An estimated day, and its From column.
+data Guess { offset: Int, gain: Int, from: Text }
+
+// Settles one day, by the first rule that applies.
+fn Pest.guess(self, sent: [Letter], place: Place, offset: Int) -> Guess? {
+  if latest(sent, place, offset) is not none { return none }
+  var first = offset, last = offset
+  while first > 0 and latest(sent, place, first - 1) is none { first -= 1 }
+  while last < letters.day_count and latest(sent, place, last + 1) is none { last += 1 }
+  if last - first + 1 <= 3
+      and latest(sent, place, first - 1) is some(before)
+      and latest(sent, place, last + 1) is some(after) {
+    gain = (@gain(before.letter) + @gain(after.letter)) / 2
+    return Guess { offset, gain, from: "estimated from this site" }
+  }
+
+  others =
+    Place.all.filter(other => other != place).filter_map(other => latest(sent, other, offset))
+  if others.is_empty() { return none }
+  gain = others.sum(other => @gain(other.letter)) / others.size
+  Guess {
+    offset,
+    gain,
+    from: "estimated from {others.size.with_noun("other site", "other sites")}",
+  }
+}
+
 fn shown(hundredths: Int) -> Text { "{hundredths / 100}.{(hundredths % 100).zero_pad(2)}" }
 
 // A tie goes to the even number.
@@ -51,8 +78,9 @@ fn mean(gains: [Int]) -> Int {
 }
 
 // Steps through the days to come, each of which adds the mean of `week`.
-fn prediction(need: Int, total: Int, last: Int, week: [Int]) -> Text {
-  if total >= need { return "reached by {date_at(last)}" }
+fn prediction(need: Int, reported: Int, total: Int, last: Int, week: [Int]) -> Text {
+  if reported >= need { return "reached by {date_at(last)}" }
+  if total >= need { return "probably reached by {date_at(last)}" }
   if week.all(gain => gain == 0) { return "no date, too cold lately to project" }
   var ahead = 1
   while total * week.size + ahead * week.sum() < need * week.size { ahead += 1 }
@@ -70,32 +98,42 @@ fn moth_line(days: [Letter]) -> Text {
     + "peak of {peak.moths} on {date_at(peak.offset)}"
 }
 
-fn Pest.summary(self, days: [Letter]) -> List<Text> {
+fn Pest.summary(self, days: [Letter], guesses: [Guess], estimates: Bool) -> List<Text> {
   last = days[days.size - 1].offset
-  total = days.sum(day => @gain(day))
+  reported = days.sum(day => @gain(day))
+  total = reported + guesses.sum(guess => guess.gain)
   week = days.filter(day => day.offset >= last - 6).map(day => @gain(day))
   var missing = 0
   for offset in @start..=last {
+    if guesses.any(guess => guess.offset == offset) { continue }
     if not days.any(day => day.offset == offset) { missing += 1 }
   }
 
-  flight = "flight ({@needs.0}) {prediction(@needs.0 * 100, total, last, week)}"
-  hatch = "hatch ({@needs.1}) {prediction(@needs.1 * 100, total, last, week)}"
+  flight = "flight ({@needs.0}) {prediction(@needs.0 * 100, reported, total, last, week)}"
+  hatch = "hatch ({@needs.1}) {prediction(@needs.1 * 100, reported, total, last, week)}"
   warning = if missing > 0 { ", so the degree-days may be low" } else { "" }
+  part = if estimates { " ({shown(total - reported)} estimated)" } else { "" }
+  guessed = if estimates { " {guesses.size} estimated," } else { "" }
   [
-    "Degree-days {shown(total)} through {date_at(last)}, lately {shown(mean(week))} a day",
-    "Days {days.size} reported, {missing} missing{warning}",
+    "Degree-days {shown(total)} through {date_at(last)}{part}, lately {shown(mean(week))} a day",
+    "Days {days.size} reported,{guessed} {missing} missing{warning}",
     moth_line(days),
     if @needs.0 <= @needs.1 { flight } else { hatch },
     if @needs.0 <= @needs.1 { hatch } else { flight },
   ]
 }
 
-fn Pest.daily_table(self, counted: [Kept]) -> List<Text> {
+fn Pest.daily_table(self, counted: [Kept], guesses: [Guess]) -> List<Text> {
   var lines: List<Text> = ["", "Date Moths Min Max Gained Total From"]
-  for at, kept in counted {
+  for offset in 0..letters.day_count {
+    total = counted.filter(one => one.letter.offset <= offset).sum(one => @gain(one.letter))
+      + guesses.filter(one => one.offset <= offset).sum(one => one.gain)
+    if guesses.first_where(one => one.offset == offset) is some(guess) {
+      lines.push("{date_at(offset)} - - - {shown(guess.gain)} {shown(total)} {guess.from}")
+    }
+
+    kept = counted.first_where(one => one.letter.offset == offset) else continue
     day = kept.letter
-    total = counted[..=at].sum(earlier => @gain(earlier.letter))
     lines.push(
       "{date_at(day.offset)} {day.moths} {day.low()} {day.high()} {shown(@gain(day))} "
         + "{shown(total)} {letters.sender(kept.number)}"
@@ -106,7 +144,7 @@ fn Pest.daily_table(self, counted: [Kept]) -> List<Text> {
 }
 
 // The lines of standard output, with one space between words.
-pub fn Pest.bulletin(self, sent: [Letter], lists_days: Bool) -> List<Text> {
+pub fn Pest.bulletin(self, sent: [Letter], lists_days: Bool, estimates: Bool) -> List<Text> {
   var lines: List<Text> = [
     "Degree-days from {date_at(@start)}, base {@base}.0°F, cutoff {@base + @width}.0°F",
   ]
@@ -126,8 +164,13 @@ pub fn Pest.bulletin(self, sent: [Letter], lists_days: Bool) -> List<Text> {
       continue
     }
 
-    lines += @summary(counted.map(one => one.letter))
-    if lists_days { lines += @daily_table(counted) }
+    var guesses = List<Guess>()
+    for offset in @start..=last.letter.offset {
+      if estimates and @guess(sent, place, offset) is some(guess) { guesses.push(guess) }
+    }
+
+    lines += @summary(counted.map(one => one.letter), guesses, estimates)
+    if lists_days { lines += @daily_table(counted, guesses) }
   }
 
   lines
