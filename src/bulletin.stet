@@ -91,6 +91,7 @@ fn indented(text: Str) -> Text { text.lines().map(line => "  {line}\n").join("")
 // Everything from an email goes through `format_table`, which replaces control characters.
 fn section(site: Site, model: Model, county: County?, lists_days: Bool) -> Text {
   proved require reports.is_one_a_day(site.reports)
+  proved require if county is some(others) { others.range == model.range }
 
   season = Season(site.reports, model.start, model.range, county)
   var text = unicode.format_table([[site.name]], [])

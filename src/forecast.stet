@@ -1,7 +1,9 @@
 // Predicts when a site's accumulation reaches a life stage's threshold.
 import time { DayNumber }
-import ./heat { DegreeDays }
-import ./season { Day, Season }
+import ./estimate { County, Reading }
+import ./heat { DegreeDays, GrowthRange }
+import ./reports { Report, is_one_a_day }
+import ./season { Day, Season, reported_readings }
 
 const pace_window_days = 7
 
@@ -24,6 +26,12 @@ spec fn last_week(season: Season, last: DayNumber) -> [Day] {
   season.days.filter(day => day.is_reported() and last - day.number < 7)
 }
 
+proof fn sum_by_source(days: [Day]) {
+  claim days.sum(day => day.gained.units)
+    == days.filter(day => day.is_reported()).sum(day => day.gained.units)
+      + days.filter(day => not day.is_reported()).sum(day => day.gained.units)
+}
+
 // The pace covers the reports of the week that ends on the last reported day. A day with no report
 // is left out, even if it was estimated, since it says nothing more about the weather.
 pub fn standing(season: Season) -> Standing? {
@@ -31,6 +39,11 @@ pub fn standing(season: Season) -> Standing? {
   claim (result is none) == season.days.is_empty()
   claim if result is some(now) {
     season.days.last() is some(last) and now.day == last.number and now.total == last.total
+  }
+
+  claim if result is some(now) {
+    now.total.units - now.estimated.units
+      == season.days.filter(day => day.is_reported()).sum(day => day.gained.units)
   }
 
   claim if result is some(now) {
@@ -43,7 +56,12 @@ pub fn standing(season: Season) -> Standing? {
     season.days.filter(day => day.is_reported() and day.number > last.number - pace_window_days)
   proof pigeonhole_in_range(recent, day => last.number - day.number, 0, pace_window_days)
   pace = Pace { gained: recent.sum(day => day.gained), days: recent.size }
-  estimated = season.days.filter(day => not day.is_reported()).sum(day => day.gained)
+  proof sum_by_source(season.days)
+  unreported = season.days.filter(day => not day.is_reported())
+  prove every day in unreported { day.gained >= 0 }
+  prove season.days.filter(day => day.is_reported()).sum(day => day.gained.units) >= 0
+  prove unreported.sum(day => day.gained.units) <= last.total.units
+  estimated = unreported.sum(day => day.gained)
   Standing { day: last.number, total: last.total, estimated, pace }
 }
 
@@ -137,4 +155,92 @@ pub proof fn stages_stay_in_order(now: Standing, early: Threshold, late: Thresho
   claim if date_of(now.outlook(late)) is some(late_date) {
     date_of(now.outlook(early)) is some(early_date) and early_date <= late_date
   }
+}
+
+proof fn week_of_readings(days: [Day], last: DayNumber) {
+  spec week = days.filter(day => day.is_reported() and last - day.number < 7)
+  spec readings = reported_readings(days).filter(one => last - one.day < 7)
+  claim week.size == readings.size
+  claim week.sum(day => day.gained.units) == readings.sum(one => one.gained.units)
+
+  if days.last() is some(day) {
+    earlier = days[..days.size - 1]
+    week_of_readings(earlier, last)
+    prove days == earlier + [day]
+    prove reported_readings(days) == reported_readings(earlier) + reported_readings([day])
+  }
+}
+
+// But for its estimates, where a site stands depends only on the days that it reported.
+proof fn stands_on_readings(season: Season) {
+  spec readings = reported_readings(season.days)
+  claim (standing(season) is none) == readings.is_empty()
+  claim if standing(season) is some(now) {
+    week = readings.filter(one => now.day - one.day < 7)
+    readings.last() is some(last)
+      and now.day == last.day
+      and now.total.units - now.estimated.units == readings.sum(one => one.gained.units)
+      and now.pace.days == week.size
+      and now.pace.gained.units == week.sum(one => one.gained.units)
+  }
+
+  if season.days.last() is some(last) {
+    week_of_readings(season.days, last.number)
+    earlier = season.days[..season.days.size - 1]
+    prove season.days == earlier + [last]
+    prove readings
+      == reported_readings(earlier) + [Reading { day: last.number, gained: last.gained }]
+  }
+}
+
+// If `before` has a date, then so has `after`, and it's no later.
+spec fn is_no_later(after: Outlook, before: Outlook) -> Bool {
+  if date_of(before) is some(date) { date_of(after) is some(sooner) and sooner <= date }
+}
+
+proof fn more_heat_is_no_later(before: Standing, after: Standing, threshold: Threshold) {
+  require after.day == before.day, after.pace == before.pace, after.total >= before.total
+
+  claim is_no_later(after.outlook(threshold), before.outlook(threshold))
+}
+
+// The site has the same last day and pace, and only the estimates are added to its accumulation.
+// A stage that had a date still has one, which is no later.
+spec fn only_adds_heat(plain: Season, filled: Season, threshold: Threshold) -> Bool {
+  before = standing(plain) else return standing(filled) is none
+  standing(filled) is some(after)
+    and after.day == before.day
+    and after.pace == before.pace
+    and after.total >= before.total
+    and after.total.units - after.estimated.units == before.total.units
+    and is_no_later(after.outlook(threshold), before.outlook(threshold))
+}
+
+proof fn same_readings(plain: Season, filled: Season, threshold: Threshold) {
+  require reported_readings(plain.days) == reported_readings(filled.days)
+  require plain.days.all(day => day.is_reported())
+
+  claim only_adds_heat(plain, filled, threshold)
+
+  stands_on_readings(plain)
+  stands_on_readings(filled)
+  if standing(plain) is some(before) and standing(filled) is some(after) {
+    prove plain.days.filter(day => day.is_reported()) == plain.days
+    prove before.estimated == 0
+    more_heat_is_no_later(before, after, threshold)
+  }
+}
+
+// Estimating never lowers a site's accumulation, and never puts off a date or takes one away.
+pub proof fn estimating_never_delays(
+  reports: [Report],
+  start: DayNumber,
+  county: County,
+  threshold: Threshold,
+) {
+  require is_one_a_day(reports)
+
+  spec plain = Season(reports, start, county.range)
+  spec filled = Season(reports, start, county.range, county)
+  claim only_adds_heat(plain, filled, threshold) by { same_readings(plain, filled, threshold) }
 }

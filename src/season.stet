@@ -1,6 +1,6 @@
 // Adds up one site's degree-days from the start date.
 import time { DayNumber }
-import ./estimate { Basis, County }
+import ./estimate { Basis, County, Estimate, Reading, is_possible, lies_among, reading }
 import ./heat { DegreeDays, GrowthRange }
 import ./reports { Report, is_one_a_day }
 
@@ -35,6 +35,23 @@ pub type Season { pub readonly start: DayNumber, pub readonly days: List<Day> }
   // Nothing is estimated after the last reported day.
   claim if @days.last() is some(last) { last.is_reported() }
 
+pub spec fn reported_readings(days: [Day]) -> [Reading] {
+  days.filter(day => day.is_reported()).map(day => Reading { day: day.number, gained: day.gained })
+}
+
+// An estimate lies between the site's reports on each side of it, or is the county's mean that day.
+spec fn is_well_founded(day: Day, reports: [Report], range: GrowthRange, county: County?) -> Bool {
+  match day.source {
+    :reported(report) => day.gained == range.degree_days(report.low, report.high)
+    :estimated(:this_site) => any at in 1..reports.size {
+      reports[at - 1].day < day.number < reports[at].day
+        and lies_among(day.gained, [reading(reports[at - 1], range), reading(reports[at], range)])
+    }
+    :estimated(basis) => county is some(others)
+      and others.means.has(Estimate { day: day.number, gained: day.gained, basis })
+  }
+}
+
 // Nothing is estimated unless there's a `county`.
 pub fn Season.new(
   reports: [Report],
@@ -43,13 +60,16 @@ pub fn Season.new(
   county: County? = none,
 ) -> Season {
   proved require is_one_a_day(reports)
+  proved require if county is some(others) { others.range == range }
 
   claim result.start == start
   claim result.days.filter(day => day.is_reported()).map(day => day.source)
     == reports.filter(report => report.day >= start).map(report => Source.reported(report))
+  claim reported_readings(result.days)
+    == reports.filter(report => report.day >= start).map(report => reading(report, range))
   claim if county is none { result.days.all(day => day.is_reported()) }
   claim every day in result.days {
-    if day.source is :reported(report) { day.gained == range.degree_days(report.low, report.high) }
+    is_possible(day.gained, range) and is_well_founded(day, reports, range, county)
   }
 
   claim every i, day in result.days {
@@ -58,9 +78,23 @@ pub fn Season.new(
 
   var days = List<Day>(), total: DegreeDays = 0
   for at, report in reports {
+    invariant if days.last() is some(last) { at > 0 and last.number == reports[at - 1].day }
+    invariant every i in 0..days.size {
+      every j in 0..i { days[j].number < days[i].number }
+    }
+
     if report.day < start { continue }
     if county is some(others) {
-      for one in others.fill_gap(reports.get(at - 1), report, start) {
+      estimates = others.fill_gap(reports.get(at - 1), report, start)
+      for done, one in estimates {
+        invariant every i in 0..days.size {
+          every j in 0..i { days[j].number < days[i].number }
+        }
+
+        invariant every day in days {
+          day.number < if done < estimates.size { estimates[done].day } else { report.day }
+        }
+
         total += one.gained
         days.push(Day { number: one.day, source: :estimated(one.basis), gained: one.gained, total })
       }
