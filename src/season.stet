@@ -39,6 +39,10 @@ pub spec fn reported_readings(days: [Day]) -> [Reading] {
   days.filter(day => day.is_reported()).map(day => Reading { day: day.number, gained: day.gained })
 }
 
+spec fn readings_since(reports: [Report], start: DayNumber, range: GrowthRange) -> [Reading] {
+  reports.filter(report => report.day >= start).map(report => reading(report, range))
+}
+
 // An estimate lies between the site's reports on each side of it, or is the county's mean that day.
 spec fn is_well_founded(day: Day, reports: [Report], range: GrowthRange, county: County?) -> Bool {
   match day.source {
@@ -65,8 +69,7 @@ pub fn Season.new(
   claim result.start == start
   claim result.days.filter(day => day.is_reported()).map(day => day.source)
     == reports.filter(report => report.day >= start).map(report => Source.reported(report))
-  claim reported_readings(result.days)
-    == reports.filter(report => report.day >= start).map(report => reading(report, range))
+  claim reported_readings(result.days) == readings_since(reports, start, range)
   claim if county is none { result.days.all(day => day.is_reported()) }
   claim every day in result.days {
     is_possible(day.gained, range) and is_well_founded(day, reports, range, county)
@@ -78,15 +81,19 @@ pub fn Season.new(
 
   var days = List<Day>(), total: DegreeDays = 0
   for at, report in reports {
-    invariant if days.last() is some(last) { at > 0 and last.number == reports[at - 1].day }
+    invariant every day in days { at > 0 and start <= day.number <= reports[at - 1].day }
     invariant every i in 0..days.size {
       every j in 0..i { days[j].number < days[i].number }
     }
 
+    invariant reported_readings(days) == readings_since(reports[..at], start, range)
+
     if report.day < start { continue }
+    spec readings = reported_readings(days)
     if county is some(others) {
       estimates = others.fill_gap(reports.get(at - 1), report, start)
       for done, one in estimates {
+        invariant reported_readings(days) == readings
         invariant every i in 0..days.size {
           every j in 0..i { days[j].number < days[i].number }
         }
