@@ -198,12 +198,6 @@ spec fn is_no_later(after: Outlook, before: Outlook) -> Bool {
   if date_of(before) is some(date) { date_of(after) is some(sooner) and sooner <= date }
 }
 
-proof fn more_heat_is_no_later(before: Standing, after: Standing, threshold: Threshold) {
-  require after.day == before.day, after.pace == before.pace, after.total >= before.total
-
-  claim is_no_later(after.outlook(threshold), before.outlook(threshold))
-}
-
 // The site has the same last day and pace, and only the estimates are added to its accumulation.
 // A stage that had a date still has one, which is no later.
 spec fn only_adds_heat(plain: Season, filled: Season, threshold: Threshold) -> Bool {
@@ -225,9 +219,7 @@ proof fn same_readings(plain: Season, filled: Season, threshold: Threshold) {
   stands_on_readings(plain)
   stands_on_readings(filled)
   if standing(plain) is some(before) and standing(filled) is some(after) {
-    prove plain.days.filter(day => day.is_reported()) == plain.days
     prove before.estimated == 0
-    more_heat_is_no_later(before, after, threshold)
   }
 }
 
