@@ -38,6 +38,39 @@ any, a line on standard error counts them, after any warnings. It doesn't change
 
     trapcast: emails left out as deleted or drafts: 2
 
+## Days that nobody reported
+
+A day with no report adds nothing, so gaps make the forecast late. `--estimate` fills them in. Here's the
+first site again:
+
+    tmp/main example/reports.mbox --start 2026-05-01 --base 50 --cutoff 88 \
+      --stage "first flight=25" --estimate --daily
+
+```
+Creek Orchard
+  Degree-days        28.50 through 2026-05-03 (9.50 estimated), lately 9.50 a day
+  Days               2 reported, 1 estimated, 0 missing
+  Moths              1 in all, 1 on the last day, peak of 1 on 2026-05-03
+  first flight (25)  probably reached by 2026-05-03
+
+  Date        Moths   Min   Max  Gained  Total  From
+  2026-05-01      0  44.0  66.0    8.00   8.00  bo@example.org
+  2026-05-02      -     -     -    9.50  17.50  estimated from this site
+  2026-05-03      1  47.0  72.0   11.00  28.50  bo@example.org
+```
+
+Each unreported day, from the start date to the site's last reported day, is settled by the first of
+these that applies:
+
+1. If it's in a run of at most 3 unreported days, with a report from this site on each side, it gets
+   the mean of those two reports' degree-days.
+2. If other sites reported that day, it gets the mean of their degree-days.
+3. Otherwise it stays missing, and adds nothing.
+
+An estimate is rounded down to a hundredth, and counts in the accumulation. A stage that it takes the
+estimates to get to is only "probably reached". Moths are never estimated, and the "lately" average
+comes from the site's reported days alone.
+
 ## What volunteers write
 
 One email for each site and day, with these lines in its plain text, above any signature or older email:
@@ -59,15 +92,18 @@ may name its scale, as in `14°C`. To correct a report, send all five lines agai
   is read as a Date line.
 - If two reports for a site and day have the same time in their Date headers, the later in the file
   wins. So a tie depends on the export's order, and goes to the older email if the newest come first.
+- With `--estimate`, other sites are taken to have the same weather, so a farm that's warmer or cooler
+  than the rest is estimated less well.
 
 ## How it forecasts
 
 A day's minimum and maximum are each moved into the range from the base to the cutoff, and its
-degree-days are their mean minus the base (the modified average). A day with no report adds nothing.
+degree-days are their mean minus the base (the modified average). A day with no report adds nothing,
+unless it's estimated.
 
-A stage whose threshold has been met is "reached by" the last reported day. Any other is projected
-forward at the average of the reports in the site's last seven days, and has no date if they gained
-nothing.
+A stage whose threshold has been met is "reached by" the last reported day, or "probably reached by"
+it if that took the estimates. Any other is projected forward from the accumulation, at the average of
+the reports in the site's last seven days, and has no date if they gained nothing.
 
 ## What's proved, and what's tested
 
@@ -77,13 +113,21 @@ Proved, for every list of reports:
 - Each site is listed once, and holds only reports that were sent for it, one for each day. A report
   is only dropped for one of the same site and day that was sent no earlier, and never counts once a
   later one has been sent. Of two that were sent at the same moment, the later in the site's list wins.
-- The accumulation is the running sum of the kept days from the start date, and never goes down.
-- A stage is reached exactly when those days add up to its threshold.
+- The accumulation is the running sum of the kept days from the start date, and of any estimates, and
+  never goes down.
+- A stage is plainly "reached" exactly when the site's reported days add up to its threshold, and
+  "probably reached" exactly when it takes the estimates to get there.
 - The recent average is that of the reported days in the site's last seven. A projected date is the
   first day on which it gets there, and is given whenever the calendar has one. It never counts on a
   better day than the best of that week.
 - No predicted date is earlier than any day in the accumulation, and a stage that needs more heat is
   never predicted ahead of one that needs less.
+- An estimate never replaces or changes a reported day, and is never before the start date or after the
+  site's last reported day. It lies between the least and the most of the reports that it's drawn from,
+  which are the site's own on each side of it, or the kept reports for that day.
+- Given the reports around a gap, its days are estimated by the three rules above, and rounded down.
+- Estimating never lowers a site's accumulation or changes its recent average, and never makes a
+  predicted date later or takes one away.
 
 Proved, for every mailbox that can be read:
 - It's read to its end, and its messages number exactly the reports, the skipped emails and those
@@ -103,10 +147,12 @@ Only tested:
 - Leaving out quotes and older emails, reading an email's labels, values and dates, converting
   temperatures, and reading the options.
 - Which spellings are one site, and that a site's list keeps the order of the file.
-- Passing each step's answer to the next, counting moths and missing days, and all wording and
-  printing. The whole command is run on drawn mailboxes and options, in Fahrenheit, and its output,
-  warnings and exit code have to match a plain model's (src/model.tests). Celsius has fixed cases, and
-  the example above is run as shown.
+- That `--estimate` goes through every one of a site's gaps, with the reports that are around it.
+- Passing each step's answer to the next, counting moths and days, and all wording and printing. The
+  whole command is run on drawn mailboxes and options, in Fahrenheit, with and without `--estimate`, and
+  its output, warnings and exit code have to match a plain model's (src/model.tests). Celsius has fixed
+  cases, and the examples above are run as shown.
+- That `--estimate` at most doubles the time for a year of reports from 500 sites.
 
 The ranges of numbers are checked as they're read. Working out the recent average and a date is proved
 never to overflow, and other arithmetic is checked at run time.

@@ -43,13 +43,23 @@ test "a file or standard input gives a forecast from the corrected reports" with
 const readme: [u8] = embed "../README.md"
 const example: [u8] = embed "../example/reports.mbox"
 
-test "the example in README.md runs as shown, with no warning" with scenarios {
+// The arguments of an example in README.md, counting from 1, and the output that's shown for it.
+fn readme_example(number: Int) -> (Text, Text) {
   text = readme.utf8_lossy()
-  (_, some(rest)) = text.cut_text("tmp/main example/reports.mbox") else panic("it has an example")
+  rest = text.split_text("tmp/main example/reports.mbox").get(number) else panic("it's there")
   [options, shown, ..] = rest.split_text("```\n").list() else panic("it shows the output")
+  ("in.mbox {options.replace("\\\n", "").trim()}", shown)
+}
+
+test "the example in README.md runs as shown, with no warning" with scenarios {
+  (arguments, shown) = readme_example(1)
+  expect_forecast(example.utf8_lossy(), arguments, shown)
+}
+
+test "README.md shows the first site as --estimate prints it" with scenarios {
+  (arguments, shown) = readme_example(2)
   with_mailbox(example.utf8_lossy(), () => {
-    expect run_command("in.mbox {options.replace("\\\n", "").trim()}")
-      == CommandResult { stdout: shown }
+    expect run_command(arguments).stdout.contains("°F\n\n{shown}\nHill Farm\n")
   })
 }
 
