@@ -1,14 +1,17 @@
 # Notes
 
 ## Open questions
-None.
+- Should `--margin` be able to show a date before a site's last reported day? Its ticket takes the days
+  off every projected date, but SPEC.md and rule 5 say that no date is earlier than that day. The rule
+  is kept, so the margin stops there. With reports through 2026-05-03, `--margin 5` turns 2026-05-05
+  into `projected for 2026-05-03`, not 2026-04-30. Allowing the earlier date means changing SPEC.md.
 
 ## Rules that must always hold
 1. A day never adds less than zero degree-days, or more than the cutoff minus the base.
 2. A site's accumulation never goes down from one day to the next.
 3. Each site and day counts once, by the latest report that was sent for it.
 4. A stage gets a date only if its threshold has been crossed, or is projected to be.
-5. A predicted date is never earlier than the site's last reported day.
+5. A predicted date is never earlier than the site's last reported day, whatever the margin.
 6. An email that can't be read as a report is never guessed at, and never dropped without a word.
 7. A report only ever counts for the day in its own Date line. An estimate may draw on it, but is never
    taken for a report.
@@ -19,6 +22,8 @@ None.
 10. A stage is never called plainly "reached" on the strength of an estimate.
 11. Estimating never lowers a site's accumulation, and never makes a predicted date later or takes one
     away.
+12. A margin never makes a date later, and never gives a stage a date or takes one away.
+13. A margin never changes whether a stage is called reached or probably reached.
 
 ## Other rules
 - "Latest" goes by the email's Date header, whoever sent it. A header with no known time zone is in UTC.
@@ -64,5 +69,6 @@ None.
 - With `--estimate`, the summary gives the estimated degree-days and days even if there are none, and
   only says that the degree-days may be low if a day is still missing. Such a day has no `--daily` row.
   A site with no reports since the start date gets no estimates. No warning or exit code changes.
-- A projection has no horizon but the year 9999, so a cool week can give a very distant date.
+- A projection has no horizon but the year 9999, so a cool week can give a very distant date. A
+  margin doesn't bring back a date from beyond that year.
 - An email of more than 256 MiB, which is the mbox reader's limit, makes the mailbox unreadable.
