@@ -10,6 +10,9 @@ const pace_window_days = 7
 // The limit is far above any insect's needs, and keeps a projection from overflowing.
 pub type Threshold = DegreeDays where 0 < it <= 1_000_000
 
+// How many days early a projected date is given, for safety.
+pub type Margin = Int where 0 <= it <= 30
+
 pub type PaceDays = Int where 1 <= it <= pace_window_days
 
 // The degree-days that were gained over a number of reported days.
@@ -78,17 +81,20 @@ spec fn gets_there_by(now: Standing, threshold: Threshold, day: Int) -> Bool {
   (day - now.day) * now.pace.gained.units >= (threshold.units - now.total.units) * now.pace.days
 }
 
-pub fn Standing.outlook(self, threshold: Threshold) -> Outlook {
+// The margin stops at the last reported day, since no date may be earlier than that.
+pub fn Standing.outlook(self, threshold: Threshold, margin: Margin = 0) -> Outlook {
   claim never panics
   claim (result is :reached(_)) == (@total - @estimated >= threshold)
   claim (result is :probably_reached(_)) == (@total - @estimated < threshold <= @total)
   claim if result is :reached(day) | :probably_reached(day) { day == @day }
 
-  // A projected day is the first on which the pace gets there.
+  // A projected day is the first, from the last reported day on, that's within the margin of the
+  // pace getting there. With no margin, it's the day on which the pace does.
   claim if result is :projected(day) {
-    day > @day
-      and gets_there_by(self, threshold, day)
-      and not gets_there_by(self, threshold, day - 1)
+    day >= @day
+      and day + margin > @day
+      and gets_there_by(self, threshold, day + margin)
+      and (day == @day or not gets_there_by(self, threshold, day + margin - 1))
   }
 
   // A date is only held back if there's none on the calendar.
@@ -101,7 +107,7 @@ pub fn Standing.outlook(self, threshold: Threshold) -> Outlook {
   if @pace.gained <= 0 { return :not_in_sight }
   days_left = ((threshold - @total).units * @pace.days).ceil_div(@pace.gained.units)
   day = DayNumber.of(@day + days_left) else return :not_in_sight
-  :projected(day)
+  :projected(max(day - margin, @day))
 }
 
 // A stage is called reached exactly when the reported days have added up to it, whatever was

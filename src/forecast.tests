@@ -1,7 +1,7 @@
 import ./samples { Gain, season_of }
 
-fn outlook_after(days: [(DayNumber, Gain)], threshold: Threshold) -> Outlook? {
-  standing(season_of(days)).map(now => now.outlook(threshold))
+fn outlook_after(days: [(DayNumber, Gain)], threshold: Threshold, margin: Margin = 0) -> Outlook? {
+  standing(season_of(days)).map(now => now.outlook(threshold, margin))
 }
 
 test "a site with no reports has no forecast" { expect outlook_after([], 100) is none }
@@ -42,4 +42,29 @@ test "a stage that it takes the estimates to get to is only probably reached" {
   expect now.outlook(45) == :probably_reached(2)
   expect now.outlook(45.01) == :projected(3)
   expect now.outlook(60.01) == :projected(4)
+}
+
+test "a margin comes off a projected date, as far as the last reported day" {
+  days: List<(DayNumber, Gain)> = [(0, 10), (1, 10)]
+  expect outlook_after(days, 50, margin: 0) == :projected(4)
+  expect outlook_after(days, 50, margin: 2) == :projected(2)
+  expect outlook_after(days, 50, margin: 3) == :projected(1)
+  expect outlook_after(days, 50, margin: each(4, 30)) == :projected(1)
+}
+
+test "a margin leaves alone a stage that's reached, probably reached or has no date" {
+  now = standing(season_of([(0, 10), (2, 20)], estimates: true)) else panic("it has reports")
+  expect now.outlook(30, margin: 30) == :reached(2)
+  expect now.outlook(45, margin: 30) == :probably_reached(2)
+  expect outlook_after([(0, 30), (7, 0)], 31, margin: 30) == :not_in_sight
+}
+
+test "a margin stays on the calendar, and brings back no date from beyond it" {
+  last_day = 2_932_896
+  expect outlook_after([(last_day - 1, 1)], 2, margin: 1) == :projected(last_day - 1)
+  expect outlook_after([(last_day - 1, 1)], 3, margin: 1) == :not_in_sight
+
+  first_day = -719_528
+  now = Standing { day: first_day, total: 1, estimated: 0, pace: Pace { gained: 1, days: 1 } }
+  expect now.outlook(2, margin: 30) == :projected(first_day)
 }
