@@ -2,7 +2,7 @@
 import time { DayNumber }
 import unicode
 import ./estimate { Basis, County }
-import ./forecast { Outlook, Standing, Threshold }
+import ./forecast { Margin, Outlook, Standing, Threshold }
 import ./heat { GrowthRange }
 import ./reports { Report, Site }
 import ./scale { Scale }
@@ -47,7 +47,7 @@ fn describe_outlook(outlook: Outlook) -> Text {
   }
 }
 
-fn summary(season: Season, stages: [Stage], estimates: Bool) -> List<List<Text>> {
+fn summary(season: Season, stages: [Stage], estimates: Bool, margin: Margin) -> List<List<Text>> {
   now = forecast.standing(season) else return [["No reports since the start date"]]
   var rows: List<List<Text>> = [
     ["Degree-days", describe_heat(now, estimates)],
@@ -57,7 +57,7 @@ fn summary(season: Season, stages: [Stage], estimates: Bool) -> List<List<Text>>
 
   for stage in stages.sorted_by(stage => stage.threshold) {
     label = "{stage.name} ({stage.threshold.text().without_trailing_zeros()})"
-    rows.push([label, describe_outlook(now.outlook(stage.threshold))])
+    rows.push([label, describe_outlook(now.outlook(stage.threshold, margin))])
   }
 
   rows
@@ -89,13 +89,13 @@ fn daily_table(season: Season) -> Text {
 fn indented(text: Str) -> Text { text.lines().map(line => "  {line}\n").join("") }
 
 // Everything from an email goes through `format_table`, which replaces control characters.
-fn section(site: Site, model: Model, county: County?, lists_days: Bool) -> Text {
+fn section(site: Site, model: Model, county: County?, lists_days: Bool, margin: Margin) -> Text {
   proved require reports.is_one_a_day(site.reports)
   proved require if county is some(others) { others.range == model.range }
 
   season = Season(site.reports, model.start, model.range, county)
   var text = unicode.format_table([[site.name]], [])
-  rows = summary(season, model.stages, estimates: county is not none)
+  rows = summary(season, model.stages, estimates: county is not none, margin: margin)
   text += indented(unicode.format_table(rows, []))
   if lists_days and not season.days.is_empty() { text += "\n{indented(daily_table(season))}" }
   text
@@ -106,13 +106,18 @@ pub fn write(
   model: Model,
   lists_days: Bool = false,
   estimates: Bool = false,
+  margin: Margin = 0,
 ) -> Text {
   base = "{model.range.base}°{model.scale.letter}"
   cutoff = "{model.range.cutoff}°{model.scale.letter}"
-  var text = "Degree-days from {date(model.start)}, base {base}, cutoff {cutoff}\n"
+  early = if margin > 0 { ", margin {margin.with_noun("day", "days")}" } else { "" }
+  var text = "Degree-days from {date(model.start)}, base {base}, cutoff {cutoff}{early}\n"
   if all_reports.is_empty() { text += "\nNo reports\n" }
   sites = reports.by_site(all_reports)
   county = if estimates { County(sites, model.range) } else { none }
-  for site in sites { text += "\n{section(site, model, county, lists_days)}" }
+  for site in sites {
+    text += "\n{section(site, model, county, lists_days, margin)}"
+  }
+
   text
 }

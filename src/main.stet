@@ -4,7 +4,7 @@ import io
 import system
 import time
 import ./bulletin { Model, Stage }
-import ./forecast { Threshold }
+import ./forecast { Margin, Threshold }
 import ./heat { GrowthRange, Temperature }
 import ./mailbox
 import ./scale { Scale }
@@ -19,6 +19,7 @@ data Options {
   scale: Scale = :fahrenheit,       // the scale of the options, the output and the reports
   daily: Bool,                      // also list each day's count, temperatures and degree-days
   estimate: Bool,                   // estimate the degree-days of days that have no report
+  margin: Margin = 0,               // show each projected date this many days earlier
 }
   where base < cutoff, "--cutoff has to be above --base",
     scale.is_possible(base) and scale.is_possible(cutoff),
@@ -31,7 +32,8 @@ Options is cli.Cli {
   base as "--base DEGREES",
   cutoff as "--cutoff DEGREES",
   scale as "--scale",
-  stages as "--stage NAME=THRESHOLD"
+  stages as "--stage NAME=THRESHOLD",
+  margin as "--margin DAYS"
 }
 
 fn Options.model(self) -> Model {
@@ -91,7 +93,13 @@ fn main() -> u8 {
 
   if contents.discarded > 0 { note_discarded(contents.discarded) }
 
-  text = bulletin.write(contents.reports, options.model(), options.daily, options.estimate)
+  text = bulletin.write(
+    contents.reports,
+    options.model(),
+    options.daily,
+    options.estimate,
+    options.margin,
+  )
   io.write_stdout(text) catch e {
     return io.report(3, "trapcast: the output is incomplete: {e}")
   }

@@ -222,11 +222,11 @@ test "their count comes after the warnings, and a deleted email gets no warning"
   })
 }
 
-// A report that's sent at `hour` on its own day, which is in April or May of 2026.
+// A report that's sent at `hour` on its own day, which is in 2026.
 fn trap(site: Str, day: Str, moths: Int, low: Degrees, high: Degrees, hour: Int = 18) -> Text {
   sender = match site.lower_ascii() {
     "ash" => "cy"
-    "creek" => "bo"
+    "creek" | "creek orchard" => "bo"
     else => "ann"
   }
 
@@ -483,6 +483,173 @@ test "estimates work in Celsius, and add nothing to the pace" with scenarios {
     """
   arguments = "in.mbox --start 2026-05-01 --base 10 --cutoff 30 --stage flight=15 --stage hatch=16"
   expect_forecast(file, "{arguments} --scale celsius --estimate", stdout)
+}
+
+const two_farms = trap("Hill Farm", "May 1", 2, 52, 78)
+  + trap("Hill Farm", "May 2", 7, 58, 91)
+  + trap("Hill Farm", "May 3", 5, 55, 80)
+  + trap("Creek Orchard", "May 1", 0, 44, 66)
+  + trap("Creek Orchard", "May 3", 1, 47, 72)
+
+const hatch = "in.mbox --start 2026-05-01 --base 50 --cutoff 88 --stage hatch=250"
+
+test "--margin shows projected dates earlier, and is named on the first line" with scenarios {
+  stdout = """
+    Degree-days from 2026-05-01, base 50.0°F, cutoff 88.0°F, margin 3 days
+
+    Creek Orchard
+      Degree-days  19.00 through 2026-05-03, lately 9.50 a day
+      Days         2 reported, 1 missing, so the degree-days may be low
+      Moths        1 in all, 1 on the last day, peak of 1 on 2026-05-03
+      flight (15)  reached by 2026-05-03
+      hatch (250)  projected for 2026-05-25
+
+    Hill Farm
+      Degree-days  55.50 through 2026-05-03, lately 18.50 a day
+      Days         3 reported, 0 missing
+      Moths        14 in all, 5 on the last day, peak of 7 on 2026-05-02
+      flight (15)  reached by 2026-05-03
+      hatch (250)  projected for 2026-05-11
+
+    """
+  expect_forecast(two_farms, "{hatch} --stage flight=15 --margin 3", stdout)
+}
+
+test "a margin of 0 is the same as none" with scenarios {
+  stdout = """
+    Degree-days from 2026-05-01, base 50.0°F, cutoff 88.0°F
+
+    Creek Orchard
+      Degree-days  19.00 through 2026-05-03, lately 9.50 a day
+      Days         2 reported, 1 missing, so the degree-days may be low
+      Moths        1 in all, 1 on the last day, peak of 1 on 2026-05-03
+      flight (15)  reached by 2026-05-03
+      hatch (250)  projected for 2026-05-28
+
+    Hill Farm
+      Degree-days  55.50 through 2026-05-03, lately 18.50 a day
+      Days         3 reported, 0 missing
+      Moths        14 in all, 5 on the last day, peak of 7 on 2026-05-02
+      flight (15)  reached by 2026-05-03
+      hatch (250)  projected for 2026-05-14
+
+    """
+  margin = each("", " --margin 0")
+  expect_forecast(two_farms, "{hatch} --stage flight=15{margin}", stdout)
+}
+
+test "a margin of 1 day leaves the estimates and the daily table alone" with scenarios {
+  stdout = """
+    Degree-days from 2026-05-01, base 50.0°F, cutoff 88.0°F, margin 1 day
+
+    Creek Orchard
+      Degree-days  28.50 through 2026-05-03 (9.50 estimated), lately 9.50 a day
+      Days         2 reported, 1 estimated, 0 missing
+      Moths        1 in all, 1 on the last day, peak of 1 on 2026-05-03
+      flight (25)  probably reached by 2026-05-03
+      hatch (250)  projected for 2026-05-26
+
+      Date        Moths   Min   Max  Gained  Total  From
+      2026-05-01      0  44.0  66.0    8.00   8.00  bo@example.org
+      2026-05-02      -     -     -    9.50  17.50  estimated from this site
+      2026-05-03      1  47.0  72.0   11.00  28.50  bo@example.org
+
+    Hill Farm
+      Degree-days  55.50 through 2026-05-03 (0.00 estimated), lately 18.50 a day
+      Days         3 reported, 0 estimated, 0 missing
+      Moths        14 in all, 5 on the last day, peak of 7 on 2026-05-02
+      flight (25)  reached by 2026-05-03
+      hatch (250)  projected for 2026-05-13
+
+      Date        Moths   Min   Max  Gained  Total  From
+      2026-05-01      2  52.0  78.0   15.00  15.00  ann@example.org
+      2026-05-02      7  58.0  91.0   23.00  38.00  ann@example.org
+      2026-05-03      5  55.0  80.0   17.50  55.50  ann@example.org
+
+    """
+  expect_forecast(two_farms, "{hatch} --stage flight=25 --daily --estimate --margin 1", stdout)
+}
+
+test "the longest margin works in Celsius, and across a leap day" with scenarios {
+  file = trap("Hill Farm", "Feb 9", 0, 8, 16) + trap("Hill Farm", "Feb 10", 1, 12, 18)
+  stdout = """
+    Degree-days from 2024-02-09, base 10.0°C, cutoff 30.0°C, margin 30 days
+
+    Hill Farm
+      Degree-days   8.00 through 2024-02-10, lately 4.00 a day
+      Days          2 reported, 0 missing
+      Moths         1 in all, 1 on the last day, peak of 1 on 2024-02-10
+      flight (196)  projected for 2024-02-27
+      hatch (200)   projected for 2024-02-28
+
+    """
+  arguments = "in.mbox --start 2024-02-09 --base 10 --cutoff 30 --stage flight=196 "
+    + "--stage hatch=200 --scale celsius --margin 30"
+  expect_forecast(file.replace("2026", "2024"), arguments, stdout)
+}
+
+test "a margin is named even when nothing is projected, and changes no warning" with scenarios {
+  file = trap("Hill Farm", "May 1", 1, 60, 80)
+    + trap("Hill Farm", "May 9", 0, 35, 48)
+    + email("Site: Hill Farm\nMoths: 4\nMin: 60\nMax: 80", "Sun, 10 May 2026 18:00:00 +0000")
+    + trap("Creek Orchard", "Apr 30", 0, 50, 70)
+  stdout = """
+    Degree-days from 2026-05-01, base 50.0°F, cutoff 88.0°F, margin 5 days
+
+    Creek Orchard
+      No reports since the start date
+
+    Hill Farm
+      Degree-days  20.00 through 2026-05-09, lately 0.00 a day
+      Days         2 reported, 7 missing, so the degree-days may be low
+      Moths        1 in all, 0 on the last day, peak of 1 on 2026-05-01
+      flight (20)  reached by 2026-05-09
+      hatch (250)  no date, too cold lately to project
+
+    """
+  with_mailbox(file, () => {
+    expect run_command("{hatch} --stage flight=20 --margin 5")
+      == CommandResult { exit_code: 1, stdout, stderr: warning(3, "it has no Date line") }
+  })
+}
+
+// With no margin, Creek Orchard's flight is projected for May 8, and Hill Farm's for May 4.
+test "a margin never shows a date before the site's own last reported day" with scenarios {
+  file = two_farms + trap("Creek Orchard", "May 4", 0, 50, 72)
+  stdout = """
+    Degree-days from 2026-05-01, base 50.0°F, cutoff 88.0°F, margin 5 days
+
+    Creek Orchard
+      Degree-days  30.00 through 2026-05-04, lately 10.00 a day
+      Days         3 reported, 1 missing, so the degree-days may be low
+      Moths        1 in all, 0 on the last day, peak of 1 on 2026-05-03
+      flight (70)  projected for 2026-05-04
+      hatch (250)  projected for 2026-05-21
+
+    Hill Farm
+      Degree-days  55.50 through 2026-05-03, lately 18.50 a day
+      Days         3 reported, 0 missing
+      Moths        14 in all, 5 on the last day, peak of 7 on 2026-05-02
+      flight (70)  projected for 2026-05-03
+      hatch (250)  projected for 2026-05-09
+
+    """
+  expect_forecast(file, "{hatch} --stage flight=70 --margin 5", stdout)
+}
+
+test "a margin has to be a whole number from 0 to 30" with scenarios {
+  days = each("31", "2.5", "-1", "three", "3d", "99999999999999999999", "")
+  with_mailbox(two_farms, () => {
+    ran = run_command("{hatch} --margin {days}")
+    expect ran.exit_code == 2 and ran.stdout == ""
+    expect ran.stderr.lines()[0].contains("--margin")
+  })
+}
+
+test "--help shows --margin" with scenarios {
+  with_mailbox("", () => {
+    expect run_command("--help").stdout.contains("\n  --margin DAYS ")
+  })
 }
 
 // Runs the command without --estimate, and then with it.
