@@ -652,17 +652,19 @@ test "--help shows --margin" with scenarios {
   })
 }
 
-// Runs the command without --estimate, and then with it.
+// Runs the command with and without --estimate, and with and without the drawn margin.
 fn expect_as_modeled(sent: [Letter], drawn_pest: Pest, lists_days: Bool) {
   daily = if lists_days { " --daily" } else { "" }
   with_mailbox(letters.mailbox_of(sent), () => {
     for estimates in [false, true] {
       estimate = if estimates { " --estimate" } else { "" }
-      ran = run_command("in.mbox {drawn_pest.arguments()}{daily}{estimate}")
-      expect ran.stdout.lines().map(line => line.words().list().join(" "))
-        == drawn_pest.bulletin(sent, lists_days, estimates)
-      expect ran.stderr == model.stderr(sent)
-      expect ran.exit_code == if sent.any(letter => letter.fate is :flawed(_)) { 1 } else { 0 }
+      for options in [Pest { ..drawn_pest, margin: 0 }, drawn_pest] {
+        ran = run_command("in.mbox {options.arguments()}{daily}{estimate}")
+        expect ran.stdout.lines().map(line => line.words().list().join(" "))
+          == options.bulletin(sent, lists_days, estimates)
+        expect ran.stderr == model.stderr(sent)
+        expect ran.exit_code == if sent.any(letter => letter.fate is :flawed(_)) { 1 } else { 0 }
+      }
     }
   })
 }

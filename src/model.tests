@@ -6,13 +6,21 @@ type Base = Int where 40 <= it <= 70
 type Width = Int where 1 <= it <= 40
 type StartOffset = DayOffset where it < 6
 type Need = Int where 1 <= it <= 200
+type DaysEarly = Int where 0 <= it <= 30
 
 // The command's options. The cutoff is `width` above the base.
-pub data Pest { start: StartOffset, base: Base, width: Width, needs: (Need, Need) }
+pub data Pest {
+  start: StartOffset,
+  base: Base,
+  width: Width,
+  needs: (Need, Need),
+  margin: DaysEarly,
+}
 
 pub fn Pest.arguments(self) -> Text {
+  margin = if @margin == 0 { "" } else { " --margin {@margin}" }
   "--start {date_at(@start)} --base {@base} --cutoff {@base + @width} "
-    + "--stage flight={@needs.0} --stage hatch={@needs.1}"
+    + "--stage flight={@needs.0} --stage hatch={@needs.1}{margin}"
 }
 
 // A report that counts, and the number of its email.
@@ -77,13 +85,18 @@ fn mean(gains: [Int]) -> Int {
   }
 }
 
-// Steps through the days to come, each of which adds the mean of `week`.
-fn prediction(need: Int, reported: Int, total: Int, last: Int, week: [Int]) -> Text {
+// Steps through the days to come, each of which adds the mean of `week`, and then back through the
+// margin.
+fn Pest.prediction(self, need: Int, reported: Int, total: Int, last: Int, week: [Int]) -> Text {
   if reported >= need { return "reached by {date_at(last)}" }
   if total >= need { return "probably reached by {date_at(last)}" }
   if week.all(gain => gain == 0) { return "no date, too cold lately to project" }
   var ahead = 1
   while total * week.size + ahead * week.sum() < need * week.size { ahead += 1 }
+  for _ in 0..@margin {
+    if ahead > 0 { ahead -= 1 }
+  }
+
   "projected for {date_at(last + ahead)}"
 }
 
@@ -109,8 +122,8 @@ fn Pest.summary(self, days: [Letter], guesses: [Guess], estimates: Bool) -> List
     if not days.any(day => day.offset == offset) { missing += 1 }
   }
 
-  flight = "flight ({@needs.0}) {prediction(@needs.0 * 100, reported, total, last, week)}"
-  hatch = "hatch ({@needs.1}) {prediction(@needs.1 * 100, reported, total, last, week)}"
+  flight = "flight ({@needs.0}) {@prediction(@needs.0 * 100, reported, total, last, week)}"
+  hatch = "hatch ({@needs.1}) {@prediction(@needs.1 * 100, reported, total, last, week)}"
   warning = if missing > 0 { ", so the degree-days may be low" } else { "" }
   part = if estimates { " ({shown(total - reported)} estimated)" } else { "" }
   guessed = if estimates { " {guesses.size} estimated," } else { "" }
@@ -145,8 +158,14 @@ fn Pest.daily_table(self, counted: [Kept], guesses: [Guess]) -> List<Text> {
 
 // The lines of standard output, with one space between words.
 pub fn Pest.bulletin(self, sent: [Letter], lists_days: Bool, estimates: Bool) -> List<Text> {
+  margin = match @margin {
+    0 => ""
+    1 => ", margin 1 day"
+    else => ", margin {@margin} days"
+  }
+
   var lines: List<Text> = [
-    "Degree-days from {date_at(@start)}, base {@base}.0°F, cutoff {@base + @width}.0°F",
+    "Degree-days from {date_at(@start)}, base {@base}.0°F, cutoff {@base + @width}.0°F{margin}",
   ]
 
   if not sent.any(letter => letter.is_good()) { return lines + ["", "No reports"] }
