@@ -71,6 +71,37 @@ An estimate is rounded down to a hundredth, and counts in the accumulation. A st
 estimates to get to is only "probably reached". Moths are never estimated, and the "lately" average
 comes from the site's reported days alone.
 
+## A safety margin
+
+Spring warms as it goes, so a projection from last week's weather tends to run late. `--margin DAYS`
+shows each projected date that many days earlier, from 0 to 30. A margin above 0 is named on the first
+line, so that nobody takes the days off twice.
+
+    tmp/main example/reports.mbox --start 2026-05-01 --base 50 --cutoff 88 \
+      --stage "first flight=50" --stage "egg hatch=250" --margin 5
+
+```
+Degree-days from 2026-05-01, base 50.0°F, cutoff 88.0°F, margin 5 days
+
+Creek Orchard
+  Degree-days        19.00 through 2026-05-03, lately 9.50 a day
+  Days               2 reported, 1 missing, so the degree-days may be low
+  Moths              1 in all, 1 on the last day, peak of 1 on 2026-05-03
+  first flight (50)  projected for 2026-05-03
+  egg hatch (250)    projected for 2026-05-23
+
+Hill Farm
+  Degree-days        55.50 through 2026-05-03, lately 18.50 a day
+  Days               3 reported, 0 missing
+  Moths              14 in all, 5 on the last day, peak of 7 on 2026-05-02
+  first flight (50)  reached by 2026-05-03
+  egg hatch (250)    projected for 2026-05-09
+```
+
+A date is never shown before the site's last reported day, so Creek Orchard's first flight only moves by
+four days. A stage that's projected for that day is due within the margin, but hasn't been reached.
+Stages that are reached, probably reached or have no date are shown as they are without a margin.
+
 ## What volunteers write
 
 One email for each site and day, with these lines in its plain text, above any signature or older email:
@@ -117,11 +148,14 @@ Proved, for every list of reports:
   never goes down.
 - A stage is plainly "reached" exactly when the site's reported days add up to its threshold, and
   "probably reached" exactly when it takes the estimates to get there.
-- The recent average is that of the reported days in the site's last seven. A projected date is the
-  first day on which it gets there, and is given whenever the calendar has one. It never counts on a
-  better day than the best of that week.
-- No predicted date is earlier than any day in the accumulation, and a stage that needs more heat is
-  never predicted ahead of one that needs less.
+- The recent average is that of the reported days in the site's last seven. Before any margin, a
+  projected date is the first day on which it gets there, and is given whenever the calendar has one.
+  It never counts on a better day than the best of that week.
+- A margin moves a projected date back by that many days, or to the site's last reported day if that's
+  nearer. It never makes a date later, gives a stage a date or takes one away, and it leaves a stage
+  that's reached or probably reached as it is.
+- Whatever the margin, no predicted date is earlier than any day in the accumulation, and a stage that
+  needs more heat is never predicted ahead of one that needs less.
 - An estimate never replaces or changes a reported day, and is never before the start date or after the
   site's last reported day. It lies between the least and the most of the reports that it's drawn from,
   which are the site's own on each side of it, or the kept reports for that day.
@@ -149,9 +183,9 @@ Only tested:
 - Which spellings are one site, and that a site's list keeps the order of the file.
 - That `--estimate` goes through every one of a site's gaps, with the reports that are around it.
 - Passing each step's answer to the next, counting moths and days, and all wording and printing. The
-  whole command is run on drawn mailboxes and options, in Fahrenheit, with and without `--estimate`, and
-  its output, warnings and exit code have to match a plain model's (src/model.tests). Celsius has fixed
-  cases, and the examples above are run as shown.
+  whole command is run on drawn mailboxes and options, in Fahrenheit, with and without `--estimate` and
+  `--margin`, and its output, warnings and exit code have to match a plain model's (src/model.tests).
+  Celsius has fixed cases, and the examples above are run as shown.
 - That `--estimate` at most doubles the time for a year of reports from 500 sites.
 
 The ranges of numbers are checked as they're read. Working out the recent average and a date is proved

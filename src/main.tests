@@ -63,6 +63,11 @@ test "README.md shows the first site as --estimate prints it" with scenarios {
   })
 }
 
+test "README.md shows what --margin prints" with scenarios {
+  (arguments, shown) = readme_example(3)
+  expect_forecast(example.utf8_lossy(), arguments, shown)
+}
+
 test "--daily lists the reports that were kept" with scenarios {
   days = """
 
