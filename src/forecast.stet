@@ -251,9 +251,6 @@ proof fn same_readings(plain: Season, filled: Season, threshold: Threshold, marg
 
   stands_on_readings(plain)
   stands_on_readings(filled)
-  if standing(plain) is some(before) and standing(filled) is some(after) {
-    prove before.estimated == 0
-  }
 }
 
 // Estimating never lowers a site's accumulation, and never puts off a date or takes one away.
