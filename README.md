@@ -141,52 +141,56 @@ the reports in the site's last seven days, and has no date if they gained nothin
 Proved, for every list of reports:
 - A day's degree-days follow that formula. They're never negative, never above the cutoff minus the
   base, and never fewer for a warmer day.
-- Each site is listed once, and holds only reports that were sent for it, one for each day. A report
-  is only dropped for one of the same site and day that was sent no earlier, and never counts once a
-  later one has been sent. Of two that were sent at the same moment, the later in the site's list wins.
+- Each site is listed once, with only its own reports. For each day that it reported, exactly one is
+  kept: the last that was sent. Given a site's reports in the file's order, a tie goes to the later one.
 - The accumulation is the running sum of the kept days from the start date, and of any estimates, and
   never goes down.
 - A stage is plainly "reached" exactly when the site's reported days add up to its threshold, and
   "probably reached" exactly when it takes the estimates to get there.
-- The recent average is that of the reported days in the site's last seven. Before any margin, a
-  projected date is the first day on which it gets there, and is given whenever the calendar has one.
-  It never counts on a better day than the best of that week.
-- A margin moves a projected date back by that many days, or to the site's last reported day if that's
-  nearer. It never makes a date later, gives a stage a date or takes one away, and it leaves a stage
-  that's reached or probably reached as it is.
-- Whatever the margin, no predicted date is earlier than any day in the accumulation, and a stage that
+- A projection uses the "lately" average, which is that of the reports in the site's last seven days.
+- With no margin, a projected date is the first day on which that average would reach the threshold, so
+  it never counts on more heat a day than that week's best. A stage only has no date if the average
+  wouldn't get there by the end of the year 9999.
+- A margin makes a projected date that many days earlier, but stops at the site's last reported day.
+  It never makes a date later, gives a stage a date or takes one away, and it leaves a stage that's
+  reached or probably reached as it is.
+- Whatever the margin, no predicted date is earlier than the site's last reported day, and a stage that
   needs more heat is never predicted ahead of one that needs less.
 - An estimate never replaces or changes a reported day, and is never before the start date or after the
   site's last reported day. It lies between the least and the most of the reports that it's drawn from,
   which are the site's own on each side of it, or the kept reports for that day.
 - Given the reports around a gap, its days are estimated by the three rules above, and rounded down.
-- Estimating never lowers a site's accumulation or changes its recent average, and never makes a
+- Estimating never lowers a site's accumulation or changes its "lately" average, and never makes a
   predicted date later or takes one away.
 
 Proved, for every mailbox that can be read:
-- It's read to its end, and its messages number exactly the reports, the skipped emails and those
-  counted as deleted or drafts. There may be one more, if the first is a mail program's own record.
+- It's read to its end. The reports, the skipped emails and those counted as deleted or drafts add up
+  to the number of emails found, leaving aside a mail program's own first record.
 - Each skipped email gets a warning before the forecast is printed, and the exit code is then not 0.
 - If any were counted as deleted or drafts, a line about them comes before the forecast too.
 
 Proved, once the volunteer's own lines have been picked out of an email, and its labels and dates read:
-- It gives no report if it has a second Moths line, even in its signature.
-- Its report is for the day in the Date line. That's never after it was sent, or a year before, and a
-  report that's up to half a year late isn't refused for its date.
+- An email gives no report if those lines, signature included, have a second Moths line. One in a quote,
+  an attachment or what's taken for an older email isn't seen, and gets no warning.
+- A report counts for the day in its Date line. That day is never after the email was sent, and never a
+  year or more before. A report that's up to half a year late isn't refused for being late.
 
 Only tested:
-- Splitting the file into messages, noticing one that's cut off or hides another, and telling which are
-  deleted, drafts or a mail program's own record. Drawn mailboxes mix good, flawed and deleted emails,
+- That a good email is read as a report, and isn't skipped or left out.
+- Splitting the file into emails, noticing one that's cut off or hides another, and telling which are
+  deleted, drafts or a mail program's own record. Random mailboxes mix good, flawed and deleted emails,
   and each email has to be accounted for. All of that mail is made up.
-- Leaving out quotes and older emails, reading an email's labels, values and dates, converting
-  temperatures, and reading the options.
-- Which spellings are one site, and that a site's list keeps the order of the file.
+- Leaving out quotes and older emails. An old report that's mistaken for a new one can undo a correction.
+- Reading an email's labels, values and dates, converting temperatures, and reading the options.
+- Which spellings are one site, and that a site's reports stay in the file's order. A correction that's
+  taken for another site's replaces nothing.
 - That `--estimate` goes through every one of a site's gaps, with the reports that are around it.
-- Passing each step's answer to the next, counting moths and days, and all wording and printing. The
-  whole command is run on drawn mailboxes and options, in Fahrenheit, with and without `--estimate` and
-  `--margin`, and its output, warnings and exit code have to match a plain model's (src/model.tests).
-  Celsius has fixed cases, and the examples above are run as shown.
+- Passing each step's answer to the next, counting moths and days, and all wording and printing, with
+  the "lately" figure that's shown. The whole command is run on random mailboxes and options, in
+  Fahrenheit, with and without `--estimate` and `--margin`. Its output, warnings and exit code have to
+  match those of a simple second version (src/model.tests). Celsius has fixed cases, and the examples
+  above are run as shown.
 - That `--estimate` at most doubles the time for a year of reports from 500 sites.
 
-The ranges of numbers are checked as they're read. Working out the recent average and a date is proved
-never to overflow, and other arithmetic is checked at run time.
+The ranges of numbers are checked as they're read. Adding up the last week's reports and projecting a
+date are proved never to overflow, and other arithmetic is checked at run time.
