@@ -96,3 +96,79 @@ Each of these was seen, and may be deliberate. None gives a warning.
 These behave as README.md and NOTES.md say, and the owner has accepted them: an old report under `De:`
 undoes a correction, a tie goes by the file's order, a stranger's Spam can replace a report, and a wrong
 month before the start date gets no warning.
+
+## 2027-01-07, at 9f5fe2c
+
+One new bug, which loses emails from a mailbox that's badly joined. The three above are still open, as
+the code hasn't changed. This review looked where that one didn't.
+
+Tried on the built program:
+- 400 mailboxes written by Python's mail library, with photos, HTML versions, four charsets, three
+  encodings and both line endings, and piped in a few bytes at a time. Each matched its plain version.
+- Bad separators together with folded headers, and exports that were cut off and then joined.
+- Bounces, signed mail, attached text, other programs' marks for deleted mail, what mail programs add
+  to a site's name, control characters in warnings, and odd stages.
+- Reports on both sides of the start date, the year 0, and a file that's replaced or emptied in use.
+- An email of 4 million lines, one of 9,000 parts, 200,000 skipped emails, 500 stages, and 3.6 million
+  estimated days. Each took under 3 s.
+
+The options and the usual report are as in the review above.
+
+### Bug 4. An email after a bad separator vanishes if its From header is folded
+
+Input: a report of 70 moths and Max 85, sent on May 1, and then its correction. Mail programs fold a
+From header like this when the name is long, and Python's library wrote this one:
+
+    From root
+    From: "Ann Lee (Master Gardener Volunteer, Hill County Extension)"
+     <ann@example.org>
+    Date: 2 May 2026 18:10:00 -0700
+
+    Site: Hill
+    Date: 2026-05-01
+    Moths: 7
+    Min: 55
+    Max: 75
+
+Right answer: both emails skipped, with one warning and exit code 1, as it is with the header on one
+line. NOTES.md says so of "a line that isn't a proper separator, such as `From root`", and its rule 8
+says that every email is read, named in a warning or counted.
+
+It gave 70 moths and 20.00 degree-days, with no warning and exit code 0. With 18 daily reports in place
+of the correction, all 18 vanished, and the site showed "1 reported, 0 missing". The correction is
+lost in the same way in these cases:
+- Its header is `From: ann`, a local address, which is accepted after a proper separator.
+- It's folded, and two exports were joined where the first had no last newline, which leaves
+  `AnnFrom ann@example.org Fri May  1 18:10:00 2026`.
+- It isn't folded, but the separators at such a join have no date, as `From - ` and
+  `From ann@example.org` don't. Both work on a line of their own.
+
+### More cases of bugs 1 and 2
+
+- Bug 1: an old report undoes its correction below `----- Forwarded message from Ann <ann@example.org>
+  -----`, `From : Ann <ann@example.org>`, or `-----Original Message-----` with a no-break space.
+- Bug 2: `„Hof“` and `"Hof"` are two sites, and so are the Turkish `Işık` and `IŞIK`.
+
+### For the owner to decide
+
+Each of these was seen, and may be deliberate. Only the last gives a warning.
+1. **"Lately" leaves out reports from before the start date.** Six days of 20.00 degree-days up to
+   April 30 and a cold May 1 give "lately 0.00 a day" and "no date, too cold lately to project".
+   README.md says that it's the average of "the reports in the site's last seven days", which is 17.14.
+   This affects the first six days of a season.
+2. **A cut-off email loses a digit if another export is added after it.** A Base64 email that's cut at
+   the end of a line is skipped if it's last. With another email after it, its `Moths: 125` counted as 12.
+3. **Some deleted emails and drafts still count,** though README.md says that deleting withdraws a
+   report. They're those marked only by `X-Gmail-Labels: Bin`, `X-Gmail-Labels: [Imap]/Trash`,
+   `X-Mozilla-Status2: 00200000` or `X-Mozilla-Draft-Info`.
+4. **What a mail program adds to a name makes a new site,** so a correction replaces nothing. That's so
+   for bold (`*Hill*`), a link (`Hill <https://…>`), and a photo's placeholder (U+FFFC). It's also so for
+   `PeÃ±a`, from UTF-8 that's labeled Latin-1, though NOTES.md says that a garbled name is skipped.
+5. **A correction below the five lines is ignored** if it has words before its label. `Moths: 70` and
+   then `Correction - Moths: 7` count as 70.
+6. **One volunteer's wrong scale spreads with `--estimate`.** Creek sends `Min: 14` and `Max: 25`, meaning
+   Celsius. Hill's seven unreported days then each get 0.00, between two reports of 20.00, and its
+   "the degree-days may be low" goes away.
+7. **A report on its own day is refused east of Greenwich, if the mail service stamps it in UTC.** One
+   for May 2, sent at 9:00 that day in New Zealand, is stamped May 1, 21:00, and is skipped because "its
+   Date line is after the day it was sent".
