@@ -200,6 +200,32 @@ test "a signature may have other labels, and a quote or an older email below it"
   })
 }
 
+const seventy = email(hill("2026-05-01", 70, 55, 85), "Fri, 01 May 2026 17:00:00 -0500")
+
+test "a reply that holds a copy of the old report doesn't undo its correction" with scenarios {
+  opening = each(
+    "-------- Original message --------From: Ann <ann@example.org> Date: 5/1/26 6:00 PM",
+    "On Fri, May 1, 2026 at 6:00 PM, Ann <ann@example.org> wrote: Hi,",
+    "===== Original Message =====",
+    "----- Forwarded message from Ann <ann@example.org> -----",
+    "From : Ann <ann@example.org>",
+    ">From : Ann <ann@example.org>",
+    "-----Original\u{a0}Message-----",
+  )
+  thanks = email("Thanks!\n\n{opening}\n{hill("2026-05-01", 70, 55, 85)}")
+  expect_one_skipped(seventy + may_1 + thanks, 3, "it has no Site line", from_may_1_alone)
+}
+
+test "a correction counts above such a copy, or below talk of an older email" with scenarios {
+  correction = hill("2026-05-01", 3, 55, 75)
+  older = "-------- Original message --------From: Ann\n{hill("2026-05-01", 70, 55, 85)}"
+  text = each(
+    "{correction}\n\n{older}",
+    "My original message was wrong. Last night I wrote: 70.\n{correction}",
+  )
+  expect_forecast(seventy + email(text), flight, from_may_1_alone)
+}
+
 test "deleted emails and drafts are counted, but not the folder's own record" with scenarios {
   file = email("Not a real message.", headers: "X-IMAP: 1 2\n")
     + may_1
