@@ -167,6 +167,100 @@ test "a copy of an older email never changes what's read" (
   expect reading("{own}\n{opening.written}\n\n{older}") == reading(own)
 }
 
+// The parts of an opening's line. Each _ stands for some spacing.
+table Rule | written: Str {
+  dashes   | "--------"
+  equals   | "====="
+  spaced   | "-_-_-"
+  stars    | "***"
+  bracket  | "["
+  long     | "——"
+  drawn    | "──"
+}
+
+table Tail | written: Str                       | is_older_text: Bool {
+  nothing  | ""                                 | false
+  rule     | "_-----"                           | false
+  quoted   | "_>_Hi,"                           | false
+  header   | "_--------From_: Ann Date: 5/1/26" | true
+}
+
+table Spacing | written: Str {
+  one         | " "
+  several     | "  \t"
+  no_break    | "\u{a0}"
+  narrow      | "\u{202f}"
+  marked      | " \u{200e}"
+  closed_up   | ""
+}
+
+type Casing = as_written | lower | upper
+type Wording = original(Rule, Tail) | forwarded(Rule, Tail) | wrote(Tail) | wrote_hi | from
+
+data OpeningLine { wording: Wording, spacing: Spacing, casing: Casing }
+
+fn OpeningLine.written(self) -> Text {
+  pattern = match @wording {
+    :original(rule, tail) => "{rule.written}_Original_Message{tail.written}"
+    :forwarded(rule, tail) => "{rule.written}_Forwarded_message_from_Ann{tail.written}"
+    :wrote(tail) => "On _Friday at 6:00,_Ann_wrote_:{tail.written}"
+    :wrote_hi => "On _Friday,_Ann_wrote_:_Hi,"
+    :from => "From_:_Ann"
+  }
+
+  line = "_{pattern}_".replace("_", @spacing.written)
+  match @casing {
+    :as_written => line
+    :lower => line.lower_ascii()
+    :upper => line.upper_ascii()
+  }
+}
+
+// Whether some of the older email is on this line, with no quote mark.
+fn OpeningLine.has_older_text(self) -> Bool {
+  match @wording {
+    :original(_, tail) | :forwarded(_, tail) | :wrote(tail) => tail.is_older_text
+    :wrote_hi | :from => true
+  }
+}
+
+const old_report = "Site: Hill Farm\nDate: 2026-05-03\nMoths: 70\nMin: 50\nMax: 60\n"
+
+test "however its opening is set out, a copy of an old report never changes what's read" (
+  has_line: [Bool; 5],
+  opening: OpeningLine,
+  holds_a_quote: Bool,
+) {
+  var own = "Thanks!\n"
+  for at, line in filled.lines() {
+    if has_line[at] { own += "{line}\n" }
+  }
+
+  quote = if holds_a_quote and opening.has_older_text() { "> How many today?\n" } else { "" }
+  expect reading("{own}{opening.written()}\n{quote}{old_report}") == reading(own)
+}
+
+test "however its opening is set out, a quote doesn't hide the report below it" (
+  opening: OpeningLine,
+) {
+  quote = "> {old_report.trim().replace("\n", "\n> ")}"
+  expect parse("> {opening.written()}\n{quote}\n\n{filled}") == hill_farm
+  if not opening.has_older_text() {
+    expect parse("{opening.written()}\n{quote}\n\n{filled}") == hill_farm
+  }
+}
+
+test "a line that only looks like an opening doesn't hide a report" {
+  line = each(
+    "Original message was wrong",
+    "- my original message was wrong",
+    "Only Bo wrote: 70",
+    "On Friday I wrote 70",
+    "From the north field: all quiet",
+  )
+  expect parse("{line}\n{filled}") == hill_farm
+}
+
 // What a volunteer may write below a -- line.
 table Closing | written: Str             | is_count: Bool {
   name_only   | "Ann Lee"                | false
