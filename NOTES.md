@@ -24,6 +24,7 @@
     away.
 12. A margin never makes a date later, and never gives a stage a date or takes one away.
 13. A margin never changes whether a stage is called reached or probably reached.
+14. A copy of an old report, below a known opening, never changes the forecast.
 
 ## Other rules
 - "Latest" goes by the email's Date header, whoever sent it. A header with no known time zone is in UTC.
@@ -42,8 +43,9 @@
   mean Min, and `Maximum` and `High` mean Max.
 - Invisible characters in an email's text are ignored. A line that a mail program has wrapped isn't
   joined up again, so a site's name of over some 65 letters may lose its end.
-- Quoted lines aren't read. Nor is anything from a `From:` line or an unquoted copy after "… wrote:",
-  "Original Message" or "Forwarded Message" onward, so a forwarded report is skipped.
+- Quoted lines aren't read. Nor is anything from an unquoted copy of an older email onward, so a
+  forwarded report is skipped. A copy begins at a `From:` line, or after one of README.md's other openings
+  if what comes next, on that line or below it, isn't quoted.
 - What's below a `--` line is a signature. An email is skipped if that has a Moths line, under any of
   its labels and with any value. Other labels there are ignored.
 - An email is deleted or a draft if an X-Status or X-Mozilla-Status header marks it so, whoever wrote

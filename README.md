@@ -115,12 +115,24 @@ One email for each site and day, with these lines in its plain text, above any s
 All five are needed, and a report only ever counts for the day in its own Date line. A temperature
 may name its scale, as in `14°C`. To correct a report, send all five lines again.
 
+Quoted lines aren't read, and nor is an unquoted copy of an older email. That's known by its opening,
+which is a line that, in any case:
+- begins with `From:` or `From :`,
+- begins with punctuation and then "Original message" or "Forwarded message", however it's spaced,
+- begins with the word "On" and contains "wrote:", however it's spaced,
+- ends with "wrote:" or "wrote ----", or
+- is just "Original message", "Forwarded message" or "Begin forwarded message".
+
 ## Limits
 
 - An email holds one report. One with a second Moths line is skipped, even if that's below a `--` line.
-- An unquoted old report is only known by a few English openings, such as `From:` and "… wrote:". Under
-  another, such as `De:`, it's read as new, and can undo a correction. A `Date:` header in such a copy
-  is read as a Date line.
+- An unquoted old report is only known by those English openings. Under another, such as `De:`, or an
+  "On … wrote: Hi," that's wrapped onto two lines, it's read as new, and can undo a correction. A `Date:`
+  header in such a copy is read as a Date line.
+- A report may be written below an opening and a quote. So a copy that has no `From:` line and itself
+  begins with a quote is read as new too.
+- A volunteer's own line can be taken for an opening, as "On Friday I wrote: 70" and "From: the creek"
+  are. What's below it isn't read, and there's only a warning if that leaves no report.
 - If two reports for a site and day have the same time in their Date headers, the later in the file
   wins. So a tie depends on the export's order, and goes to the older email if the newest come first.
 - With `--estimate`, other sites are taken to have the same weather, so a farm that's warmer or cooler

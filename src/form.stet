@@ -45,18 +45,52 @@ fn field_labeled(label: Str) -> Field? {
 
 const ornaments = ascii_set("-*: ")
 
-// "On Monday, Ann wrote:", "-----Original Message-----" and the like.
+fn without_case_or_spaces(text: Str) -> Text { unicode.words(text).join("").lower_ascii() }
+
+// The rest of a line that begins as "===== Original Message" does, without its case or spaces.
+fn after_banner(line: Str) -> Text? {
+  (rule, title) =
+    unicode.split_prefix_where(line, c => c.is_space() or unicode.is_punctuation_or_symbol(c))
+  if rule.is_empty() { return none }
+  letters = without_case_or_spaces(title)
+  letters.strip_prefix("originalmessage") else letters.strip_prefix("forwardedmessage")
+}
+
+// The same for "On Monday, Ann wrote:".
+fn after_attribution(line: Str) -> Text? {
+  (first_word, rest) = unicode.split_prefix_where(line, unicode.is_letter)
+  if not first_word.equals_no_case_ascii("on") { return none }
+  letters = without_case_or_spaces(rest)
+  letters.cut_text("wrote:").1
+}
+
+// Whether an older email comes next, which may or may not be quoted.
 fn introduces_older_email(line: Str) -> Bool {
   words = line.trim_chars(ornaments).lower_ascii()
   (words.ends_with("wrote") and not line.ends_with("wrote"))
     or words[..] is "original message" | "forwarded message" | "begin forwarded message"
+    or after_banner(line) is not none
+    or after_attribution(line) is not none
+}
+
+// Bold text comes through as *From:*.
+fn is_from_header(line: Str) -> Bool {
+  (label, some(_)) = line.cut(':') else return false
+  unicode.trim(label.replace("*", "")).equals_no_case_ascii("from")
 }
 
 // Whether this line begins an unquoted copy of an older email. Reading that copy would send an old
-// report again, as if it were the latest. Bold text comes through as *From:*.
+// report again, as if it were the latest. Some programs begin it on the line that introduces it.
 fn begins_copy(line: Str, previous: Str) -> Bool {
-  line.replace("*", "").lower_ascii().starts_with("from:")
-    or (introduces_older_email(previous) and not line.starts_with(">"))
+  if line.starts_with(">") { return false }
+  is_from_header(line)
+    or introduces_older_email(previous)
+    or (after_banner(line) is some(rest) and rest.contains("from:"))
+    or (after_attribution(line) is some(text) and is_unquoted_text(text))
+}
+
+fn is_unquoted_text(text: Str) -> Bool {
+  not text.starts_with(">") and text.chars.any(unicode.is_letter)
 }
 
 // The lines that the volunteer wrote, without the invisible marks that mail programs put in.
