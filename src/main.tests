@@ -226,6 +226,12 @@ test "a correction counts above such a copy, or below talk of an older email" wi
   expect_forecast(seventy + email(text), flight, from_may_1_alone)
 }
 
+test "a correction that begins with From counts, with an older email below it" with scenarios {
+  older = "________________________________\nFrom: Agent <agent@example.org>"
+  correction = email(">From the north field:\n{hill("2026-05-01", 3, 55, 75)}\n{older}")
+  expect_forecast(seventy + correction, flight, from_may_1_alone)
+}
+
 test "deleted emails and drafts are counted, but not the folder's own record" with scenarios {
   file = email("Not a real message.", headers: "X-IMAP: 1 2\n")
     + may_1
