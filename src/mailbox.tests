@@ -318,6 +318,75 @@ test "a volunteer's own From isn't taken for another email" {
   expect read_all(email(text)) == read_all(email(body))
 }
 
+// A line of a volunteer's own that has From in it.
+table Remark | written: Str {
+  heading    | "From the north field:"
+  sign_off   | "From Ann"
+  greeting   | "Greetings From Hill"
+  bold       | "*From the north field*"
+  quoted     | ">From the agent"
+}
+
+// How an older email begins, where it's copied below a reply.
+table Older  | written: Str {
+  outlook    | "From: Agent <agent@example.org>\nSent: Friday\nSubject: Traps"
+  no_address | "From: Agent\nSent: Friday"
+  apple      | "From: Agent <agent@example.org>\nDate: 1 May 2026 at 18:00:00"
+  spaced     | "From : Agent <agent@example.org>\nDate: 1 May 2026 18:00"
+  subject    | "Subject: News From bo@example.org\nFrom: Bo <bo@example.org>"
+}
+
+table Divider | written: Str {
+  nothing     | ""
+  blank       | "\n"
+  underscores | "________________________________\n"
+  banner      | "-----Original Message-----\n"
+}
+
+type LineIndex = Int where 0 <= it <= 5
+
+test "a reply is read wherever it says From, and whatever older email is below it" (
+  remark: Remark,
+  at: LineIndex,
+  divider: Divider,
+  older: Older,
+  is_escaped: Bool,
+  has_crlf: Bool,
+) {
+  var lines = body.lines().map(line => copy line)
+  lines.insert(at, remark.written)
+  text = "{lines.join("\n")}\n{divider.written}{older.written}\n\n{body.replace("4", "40")}"
+  var file = email(text).into_bytes()
+  if is_escaped {
+    [message] = mbox.parse(email("TEXT")) else panic("it's one email")
+    file = []
+    mbox.write(mbox.Message { bytes: message.bytes.replace("TEXT", text) }, edit file)
+  }
+
+  // README.md gives this limit: such a line is just like "From root" above a header.
+  is_like_a_separator = remark is :heading | :sign_off and not is_escaped
+  if is_like_a_separator
+      and at == 5
+      and divider is :nothing
+      and older is :apple | :spaced | :subject {
+    return
+  }
+
+  expect read_all(file.replace("\n", if has_crlf { "\r\n" } else { "\n" })) == read_all(email(body))
+}
+
+test "an email with a piece of a mailbox pasted into it is skipped" {
+  separator = each(">From bo@example.org Fri May  1 18:00:00 2026", ">From - ", ">From root")
+  pasted = "{separator}\nFrom: bo@example.org\nMessage-ID: <1@example.org>\n\n{body}"
+  expect problems(email("{body}\n\n{pasted}")) == [:runs_on]
+}
+
+test "a line that the mailbox escaped isn't taken for a quote" {
+  expect problems(email("On Friday, Ann wrote:\n>From the north field:\n{body}"))
+    == [:mistake(:missing(:site))]
+  expect problems(email("On Friday, Ann wrote:\n>>From the north field:\n{body}")).is_empty()
+}
+
 test "only the first message can be the folder's own record" {
   record = email("This is not a real message.", headers: "X-IMAP: 1 2\n")
   expect read_all(record) == Contents {}
