@@ -54,7 +54,9 @@
 - A first message with an X-IMAP header is a mail program's own record, even if it's marked as deleted.
 - An email ends at the next `From ` separator line, whatever its Content-Length says. If another email's
   header follows a line that isn't a proper separator, such as `From root`, both emails are skipped,
-  with one warning. So is an email that has a piece of a mailbox pasted into it.
+  with one warning. So is an email that has a piece of a mailbox pasted into it. A line that the
+  mailbox escaped as `>From` is the volunteer's own, unless it reads as a proper separator or the header
+  below it has a field that a reply's copy wouldn't, such as Message-ID.
 - Site names that differ only in case, spacing, invisible characters or the style of their quotes and
   dashes are one site. It's spelled as in the report for its last day, with plain punctuation. Any
   other misspelling makes a new site.

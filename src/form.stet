@@ -43,6 +43,11 @@ fn field_labeled(label: Str) -> Field? {
   }
 }
 
+pub fn field_in(line: Str) -> Field? {
+  (label, some(_)) = line.cut(':') else return none
+  field_labeled(label)
+}
+
 const ornaments = ascii_set("-*: ")
 
 fn without_case_or_spaces(text: Str) -> Text { unicode.words(text).join("").lower_ascii() }

@@ -6,6 +6,7 @@ import extra/mime
 import ./form
 import ./reports { Report }
 import ./scale { Scale }
+import ./separators
 
 // A sender's clock may be a little off, or set to the wrong time zone.
 const clock_tolerance = 24h
@@ -103,26 +104,6 @@ fn check_date(date: time.Date, sent: Sent) {
   if days_late > max_days_late { fail Problem.day_long_before_sending }
 }
 
-// Joining two exports can leave a separator in the middle of a line.
-fn may_be_separator(line: [u8]) -> Bool {
-  (before, some(after)) = line.cut_bytes("From ") else return false
-  if before.is_empty() { return true }
-  messages = mbox.parse(concat(["From ", after, "\n"])) catch mbox.FormatError {} { return false }
-  messages.any(message => message.received_at is not none)
-}
-
-// The reader takes a separator that it doesn't know, such as "From root", for a line of text. The
-// email after it shows by its From header, which comes before the next empty line.
-fn hides_an_email(bytes: [u8]) -> Bool {
-  var is_in_header = false
-  for line in bytes.split('\n') {
-    if is_in_header and line.lower_ascii().starts_with("from:") and line.has('@') { return true }
-    is_in_header = may_be_separator(line) or (is_in_header and not line.trim().is_empty())
-  }
-
-  false
-}
-
 fn read_report(bytes: [u8], scale: Scale, now: Moment, ending: Ending) -> Report {
   // A report only ever counts for the day in its own Date line.
   claim if succeeds {
@@ -131,7 +112,6 @@ fn read_report(bytes: [u8], scale: Scale, now: Moment, ending: Ending) -> Report
     }
   }
 
-  if hides_an_email(bytes) { fail Problem.runs_on }
   (email, errors) = mime.parse(bytes, mime.Limits {})
   if errors.first() is some(error) { fail Problem.damaged(error) }
 
@@ -172,13 +152,13 @@ fn is_discarded_in_gmail(headers: mime.Headers) -> Bool {
 type Kind = mail | discarded | own_record
 
 // Mail programs leave deleted messages and drafts in the file, and some begin it with a record of
-// their own. Such a mark says nothing about an email that's hidden in the message.
+// their own.
 fn kind_of(edit message: mbox.Message, is_first: Bool) -> Kind {
   is_own_record = is_first and message.is_folder_data()
   is_marked = is_own_record
     or message.take_flags().standard.any(flag => flag is :deleted | :draft)
     or is_discarded_in_gmail(mime.Headers.parse(message.bytes))
-  if not is_marked or hides_an_email(message.bytes) { return :mail }
+  if not is_marked { return :mail }
   if is_own_record { :own_record } else { :discarded }
 }
 
@@ -206,6 +186,9 @@ pub fn read<E>(
 
   // A sender can write this header, and a wrong one would make the next email part of theirs.
   reader.trusts_content_length = false
+
+  // Only its escape tells a volunteer's "From Ann" from a separator such as "From root".
+  reader.keeps_quoting = true
   loop {
     invariant number == mbox.Reader.next.calls.size, accounts_for(contents, messages: number)
 
@@ -216,10 +199,17 @@ pub fn read<E>(
     }) else return contents
 
     number += 1
-    kind = kind_of(edit message, is_first: number == 1)
+    runs_on = separators.hides_an_email(message.bytes)
+    separators.unescape(edit message.bytes)
+
+    // A message's marks say nothing about an email that's hidden in it.
+    kind: Kind = if runs_on { :mail } else { kind_of(edit message, is_first: number == 1) }
     if kind is :discarded { contents.discarded += 1 }
     if kind is not :mail { continue }
-    report = read_report(message.bytes, scale, now, ending) catch problem {
+    report = {
+      if runs_on { fail Problem.runs_on }
+      read_report(message.bytes, scale, now, ending)
+    } catch problem {
       headers = mime.Headers.parse(message.bytes)
       subject = headers.get_text("subject")
       contents.skipped.push(Skipped { number, sender: sender_of(headers), subject, problem })
