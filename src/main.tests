@@ -232,6 +232,21 @@ test "a correction that begins with From counts, with an older email below it" w
   expect_forecast(seventy + correction, flight, from_may_1_alone)
 }
 
+const folded_from = "From: \"Ann Lee (Master Gardener Volunteer)\"\n <ann@example.org>"
+
+test "a correction after a bad separator isn't lost, whatever its From header" with scenarios {
+  seam = each(
+    "\n\nFrom root\n{folded_from}",
+    "\n\nFrom root\nFrom: ann",
+    "\nAnnFrom - \nFrom: ann@example.org",
+    "\nAnnFrom ann@example.org Sat May  2 18:00:00 2026\n{folded_from}",
+  )
+  correction = "Date: Sat, 02 May 2026 18:00:00 +0000\n\n{hill("2026-05-01", 7, 55, 75)}\n\n"
+  whole = may_2.replace("From: Ann Lee <ann@example.org>", folded_from)
+  reason = "another email begins inside it, after a From line that isn't a proper separator"
+  expect_one_skipped("{seventy.trim_end()}{seam}\n{correction}{whole}", 1, reason, from_may_2_alone)
+}
+
 test "deleted emails and drafts are counted, but not the folder's own record" with scenarios {
   file = email("Not a real message.", headers: "X-IMAP: 1 2\n")
     + may_1
