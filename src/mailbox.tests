@@ -309,6 +309,95 @@ test "two emails that run together get a warning, whatever the first one is" (
   expect contents.discarded == 0
 }
 
+// The end of the email above a separator. Only the first leaves it at the start of a line.
+table LastWords | written: Str {
+  whole_line    | "\n\n"
+  name          | "\nAnn"
+  thanks        | "\nThanks!"
+  mark          | "\n\n\u{feff}"
+  says_from     | "\nGreetings From Ann"
+  escaped       | "\n>From Ann"
+  phone         | "\nTel: 555 0100"
+  address       | "\nAnn <ann@example.org>"
+  space         | "\nSent from my phone "
+}
+
+table Envelope | written: Str                                    | is_proper: Bool {
+  dated        | "From ann@example.org Sat May  2 18:00:00 2026" | true
+  dash         | "From - "                                       | true
+  address      | "From ann@example.org"                          | true
+  empty        | "From "                                         | true
+  local_user   | "From root"                                     | false
+  no_year      | "From ann@example.org Sun May 3"                | false
+}
+
+table FromHeader | written: Str {
+  plain          | "From: ann@example.org\n"
+  folded         | "From: \"Ann Lee\"\n <ann@example.org>\n"
+  folded_at_once | "From:\n\tann@example.org\n"
+  local_user     | "From: ann\n"
+  upper          | "FROM:Ann\n"
+  spaced         | "From : ann@example.org\n"
+  encoded        | "From: =?UTF-8?Q?Pe=C3=B1a?=\n"
+  says_from      | "From: \"News From Hill\" <ann@example.org>\n"
+  empty          | "From:\n"
+  missing        | ""
+}
+
+table OtherHeader | written: Str {
+  subject         | "Subject: News From Hill\n"
+  folded          | "Received: by example.org;\n\tSat, 2 May 2026\n"
+  not_ascii       | "X-Note: a\n 山田\n"
+  badly_wrapped   | "To: Agent\n<agent@example.org>\n"
+  spam_report     | "X-Spam-Report:\n * From and EnvelopeFrom differ\n"
+}
+
+test "an email after a bad separator gets a warning, whatever its header looks like" (
+  first: Letter,
+  last_words: LastWords,
+  envelope: Envelope,
+  others: List<OtherHeader>,
+  from: FromHeader,
+  has_date: Bool,
+  has_id: Bool,
+  has_crlf: Bool,
+) {
+  var header = "{others.map(other => other.written).join("")}{from.written}"
+  if has_date or from is :missing { header += "Date: 3 May 2026 19:30 -0700\n" }
+
+  // README.md gives this limit: without a server's field, these are just like words in a reply.
+  is_like_words = not envelope.is_proper and last_words is :phone | :address | :space
+  if has_id or is_like_words { header += "Message-ID: <1@example.org>\n" }
+
+  above = "{letters.mailbox_of([first]).trim_end()}{last_words.written}"
+  file = "{above}{envelope.written}\n{header}\n{body}\n\n{email(body)}"
+  contents = read_all(file.replace("\n", if has_crlf { "\r\n" } else { "\n" }))
+  if last_words is :whole_line and envelope.is_proper {
+    expect contents.reports.size + contents.skipped.size + contents.discarded == 3
+    return
+  }
+
+  expect contents.skipped.map(skipped => (skipped.number, skipped.problem)) == [(1, :runs_on)]
+  expect contents.reports == read_all(email(body)).reports
+  expect contents.discarded == 0
+}
+
+test "From in an email's own header, or in an attachment's, isn't a separator" {
+  header = each(
+    "Thread-Topic: Counts From - Hill\n",
+    "To: \"From Hill\" <agent@example.org>\n",
+    "X-Spam-Report:\n * From and EnvelopeFrom differ\n",
+    "Subject: Counts From ann@example.org\n",
+  )
+  file = email(body, headers: "Message-ID: <1@example.org>\n").replace("From:", "{header}From:")
+  expect read_all(file) == read_all(email(body))
+
+  photo = "Content-Disposition: attachment;\n filename=\"From Hill\"\nContent-Type: image/png\n\n"
+  mixed = "Content-Type: multipart/mixed; boundary=b\n"
+  expect read_all(email("--b\n\n{body}\n--b\n{photo}--b--", headers: mixed))
+    == read_all(email(body))
+}
+
 test "a volunteer's own From isn't taken for another email" {
   text = each(
     "From the north field\n{body}\nFrom: Ann",
