@@ -25,6 +25,8 @@
 12. A margin never makes a date later, and never gives a stage a date or takes one away.
 13. A margin never changes whether a stage is called reached or probably reached.
 14. A copy of an old report, below a known opening, never changes the forecast.
+15. An email that follows a bad separator is never lost without a warning, whatever its From header
+    looks like.
 
 ## Other rules
 - "Latest" goes by the email's Date header, whoever sent it. A header with no known time zone is in UTC.
@@ -53,10 +55,12 @@
   unless another email is hidden in it, which gets a warning instead.
 - A first message with an X-IMAP header is a mail program's own record, even if it's marked as deleted.
 - An email ends at the next `From ` separator line, whatever its Content-Length says. If another email's
-  header follows a line that isn't a proper separator, such as `From root`, both emails are skipped,
-  with one warning. So is an email that has a piece of a mailbox pasted into it. A line that the
-  mailbox escaped as `>From` is the volunteer's own, unless it reads as a proper separator or the header
-  below it has a field that a reply's copy wouldn't, such as Message-ID.
+  header follows a line that isn't a proper separator, such as `From root` or `AnnFrom - `, both emails
+  are skipped, with one warning. So is an email that has a piece of a mailbox pasted into it.
+- Such a header is known by a From field, or a Date field with a time of day, before any empty line,
+  dividing line or line of a report. One with a Sent field is taken for a reply's copy. A line that the
+  mailbox escaped as `>From` is the volunteer's own, unless it reads as a proper separator. Neither
+  excuse holds if the header has a field that a copy wouldn't, such as Message-ID.
 - Site names that differ only in case, spacing, invisible characters or the style of their quotes and
   dashes are one site. It's spelled as in the report for its last day, with plain punctuation. Any
   other misspelling makes a new site.

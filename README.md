@@ -133,6 +133,14 @@ which is a line that, in any case:
   begins with a quote is read as new too.
 - A volunteer's own line can be taken for an opening, as "On Friday I wrote: 70" and "From: the creek"
   are. What's below it isn't read, and there's only a warning if that leaves no report.
+- An email that's added with no separator at all, as by `cat fix.eml >> reports.mbox`, is taken for part
+  of the one above, and may be lost with no warning.
+- After a bad separator, both emails are skipped, with one warning. That takes a line with `From ` in
+  it, and the header directly below. With an empty line or other text between them, it's as if there
+  were no separator. One that's both malformed and joined to the line above, as in `Ann From root`, may
+  also be missed, most of all if the header has no field such as Message-ID or Content-Type.
+- If the mailbox doesn't escape a volunteer's "From Ann" as `>From Ann`, and an older email's header is
+  directly below it, it may be taken for a bad separator. The reply is then skipped, with a warning.
 - If two reports for a site and day have the same time in their Date headers, the later in the file
   wins. So a tie depends on the export's order, and goes to the older email if the newest come first.
 - With `--estimate`, other sites are taken to have the same weather, so a farm that's warmer or cooler

@@ -7,16 +7,25 @@ import ./form
 // A doubtful separator is more often a volunteer's own words.
 type Separator = likely | doubtful
 
-// Joining two exports can leave a separator in the middle of a line.
+// What comes before "From " where it's one of a line's words, or is escaped.
+const word_openers = ascii_set(" \t>*_\"'([")
+
+// Joining two exports can leave a separator in the middle of a line, as in "AnnFrom - ".
 fn separator_in(line: [u8]) -> Separator? {
-  (before, some(after)) = line.cut_bytes("From ") else return none
+  (before, some(after)) = line.cut_last_bytes("From ") else return none
+  name = field_name(line)
+  if line.starts_with("From ") and name is none { return :likely }
   if after.trim_start().starts_with(":") { return none }
-  if before.is_empty() { return :likely }
-  if before != ">".bytes {
-    return if as_separator(after)?.received_at is not none { :likely } else { none }
+
+  is_run_on = before.last() is some(byte) and not word_openers.has(byte)
+  is_subject = name == "subject" or name == "thread-topic"
+  if as_separator(after) is some(message) {
+    if is_run_on or not is_subject or message.received_at is not none { return :likely }
   }
 
-  if as_separator(after) is not none { :likely } else { :doubtful }
+  // A header's own fields may say From, and they have a header below them.
+  if is_subject or is_folded(line) or (name is not none and not is_run_on) { return none }
+  if is_run_on and name is none { :likely } else { :doubtful }
 }
 
 // What the reader would make of "From " and this, on a line of their own below another email.
@@ -65,9 +74,15 @@ fn is_for_machines(name: Str) -> Bool {
   name is "received" | "return-path" | "message-id" | "mime-version" | "content-type"
 }
 
+// A header's Date has a time of day, unlike a report's.
+fn gives_sender_or_time(line: [u8]) -> Bool {
+  name = field_name(line)
+  name == "from" or (name == "date" and line.count(byte => byte == ':') > 1)
+}
+
 fn begins_email(separator: Separator, below: [u8]) -> Bool {
   header = header_lines(below)
-  if not header.any(line => field_name(line) == "from" and line.has('@')) { return false }
+  if not header.any(gives_sender_or_time) { return false }
 
   // Only a copy in a reply has a Sent line.
   names = header.filter_map(field_name)
