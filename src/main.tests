@@ -247,6 +247,12 @@ test "a correction after a bad separator isn't lost, whatever its From header" w
   expect_one_skipped("{seventy.trim_end()}{seam}\n{correction}{whole}", 1, reason, from_may_2_alone)
 }
 
+test "a minimum isn't read as Fahrenheit beside a maximum in Celsius" with scenarios {
+  file = may_1 + email("Site: Hill\nDate: 2026-05-02\nMoths: 2\nMin: 14\nMax: 25°C")
+  reason = "Max names a scale that isn't the forecast's, and Min names none"
+  expect_one_skipped(file, 2, reason, from_may_1_alone)
+}
+
 test "deleted emails and drafts are counted, but not the folder's own record" with scenarios {
   file = email("Not a real message.", headers: "X-IMAP: 1 2\n")
     + may_1
