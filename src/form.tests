@@ -1,3 +1,5 @@
+import ./heat { Degrees }
+
 const undated = "Site: Hill Farm\nMoths: 4\nMin: 48\nMax: 71.5\n"
 const filled = "Date: 2026-05-03\n{undated}"
 const may_3 = time.Date.of(2026, 5, 3) else panic("that's a date")
@@ -335,6 +337,56 @@ test "an impossible temperature is refused" {
 test "the minimum may equal the maximum, but not exceed it" {
   expect parse(filled.replace("71.5", "48")).high == 48
   expect parse(filled.replace("71.5", "47.9")) fails Mistake.low_above_high
+}
+
+// A temperature that's a whole number on both scales: 0 is 0°C or 32°F, and 1 is 5°C or 41°F.
+type Warmth = Int where -8 <= it <= 8
+
+fn degrees_on(scale: Scale, warmth: Warmth) -> Int {
+  if scale is :celsius { 5 * warmth } else { 32 + 9 * warmth }
+}
+
+type Suffix = letter | lower | degree_sign
+
+fn written_on(scale: Scale, warmth: Warmth, suffix: Suffix?) -> Text {
+  number = degrees_on(scale, warmth)
+  match suffix {
+    none => "{number}"
+    some(:letter) => "{number}{scale.letter}"
+    some(:lower) => "{number} {scale.letter.lower_ascii()}"
+    some(:degree_sign) => "{number}°{scale.letter}"
+  }
+}
+
+test "a volunteer who names a scale is read as they meant, or is told that it's unclear" (
+  forecast: Scale,
+  meant: Scale,
+  warmths: (Warmth, Warmth),
+  suffix: Suffix,
+  other_suffix: Suffix?,
+  other_scale: Scale,
+  is_low_named: Bool,
+) {
+  low = min(warmths.0, warmths.1)
+  high = max(warmths.0, warmths.1)
+
+  // A bare number is on the scale that the volunteer gave for the other.
+  other = if other_suffix is none { meant } else { other_scale }
+  lines = if is_low_named {
+    "Min: {written_on(meant, low, suffix)}\nMax: {written_on(other, high, other_suffix)}"
+  } else {
+    "Min: {written_on(other, low, other_suffix)}\nMax: {written_on(meant, high, suffix)}"
+  }
+
+  is_clear = other_suffix is not none or meant == forecast
+  form = parse("Site: Hill\nDate: 2026-05-03\nMoths: 4\n{lines}", forecast) catch mistake {
+    expect not is_clear and mistake.message().contains("scale")
+    return
+  }
+
+  expect form.low == Degrees(degrees_on(forecast, low))
+  expect form.high == Degrees(degrees_on(forecast, high))
+  expect is_clear
 }
 
 test "a temperature is rounded to a tenth of a degree" {
