@@ -113,7 +113,8 @@ One email for each site and day, with these lines in its plain text, above any s
     Max: 91
 
 All five are needed, and a report only ever counts for the day in its own Date line. A temperature
-may name its scale, as in `14°C`. To correct a report, send all five lines again.
+may name its scale, as in `14°C`, and is then converted. If just one of the two does, and that isn't the
+forecast's scale, the email is skipped. To correct a report, send all five lines again.
 
 Quoted lines aren't read, and nor is an unquoted copy of an older email. That's known by its opening,
 which is a line that, in any case:

@@ -20,6 +20,7 @@ pub type Mistake =
   | repeated(Field)
   | unreadable(Field)
   | moths_in_signature
+  | unclear_scale(named: Field, bare: Field)
   | low_above_high
 
 pub fn Mistake.message(self) -> Text {
@@ -28,6 +29,9 @@ pub fn Mistake.message(self) -> Text {
     :repeated(field) => "it has more than one {field.label} line"
     :unreadable(field) => "{field.label} isn't {field.expected}"
     :moths_in_signature => "it has a Moths line in its signature"
+    :unclear_scale(named, bare) => {
+      "{named.label} names a scale that isn't the forecast's, and {bare.label} names none"
+    }
     :low_above_high => "Min is above Max"
   }
 }
@@ -171,11 +175,26 @@ fn required<T>(values: Map<Field, Text>, field: Field, parse_value: fn(Str) -> T
   parse_value(text) else fail Mistake.unreadable(field)
 }
 
+// Beside a temperature on the other scale, a bare number could be on either.
+fn check_scales(low: Str, high: Str, scale: Scale) {
+  match (Scale.named_in(low), Scale.named_in(high)) {
+    (some(named), none) if named != scale => fail Mistake.unclear_scale(:low, :high)
+    (none, some(named)) if named != scale => fail Mistake.unclear_scale(:high, :low)
+    else => {}
+  }
+}
+
 pub fn parse(body: Str, scale: Scale = :fahrenheit) -> Form {
   values = find_values(own_lines(body))
   site = required(values, :site, parse_site)
   date = required(values, :date, parse_date)
   moths = required(values, :moths, parse_count)
+
+  // This comes first, since a bare number may only seem impossible on the wrong scale.
+  if values.get(:low) is some(min_text) and values.get(:high) is some(max_text) {
+    check_scales(min_text, max_text, scale)
+  }
+
   low = required(values, :low, text => scale.parse(text))
   high = required(values, :high, text => scale.parse(text))
   if low > high { fail Mistake.low_above_high }

@@ -389,6 +389,12 @@ test "a volunteer who names a scale is read as they meant, or is told that it's 
   expect is_clear
 }
 
+test "an unclear scale is the reason even if a number is impossible, but a word names none" {
+  expect parse(filled.replace("48", "48F"), :celsius) fails Mistake.unclear_scale(:low, :high)
+  expect parse(filled.replace("71.5", "71.5C")) fails Mistake.unclear_scale(:high, :low)
+  expect parse(filled.replace("71.5", "terrific")) fails Mistake.unreadable(:high)
+}
+
 test "a temperature is rounded to a tenth of a degree" {
   expect parse(filled.replace("71.5", "71.46")) == hill_farm
 }

@@ -83,8 +83,8 @@ test "--daily lists the reports that were kept" with scenarios {
 }
 
 test "--scale celsius reads plain numbers as Celsius, and converts Fahrenheit" with scenarios {
-  file =
-    email("Site: Hill\nDate: 2020-05-01\nMoths: 1\nMin: 12\nMax: 68F", "1 May 2020 18:00 -0700")
+  readings = each("Min: 12\nMax: 20", "Min: 12\nMax: 20C", "Min: 12C\nMax: 68F")
+  file = email("Site: Hill\nDate: 2020-05-01\nMoths: 1\n{readings}", "1 May 2020 18:00 -0700")
   with_mailbox(file, () => {
     in_celsius = "in.mbox --scale celsius --start 2020-05-01 --base 10 --stage flight=20"
     lines = run_command("{in_celsius} --cutoff 31").stdout

@@ -22,13 +22,22 @@ fn convert(reading: Temperature, from: Scale, to: Scale) -> Temperature {
   converted else panic("a temperature is too small to overflow")
 }
 
+// The number in a temperature, and the scale whose letter it ends with.
+fn split_reading(text: Str) -> (F64, Scale?)? {
+  upper = text.upper_ascii()
+  named = Scale.all.first_where(scale => upper.ends_with(scale.letter))
+  number = unicode.trim(unicode.trim(upper.trim_suffix(named?.letter else "")).trim_suffix("°"))
+  (try number.to_float(), named)
+}
+
+pub fn Scale.named_in(text: Str) -> Scale? { (try split_reading(text)).1 }
+
 // Returns a temperature on this scale. The text is on it too, unless it ends with the other's
 // letter.
 pub fn Scale.parse(self, text: Str) -> Temperature? {
-  upper = text.upper_ascii()
-  written_in = Scale.all.first_where(scale => upper.ends_with(scale.letter)) else self
-  number = unicode.trim(unicode.trim(upper.trim_suffix(written_in.letter)).trim_suffix("°"))
-  reading = try Degrees.from_float(try number.to_float(), :half_even)
+  (number, named) = try split_reading(text)
+  written_in = named else self
+  reading = try Degrees.from_float(number, :half_even)
   if not written_in.is_possible(reading) { return none }
   convert(reading, written_in, self)
 }
