@@ -253,6 +253,25 @@ test "a minimum isn't read as Fahrenheit beside a maximum in Celsius" with scena
   expect_one_skipped(file, 2, reason, from_may_1_alone)
 }
 
+test "a correction replaces its report, whatever the style of its punctuation" with scenarios {
+  (first, second, shown) = each(
+    ("Hill - North", "Hill — North", "Hill -- North"),
+    ("Hill--North", "Hill-North", "Hill-North"),
+    ("Bo´s „Hof“", "Boʼs “Hof”", "Bo's \"Hof\""),
+    ("Bo's \"Hof\"", "Bo`s „Hof“", "Bo's \"Hof\""),
+  )
+  file = seventy.replace("Hill", first) + may_1.replace("Hill", second)
+  expect_forecast(file, flight, from_may_1_alone.replace("Hill", shown))
+}
+
+test "a dash isn't a space or nothing, and sites are listed by their names" with scenarios {
+  names = ["Block 1 2", "Block 1-2", "Block 12", "Hill - North", "Hill Farm", "Hill-East"]
+  file = names.reversed().map(name => may_1.replace("Hill", name)).join("")
+  (heading, some(section)) = from_may_1_alone.cut('\n') else panic("it has lines")
+  sections = names.map(name => section.replace("Hill", name))
+  expect_forecast(file, flight, "{heading}\n{sections.join("")}")
+}
+
 test "deleted emails and drafts are counted, but not the folder's own record" with scenarios {
   file = email("Not a real message.", headers: "X-IMAP: 1 2\n")
     + may_1
