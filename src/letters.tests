@@ -4,11 +4,13 @@ import random
 import time { DayNumber }
 import ./heat { Degrees }
 
-// In order of their names. The spellings of one place differ only in case and spacing.
+// In order of their names. The spellings of one place differ only in case, spacing and the style
+// of their punctuation.
 pub table Place | spellings: List<Text> {
   creek         | ["creek", "Creek", "CREEK"]
   hill          | ["Hill", "hill", "HILL"]
   hill_farm     | ["Hill Farm", "hill  farm", "HILL\u{a0}FARM"]
+  ridge         | ["Ridge-Bo's", "ridge — bo´s", "RIDGE - BO'S"]
 }
 
 // All three of these are one instant, and the hours and zones are few so that such ties are common:
@@ -80,7 +82,11 @@ pub fn Letter.high(self) -> Degrees { Degrees.units(max(@readings.0, @readings.1
 
 // The site's name as it should be shown.
 pub fn Letter.site(self) -> Text {
-  @place.spellings[@spelling].replace("  ", " ").replace("\u{a0}", " ")
+  @place.spellings[@spelling]
+    .replace("  ", " ")
+    .replace("\u{a0}", " ")
+    .replace("—", "--")
+    .replace("´", "'")
 }
 
 fn Letter.sent_offset(self) -> Int {

@@ -1,3 +1,5 @@
+import ./form
+
 fn report(site: Str, day: DayNumber, hour_sent: u8, moths: u32, sender: Str = "ann") -> Report {
   sent_at = Moment.epoch() + 1h * Int(hour_sent)
   Report { site, day, moths, low: 50, high: 70, sender, sent_at }
@@ -44,4 +46,34 @@ test "the kept reports are those that nothing came after" (sent: List<(Place, Fe
 
   expect by_site(reports).flat_map(site => site.reports)
     == expected.sorted_by(kept => (kept.site, kept.day))
+}
+
+// What may come between two words of a name, and the ways to write it.
+table Joint  | styles: List<Text> {
+  nothing    | [""]
+  space      | [" ", "  ", "\u{a0}"]
+  dash       | ["-", " - ", "--", " —", "– ", "\u{a0}‒\u{a0}", "―", "−", "\u{2011}", "－", "—–-", " - - "]
+  apostrophe | ["'", "‘", "’", "‚", "ʼ", "´", "`"]
+  quote      | ["\"", "“", "”", "„"]
+}
+
+data Styled { joint: Joint, style: u8 }
+
+fn Styled.written(self) -> Text { @joint.styles[Int(@style) % @joint.styles.size] }
+
+test "a correction replaces a report just if their names differ in no more than style" (
+  sent: List<(Styled, Styled)>,
+) {
+  var reports = List<Report>(), last_of_each = Map<(Joint, Joint), u32>()
+  for at, (first, second) in sent {
+    name = "Block{first.written()}1{second.written()}2"
+    site = form.parse("Site: {name}\nDate: 2026-05-01\nMoths: 0\nMin: 50\nMax: 70").site
+    reports.push(report(site, day: 1, hour_sent: 8, moths: u32(at)))
+    last_of_each[(first.joint, second.joint)] = u32(at)
+  }
+
+  sites = by_site(reports)
+  expect sites.flat_map(site => site.reports).map(kept => kept.moths).sorted()
+    == last_of_each.values().sorted()
+  expect sites.all(site => site.name.is_ascii())
 }
