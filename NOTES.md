@@ -27,6 +27,7 @@
 14. A copy of an old report, below a known opening, never changes the forecast.
 15. An email that follows a bad separator is never lost without a warning, whatever its From header
     looks like.
+16. Changing the style of a name's dashes, apostrophes or quotes never changes which reports count.
 
 ## Other rules
 - "Latest" goes by the email's Date header, whoever sent it. A header with no known time zone is in UTC.
@@ -62,8 +63,9 @@
   mailbox escaped as `>From` is the volunteer's own, unless it reads as a proper separator. Neither
   excuse holds if the header has a field that a copy wouldn't, such as Message-ID.
 - Site names that differ only in case, spacing, invisible characters or the style of their quotes and
-  dashes are one site. It's spelled as in the report for its last day, with plain punctuation. Any
-  other misspelling makes a new site.
+  dashes are one site. It's spelled as in the report for its last day, with plain punctuation, in which
+  an em dash is `--` and any other dash or a minus sign is `-`. Sites are listed in order of that
+  spelling, whatever its case. Any other misspelling makes a new site.
 - A reported temperature is rounded to a tenth of a degree, and has to be from -130 to 140°F, or -90
   to 60°C. A count is at most 4,294,967,295, and a threshold is above 0 and at most 1,000,000.
 - Reports for days before the start date add neither degree-days nor moths, and get no warning. So a

@@ -116,6 +116,10 @@ All five are needed, and a report only ever counts for the day in its own Date l
 may name its scale, as in `14°C`, and is then converted. If just one of the two does, and that isn't the
 forecast's scale, the email is skipped. To correct a report, send all five lines again.
 
+A site's name may differ in case and spacing. Any dash or run of dashes, with any spaces around it, is
+the same dash, so `Hill-North` and `Hill — North` are one site. The apostrophes `` ' ‘ ’ ‚ ʼ ´ ` `` are all
+the same, and so are the quotes `" “ ” „`.
+
 Quoted lines aren't read, and nor is an unquoted copy of an older email. That's known by its opening,
 which is a line that, in any case:
 - begins with `From:` or `From :`,
@@ -142,6 +146,9 @@ which is a line that, in any case:
   also be missed, most of all if the header has no field such as Message-ID or Content-Type.
 - If the mailbox doesn't escape a volunteer's "From Ann" as `>From Ann`, and an older email's header is
   directly below it, it may be taken for a bad separator. The reply is then skipped, with a warning.
+- Any other difference in a name makes a new site, with no warning, and a correction then replaces
+  nothing. `Block 1-2`, `Block 1 2` and `Block 12` are three sites. So are `Bo's`, `Bos` and `Bo′s` (with a
+  prime), and `"Hof"`, `'Hof'` and `«Hof»`. The Turkish `Işık` and `IŞIK` are two.
 - If two reports for a site and day have the same time in their Date headers, the later in the file
   wins. So a tie depends on the export's order, and goes to the older email if the newest come first.
 - With `--estimate`, other sites are taken to have the same weather, so a farm that's warmer or cooler

@@ -93,7 +93,7 @@ fn is_from_header(line: Str) -> Bool {
 fn begins_copy(line: Str, previous: Str) -> Bool {
   if line.starts_with(">") { return false }
   is_from_header(line)
-    or introduces_older_email(previous)
+    or (introduces_older_email(previous) and field_in(previous) != :site)
     or (after_banner(line) is some(rest) and rest.contains("from:"))
     or (after_attribution(line) is some(text) and is_unquoted_text(text))
 }
@@ -145,14 +145,17 @@ fn find_values(lines: [Text]) -> Map<Field, Text> {
   values
 }
 
+// Unicode counts the minus sign, U+2212, as a symbol.
+fn is_dash(c: Char) -> Bool { unicode.category(c) is :dash_punctuation or c == '\u{2212}' }
+
 // Phones and mail programs change punctuation as it's typed.
 fn as_typed(c: Char) -> Text {
   match c {
-    '‘' | '’' => "'"
-    '“' | '”' => "\""
-    '\u{2010}' | '\u{2011}' | '–' => "-"
+    '‘' | '’' | '‚' | 'ʼ' | '´' | '`' => "'"
+    '“' | '”' | '„' => "\""
     '—' => "--"
     '…' => "..."
+    _ if is_dash(c) => "-"
     else => "{c}"
   }
 }

@@ -53,6 +53,10 @@ test "a site's name is what was typed, whatever the program made of it" (keys: L
   expect parse(filled.replace("Hill Farm", sent)).site == typed.words().list().join(" ")
 }
 
+test "a name isn't taken for an opening, whatever dash it ends with" {
+  expect parse(filled.replace("Hill Farm", each("Bo wrote -", "Bo wrote –"))).site == "Bo wrote -"
+}
+
 test "a date is in ISO form, or has its month's name" {
   date = each("2026-05-03", "May 3, 2026", "3 May 2026")
   expect parse("Date: {date}\n{undated}").date == time.Date.of(2026, 5, 3)

@@ -71,7 +71,22 @@ fn latest_of_each_day(reports: [Report]) -> List<Report> {
   latest
 }
 
-fn site_key(report: Report) -> Text { unicode.name_key(report.site) }
+// Makes each run of dashes one, with no spaces around it. A name's dashes are already plain, and
+// its spaces single.
+fn close_up_dashes(name: Str) -> Text {
+  var closed = ""
+  for at, part in name.split('-') {
+    if at > 0 and not closed.ends_with("-") { closed += "-" }
+    closed += part.trim()
+  }
+
+  closed
+}
+
+// Names with the same key are one site.
+pub fn key_of(name: Str) -> Text { close_up_dashes(unicode.name_key(name)) }
+
+fn site_key(report: Report) -> Text { key_of(report.site) }
 
 // The site has kept this report, or one that corrects it.
 spec fn accounts_for(site: Site, report: Report) -> Bool {
@@ -82,22 +97,47 @@ spec fn accounts_for(site: Site, report: Report) -> Bool {
 
 // The site has reports, and they're all its own and among those that were sent.
 spec fn holds_only_its_own(site: Site, sent: [Report]) -> Bool {
-  site.reports.size > 0 and every kept in site.reports {
-    sent.has(kept) and site_key(kept) == unicode.name_key(site.name)
-  }
+  site.reports.size > 0
+    and every kept in site.reports { sent.has(kept) and site_key(kept) == key_of(site.name) }
 }
 
 // A site's name is spelled as in the report for its last day.
 fn site_of(reports: [Report], key: Str) -> Site {
   require not reports.is_empty(), reports.all(report => site_key(report) == key)
 
-  claim unicode.name_key(result.name) == key
+  claim key_of(result.name) == key
   claim is_one_a_day(result.reports), holds_only_its_own(result, reports)
   claim every report in reports { accounts_for(result, report) }
 
   latest = latest_of_each_day(reports)
   last = latest.last() else panic("a site has at least one report")
   Site { name: last.site, reports: latest }
+}
+
+// None of the sites is listed twice.
+spec fn are_distinct(sites: [Site]) -> Bool {
+  every i in 0..sites.size {
+    every j in 0..i { key_of(sites[j].name) != key_of(sites[i].name) }
+  }
+}
+
+spec fn is_in_order(sites: [Site]) -> Bool {
+  every i in 0..sites.size {
+    every j in 0..i {
+      unicode.name_key(sites[j].name) < unicode.name_key(sites[i].name)
+    }
+  }
+}
+
+// This isn't the order of their keys, in which "Hill - North" would come after "Hill Farm".
+fn in_order_of_names(take sites: List<Site>) -> List<Site> {
+  proved require are_distinct(sites)
+
+  claim are_distinct(result), is_in_order(result)
+  claim every site in result { (old sites).has(site) }
+  claim every site in old sites { result.has(site) }
+
+  sites.sorted_by(site => unicode.name_key(site.name))
 }
 
 pub fn by_site(reports: [Report]) -> List<Site> {
@@ -107,12 +147,7 @@ pub fn by_site(reports: [Report]) -> List<Site> {
     any site in result { accounts_for(site, report) }
   }
 
-  // The sites are in order of their names, and none is listed twice.
-  claim every i in 0..result.size {
-    every j in 0..i {
-      unicode.name_key(result[j].name) < unicode.name_key(result[i].name)
-    }
-  }
+  claim are_distinct(result), is_in_order(result)
 
   groups = reports.group_by(site_key)
   keys = groups.keys().sorted()
@@ -121,12 +156,12 @@ pub fn by_site(reports: [Report]) -> List<Site> {
   }
 
   prove every report in reports { keys.has(site_key(report)) }
-  keys.map(key => site_of(groups[key], key))
+  in_order_of_names(keys.map(key => site_of(groups[key], key)))
 }
 
 // A report that has been corrected never counts, under any site.
 pub proof fn a_corrected_report_never_counts(reports: [Report], first: Report, second: Report) {
-  require reports.has(second), unicode.name_key(first.site) == unicode.name_key(second.site)
+  require reports.has(second), key_of(first.site) == key_of(second.site)
   require first.day == second.day, first.sent_at < second.sent_at
 
   claim every site in by_site(reports) { not site.reports.has(first) }
