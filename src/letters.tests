@@ -29,13 +29,15 @@ pub type DayOffset = Int where 0 <= it < day_count
 // Tenths of a degree, from 40 to 100.
 pub type Tenths = Int where 400 <= it <= 1000
 
-pub type Wrapping = plain | base64 | multipart | above_a_quote
+pub type Wrapping = plain | base64 | multipart | above_a_quote | above_a_copy
 
 pub table Flaw | reason: Str {
   chatter      | "it has no Site line"
+  thanks       | "it has no Site line"
   two_counts   | "it has more than one Moths line"
   two_reports  | "it has a Moths line in its signature"
   typo         | "Max isn't a possible temperature"
+  one_scale    | "Max names a scale that isn't the forecast's, and Min names none"
   upside_down  | "Min is above Max"
   postdated    | "its Date line is after the day it was sent"
   undated      | "it has no Date line"
@@ -112,11 +114,13 @@ fn Letter.text(self) -> Text {
   if @has(:chatter) { return "See you on Friday\n" }
   low = if @has(:upside_down) { @high() + 0.1 } else { @low() }
   high = if @has(:typo) { @high() * 10 } else { @high() }
-  var text = "Site: {@place.spellings[@spelling]}\nMin: {low}\nMax: {high}\nMoths: {@moths}\n"
+  unit = if @has(:one_scale) { "°C" } else { "" }
+  var text = "Site: {@place.spellings[@spelling]}\nMin: {low}\nMax: {high}{unit}\nMoths: {@moths}\n"
   date = date_at(if @has(:postdated) { @offset + 1 } else { @offset })
   if not @has(:undated) and not @has(:bare_reply) { text += "Date: {date}\n" }
   if @has(:two_counts) { text += "Count: 3\n" }
   if @has(:two_reports) { text += "--\n{text.replace("Site: ", "Site: Upper ")}" }
+  if @has(:thanks) { text = "Thanks!\n\nOn Friday, Bo wrote: Hi,\n{text}" }
   text
 }
 
@@ -134,6 +138,8 @@ fn Letter.content(self) -> Text {
     :multipart => "Content-Type: multipart/alternative; boundary=b\n\n--b\n\n{text}"
       + "--b\nContent-Type: text/html\n\n<p>\nSite: Marsh\n</p>\n--b--\n"
     :above_a_quote => "\n>From the north field:\n{text}\nBo wrote:\n> Site: Marsh\n> Moths: 9\n"
+    :above_a_copy =>
+      "\n>From the north field:\n{text}________\nFrom: Bo <bo@example.org>\nMoths: 9\n"
   }
 }
 
