@@ -58,6 +58,7 @@ fn without_case_or_spaces(text: Str) -> Text { unicode.words(text).join("").lowe
 
 // The rest of a line that begins as "===== Original Message" does, without its case or spaces.
 fn after_banner(line: Str) -> Text? {
+  if line.get(0) is some(first) and first.is_letter() { return none }  // This is only for speed.
   (rule, title) =
     unicode.split_prefix_where(line, c => c.is_space() or unicode.is_punctuation_or_symbol(c))
   if rule.is_empty() { return none }

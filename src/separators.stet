@@ -90,6 +90,9 @@ fn begins_email(separator: Separator, below: [u8]) -> Bool {
 }
 
 pub fn hides_an_email(stored: [u8]) -> Bool {
+  // Most emails have no suspect line, and this is quicker than going through a photo's.
+  if not stored.contains("From ") { return false }
+
   var rest = stored
   while rest.cut('\n') is (line, some(below)) {
     if separator_in(line) is some(separator) and begins_email(separator, below) { return true }
