@@ -121,10 +121,10 @@ the same dash, so `Hill-North` and `Hill — North` are one site. The apostrophe
 the same, and so are the quotes `" “ ” „`.
 
 Quoted lines aren't read, and nor is an unquoted copy of an older email. That's known by its opening,
-which is a line that, in any case:
-- begins with `From:` or `From :`,
-- begins with punctuation and then "Original message" or "Forwarded message", however it's spaced,
-- begins with the word "On" and contains "wrote:", however it's spaced,
+which is a line that, whatever its case or spacing:
+- begins with `From:`,
+- begins with punctuation and then "Original message" or "Forwarded message",
+- begins with the word "On" and contains "wrote:",
 - ends with "wrote:" or "wrote ----", or
 - is just "Original message", "Forwarded message" or "Begin forwarded message".
 

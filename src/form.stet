@@ -52,7 +52,7 @@ pub fn field_in(line: Str) -> Field? {
   field_labeled(label)
 }
 
-const ornaments = ascii_set("-*: ")
+fn is_ornament(c: Char) -> Bool { c is '-' | '*' | ':' or c.is_space() }
 
 fn without_case_or_spaces(text: Str) -> Text { unicode.words(text).join("").lower_ascii() }
 
@@ -74,11 +74,16 @@ fn after_attribution(line: Str) -> Text? {
   letters.cut_text("wrote:").1
 }
 
+fn is_bare_banner(words: Str) -> Bool {
+  without_case_or_spaces(words)[..] is "originalmessage" | "forwardedmessage"
+    | "beginforwardedmessage"
+}
+
 // Whether an older email comes next, which may or may not be quoted.
 fn introduces_older_email(line: Str) -> Bool {
-  words = line.trim_chars(ornaments).lower_ascii()
+  words = unicode.trim_where(line, is_ornament).lower_ascii()
   (words.ends_with("wrote") and not line.ends_with("wrote"))
-    or words[..] is "original message" | "forwarded message" | "begin forwarded message"
+    or (words.ends_with("message") and is_bare_banner(words))
     or after_banner(line) is not none
     or after_attribution(line) is not none
 }

@@ -150,6 +150,8 @@ table Opening | written: Str {
   no_from     | "-----Original Message-----\nSent: Friday"
   begin       | "Begin forwarded message:\n\nDate: 1 May 2026\nFrom: Ann"
   wrote       | "On Friday, Ann wrote:\u{200e}"
+  odd_begin   | "Begin\u{a0}forwarded  message:"
+  odd_wrote   | "Ann wrote\u{a0}:"
   wrote_rule  | "---- On Fri, 01 May 2026 Ann wrote ----"
 }
 
