@@ -253,6 +253,27 @@ test "a minimum isn't read as Fahrenheit beside a maximum in Celsius" with scena
   expect_one_skipped(file, 2, reason, from_may_1_alone)
 }
 
+test "the same goes for Fahrenheit in a Celsius forecast, unless both name it" with scenarios {
+  file = email("Site: Hill\nDate: 2026-05-01\nMoths: 1\nMin: 14\nMax: 25°C")
+    + email("Site: Hill\nDate: 2026-05-02\nMoths: 2\nMin: 14\nMax: 77°F")
+    + email("Site: Hill\nDate: 2026-05-03\nMoths: 3\nMin: 59°F\nMax: 77°F")
+  stdout = """
+    Degree-days from 2026-05-01, base 10.0°C, cutoff 31.0°C
+
+    Hill
+      Degree-days   19.50 through 2026-05-03, lately 9.75 a day
+      Days          2 reported, 1 missing, so the degree-days may be low
+      Moths         4 in all, 3 on the last day, peak of 3 on 2026-05-03
+      flight (100)  projected for 2026-05-12
+
+    """
+  stderr = warning(2, "Max names a scale that isn't the forecast's, and Min names none")
+  arguments = "in.mbox --start 2026-05-01 --base 10 --cutoff 31 --stage flight=100 --scale celsius"
+  with_mailbox(file, () => {
+    expect run_command(arguments) == CommandResult { exit_code: 1, stdout, stderr }
+  })
+}
+
 test "a correction replaces its report, whatever the style of its punctuation" with scenarios {
   (first, second, shown) = each(
     ("Hill - North", "Hill — North", "Hill -- North"),
