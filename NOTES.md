@@ -1,10 +1,9 @@
 # Notes
 
 ## Open questions
-- Should `--margin` be able to show a date before a site's last reported day? Its ticket takes the days
-  off every projected date, but SPEC.md and rule 5 say that no date is earlier than that day. The rule
-  is kept, so the margin stops there. With reports through 2026-05-03, `--margin 5` turns 2026-05-05
-  into `projected for 2026-05-03`, not 2026-04-30. Allowing the earlier date means changing SPEC.md.
+- Should a report below an opening and a quote still count? It does, since people reply that way. But an
+  unquoted copy that has no `From:` line and itself begins with a quote looks just the same, so it's read
+  as new, in spite of rule 14. Closing that gap means refusing every report that's written below a quote.
 
 ## Rules that must always hold
 1. A day never adds less than zero degree-days, or more than the cutoff minus the base.
@@ -16,7 +15,8 @@
 7. A report only ever counts for the day in its own Date line. An estimate may draw on it, but is never
    taken for a report.
 8. Every email is read as a report, named in a warning, or counted in the line about deleted emails and
-   drafts. The only exception is a mail program's own first record.
+   drafts. The only exception is a mail program's own first record. An email with no separator at all is
+   part of the one above.
 9. An estimate never replaces or changes a reported day, and always lies between the least and the most
    degree-days of the reports that it's drawn from.
 10. A stage is never called plainly "reached" on the strength of an estimate.
@@ -59,9 +59,9 @@
   header follows a line that isn't a proper separator, such as `From root` or `AnnFrom - `, both emails
   are skipped, with one warning. So is an email that has a piece of a mailbox pasted into it.
 - Such a header is known by a From field, or a Date field with a time of day, before any empty line,
-  dividing line or line of a report. One with a Sent field is taken for a reply's copy. A line that the
-  mailbox escaped as `>From` is the volunteer's own, unless it reads as a proper separator. Neither
-  excuse holds if the header has a field that a copy wouldn't, such as Message-ID.
+  dividing line or line of a report. It's taken for a reply's copy instead if it has a Sent field, or if
+  the line above is escaped as `>From` and doesn't read as a proper separator. But one with a field that
+  a copy wouldn't have, such as Message-ID, is always another email's.
 - Site names that differ only in case, spacing, invisible characters or the style of their quotes and
   dashes are one site. It's spelled as in the report for its last day, with plain punctuation, in which
   an em dash is `--` and any other dash or a minus sign is `-`. Sites are listed in order of that

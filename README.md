@@ -130,27 +130,57 @@ which is a line that, whatever its case or spacing:
 
 ## Limits
 
+In an email's text:
 - An email holds one report. One with a second Moths line is skipped, even if that's below a `--` line.
+  But a second report that's forwarded, attached, in bold (`*Moths:* 4`) or below an opening is lost with
+  no warning. So is a line with words before its label, such as `Correction - Moths: 7`.
 - An unquoted old report is only known by those English openings. Under another, such as `De:`, or an
   "On … wrote: Hi," that's wrapped onto two lines, it's read as new, and can undo a correction. A `Date:`
   header in such a copy is read as a Date line.
 - A report may be written below an opening and a quote. So a copy that has no `From:` line and itself
   begins with a quote is read as new too.
 - A volunteer's own line can be taken for an opening, as "On Friday I wrote: 70" and "From: the creek"
-  are. What's below it isn't read, and there's only a warning if that leaves no report.
+  are. What's below it isn't read, and there's only a warning if that leaves no whole report.
+- If neither temperature names a scale, both are taken to be on the forecast's. With `--estimate`, a
+  volunteer's mistake there spreads to other sites' unreported days.
+- A Date line with the wrong month gets no warning if that puts it before the start date.
+- Far east of Greenwich, a report that's sent early on its own day is skipped if the mail service stamps
+  it in UTC, since it then seems to have been sent the day before.
+
+In a site's name:
+- Any difference but those above makes a new site, with no warning, and a correction then replaces
+  nothing. `Block 1-2`, `Block 1 2` and `Block 12` are three sites. So are `Bo's`, `Bos` and `Bo′s` (with a
+  prime), and `"Hof"`, `'Hof'` and `«Hof»`. The Turkish `Işık` and `IŞIK` are two.
+- What a mail program adds makes a new site too: bold (`*Hill*`), a link, a photo's placeholder, or
+  `PeÃ±a` from a wrongly labeled charset.
+- A name that's wrapped onto a second line loses its end, so two sites can become one.
+
+In the mailbox:
 - An email that's added with no separator at all, as by `cat fix.eml >> reports.mbox`, is taken for part
   of the one above, and may be lost with no warning.
 - After a bad separator, both emails are skipped, with one warning. That takes a line with `From ` in
   it, and the header directly below. With an empty line or other text between them, it's as if there
   were no separator. One that's both malformed and joined to the line above, as in `Ann From root`, may
   also be missed, most of all if the header has no field such as Message-ID or Content-Type.
-- If the mailbox doesn't escape a volunteer's "From Ann" as `>From Ann`, and an older email's header is
-  directly below it, it may be taken for a bad separator. The reply is then skipped, with a warning.
-- Any other difference in a name makes a new site, with no warning, and a correction then replaces
-  nothing. `Block 1-2`, `Block 1 2` and `Block 12` are three sites. So are `Bo's`, `Bos` and `Bo′s` (with a
-  prime), and `"Hof"`, `'Hof'` and `«Hof»`. The Turkish `Işık` and `IŞIK` are two.
+- A volunteer's line that's directly above an older email's header can be taken for a bad separator, and
+  the reply is then skipped, with a warning. That's so for "From Ann" if the mailbox doesn't escape it as
+  `>From Ann`, and for a line that ends as a separator might, such as "Sent From ann@example.org".
+- A Base64 email that's cut off is only noticed if it's the last. With another export added after it,
+  `Moths: 125` may count as 12.
+- Deleted emails and drafts are known by X-Status, X-Mozilla-Status, and Gmail's labels Trash, Draft and
+  Drafts. One still counts if it's only marked another way, such as by the label `Bin` or `[Imap]/Trash`,
+  X-Mozilla-Status2 or X-Mozilla-Draft-Info.
+- A first email with an X-IMAP header is taken for a mail program's own record, and is dropped with no
+  warning, even if it holds a report.
+- Any sender can replace any site's report, even from mail that's labeled Spam.
 - If two reports for a site and day have the same time in their Date headers, the later in the file
   wins. So a tie depends on the export's order, and goes to the older email if the newest come first.
+
+In the forecast:
+- Days are only missing up to a site's last reported day. A site that has stopped reporting may show
+  "0 missing", and a projected date that has long passed.
+- The first line names the whole margin, even where a date stopped at the last reported day. Adding the
+  days back to such a date makes it too late.
 - With `--estimate`, other sites are taken to have the same weather, so a farm that's warmer or cooler
   than the rest is estimated less well.
 
@@ -162,7 +192,8 @@ unless it's estimated.
 
 A stage whose threshold has been met is "reached by" the last reported day, or "probably reached by"
 it if that took the estimates. Any other is projected forward from the accumulation, at the average of
-the reports in the site's last seven days, and has no date if they gained nothing.
+the reports in the site's last seven days, and has no date if they gained nothing. That "lately" average
+leaves out reports from before the start date, so in a season's first six days it rests on fewer.
 
 ## What's proved, and what's tested
 
@@ -175,7 +206,8 @@ Proved, for every list of reports:
   never goes down.
 - A stage is plainly "reached" exactly when the site's reported days add up to its threshold, and
   "probably reached" exactly when it takes the estimates to get there.
-- A projection uses the "lately" average, which is that of the reports in the site's last seven days.
+- A projection uses the "lately" average, which is that of the reports in the site's last seven days,
+  leaving out any from before the start date.
 - With no margin, a projected date is the first day on which that average would reach the threshold, so
   it never counts on more heat a day than that week's best. A stage only has no date if the average
   wouldn't get there by the end of the year 9999.
@@ -208,10 +240,14 @@ Only tested:
 - Splitting the file into emails, noticing one that's cut off or hides another, and telling which are
   deleted, drafts or a mail program's own record. Random mailboxes mix good, flawed and deleted emails,
   and each email has to be accounted for. All of that mail is made up.
-- Leaving out quotes and older emails. An old report that's mistaken for a new one can undo a correction.
-- Reading an email's labels, values and dates, converting temperatures, and reading the options.
-- Which spellings are one site, and that a site's reports stay in the file's order. A correction that's
-  taken for another site's replaces nothing.
+- That an email after a bad separator gets a warning, and that a reply which says "From" doesn't. Both
+  are tried on random mixes of separators, headers and replies.
+- Leaving out quotes and older emails, under openings in random case and spacing. An old report that's
+  mistaken for a new one can undo a correction.
+- Reading an email's labels, values and dates, converting temperatures, refusing an unclear scale, and
+  reading the options.
+- Which spellings are one site, with random styles of punctuation, and that a site's reports stay in the
+  file's order. A correction that's taken for another site's replaces nothing.
 - That `--estimate` goes through every one of a site's gaps, with the reports that are around it.
 - Passing each step's answer to the next, counting moths and days, and all wording and printing, with
   the "lately" figure that's shown. The whole command is run on random mailboxes and options, in

@@ -1,5 +1,8 @@
 # Reviews
 
+Bugs 1 to 4 below have since been fixed, and so has the scale on one temperature. The owner has decided
+that the other points stay, and README.md gives them as limits.
+
 ## 2027-01-07, at 2e90142
 
 Three bugs, all in reading emails. None was found in the arithmetic.
