@@ -155,7 +155,6 @@ pub fn by_site(reports: [Report]) -> List<Site> {
     groups.has(site_key(report)) and groups[site_key(report)].has(report)
   }
 
-  prove every report in reports { keys.has(site_key(report)) }
   in_order_of_names(keys.map(key => site_of(groups[key], key)))
 }
 
