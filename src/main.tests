@@ -232,6 +232,8 @@ test "a correction that begins with From counts, with an older email below it" w
   expect_forecast(seventy + correction, flight, from_may_1_alone)
 }
 
+const separator = "From - Mon May  4 02:30:00 2026\n"
+const runs_on = "another email begins inside it, after a From line that isn't a proper separator"
 const folded_from = "From: \"Ann Lee (Master Gardener Volunteer)\"\n <ann@example.org>"
 
 test "a correction after a bad separator isn't lost, whatever its From header" with scenarios {
@@ -243,8 +245,13 @@ test "a correction after a bad separator isn't lost, whatever its From header" w
   )
   correction = "Date: Sat, 02 May 2026 18:00:00 +0000\n\n{hill("2026-05-01", 7, 55, 75)}\n\n"
   whole = may_2.replace("From: Ann Lee <ann@example.org>", folded_from)
-  reason = "another email begins inside it, after a From line that isn't a proper separator"
-  expect_one_skipped("{seventy.trim_end()}{seam}\n{correction}{whole}", 1, reason, from_may_2_alone)
+  file = "{seventy.trim_end()}{seam}\n{correction}{whole}"
+  expect_one_skipped(file, 1, runs_on, from_may_2_alone)
+}
+
+test "nor is it lost for a label that says From" with scenarios {
+  correction = may_1.replace(separator, "From root\nX-Gmail-Labels: Opened,From volunteers\n")
+  expect_one_skipped(seventy + correction + may_2, 1, runs_on, from_may_2_alone)
 }
 
 test "a minimum isn't read as Fahrenheit beside a maximum in Celsius" with scenarios {
