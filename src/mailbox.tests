@@ -1,4 +1,5 @@
 import codec
+import random
 import tasks
 import ./letters { Letter }
 import ./samples { email }
@@ -380,6 +381,79 @@ test "an email after a bad separator gets a warning, whatever its header looks l
   expect contents.skipped.map(skipped => (skipped.number, skipped.problem)) == [(1, :runs_on)]
   expect contents.reports == read_all(email(body)).reports
   expect contents.discarded == 0
+}
+
+// A piece of a field's text. None makes the rest of its line a proper separator.
+table Scrap | written: Str {
+  from      | "From volunteers"
+  label     | "Opened,From Hill"
+  word      | "Envelope"
+  trash     | ",Trash,"
+  slash     | "/"
+  colon     | ":"
+  quote     | "'"
+  space     | " "
+  fold      | "\n Hill"
+}
+
+table FreeField | opening: Str {
+  labels        | "X-Gmail-Labels: "
+  subject       | "Subject: "
+  recipient     | "To: "
+  spam_report   | "X-Spam-Report: "
+  unspaced      | "Comments:"
+}
+
+// The header of an email from Ann, whose name and other fields may say From anywhere.
+data WordyHeader {
+  name: List<Scrap>,
+  others: List<(FreeField, List<Scrap>)>,
+  has_id: Bool,
+  order_seed: u64,
+}
+
+// `word` is written in place of each From in the fields' text.
+fn WordyHeader.written(self, word: Str = "From") -> Text {
+  var fields = @others.map(((field, scraps)) => "{field.opening}{text_of(scraps, word)}\n")
+  fields.push("From: \"{text_of(@name, word)}\" <ann@example.org>\n")
+  fields.push("Date: 3 May 2026 19:30 -0700\n")
+  if @has_id { fields.push("Message-ID: <1@example.org>\n") }
+  var rng = random.new(@order_seed)
+  rng.shuffle(edit fields)
+  fields.join("")
+}
+
+fn text_of(scraps: [Scrap], word: Str) -> Text {
+  scraps.map(scrap => scrap.written.replace("From", word)).join("")
+}
+
+fn expect_only_first_skipped(file: Str, has_crlf: Bool) {
+  contents = read_all("{file}{email(body)}".replace("\n", if has_crlf { "\r\n" } else { "\n" }))
+  expect contents.skipped.map(skipped => (skipped.number, skipped.problem)) == [(1, :runs_on)]
+  expect contents.reports == read_all(email(body)).reports
+  expect contents.discarded == 0
+}
+
+test "an email after a bad separator gets a warning, wherever its own fields say From" (
+  first: Letter,
+  seam: BadSeam,
+  header: WordyHeader,
+  has_crlf: Bool,
+) {
+  above = letters.mailbox_of([first])
+  expect_only_first_skipped(
+    "{above.trim_end()}{seam.written}{header.written()}\n{body}\n\n",
+    has_crlf,
+  )
+
+  // README.md gives this limit: without a server's field, this one is just like words in a reply.
+  with_id = WordyHeader { ..header, has_id: true }
+  expect_only_first_skipped("{above}Ann From root\n{with_id.written()}\n{body}\n\n", has_crlf)
+}
+
+test "so does one whose Sent field comes after a name that says From" {
+  header = "From: \"Lee,From Hill\" <ann@example.org>\nSent: Sunday\n"
+  expect problems("{email(body)}From root\n{header}\n{body}\n\n") == [:runs_on]
 }
 
 test "From in an email's own header, or in an attachment's, isn't a separator" {
