@@ -4,8 +4,9 @@
 import extra/mbox
 import ./form
 
-// A doubtful separator is more often a volunteer's own words.
-type Separator = likely | doubtful
+// A doubtful separator is more often a volunteer's own words. One that's in a field is more often
+// that field's text, as in "X-Gmail-Labels: Opened,From volunteers".
+type Separator = likely | doubtful | in_field
 
 // What comes before "From " where it's one of a line's words, or is escaped.
 const word_openers = ascii_set(" \t>*_\"'([")
@@ -25,7 +26,8 @@ fn separator_in(line: [u8]) -> Separator? {
 
   // A header's own fields may say From, and they have a header below them.
   if is_subject or is_folded(line) or (name is not none and not is_run_on) { return none }
-  if is_run_on and name is none { :likely } else { :doubtful }
+  if name is not none { return :in_field }
+  if is_run_on { :likely } else { :doubtful }
 }
 
 // What the reader would make of "From " and this, on a line of their own below another email.
@@ -55,38 +57,47 @@ fn ends_header(line: [u8]) -> Bool {
     or form.field_in(line.utf8_lossy()) is some(:site | :moths | :low | :high)
 }
 
-// The lines of the header that these bytes begin with, if any.
-fn header_lines(bytes: [u8]) -> List<[u8]> {
-  var header = List<[u8]>()
-  for line in bytes.split('\n') {
-    if ends_header(line) or (header.is_empty() and field_name(line) is none) { break }
-    header.push(line)
-
-    // The caller looks below this line next. Going on would take quadratic time.
-    if separator_in(line) is not none { break }
-  }
-
-  header
-}
-
 // Mail programs leave these out when they copy an older email into a reply.
 fn is_for_machines(name: Str) -> Bool {
   name is "received" | "return-path" | "message-id" | "mime-version" | "content-type"
 }
 
-// A header's Date has a time of day, unlike a report's.
-fn gives_sender_or_time(line: [u8]) -> Bool {
-  name = field_name(line)
-  name == "from" or (name == "date" and line.count(byte => byte == ':') > 1)
+// What a header's lines have shown so far.
+type Signs {
+  has_sender_or_time: Bool = false,
+  has_machine_field: Bool = false,
+  has_sent: Bool = false,
+}
+
+fn Signs.note(edit self, line: [u8]) {
+  name = field_name(line) else return
+
+  // A header's Date has a time of day, unlike a report's.
+  is_time = name == "date" and line.count(byte => byte == ':') > 1
+  if name == "from" or is_time { @has_sender_or_time = true }
+  if is_for_machines(name) { @has_machine_field = true }
+  if name == "sent" { @has_sent = true }
+}
+
+// Only a copy in a reply has a Sent line.
+fn Signs.show_an_email(self, below: Separator) -> Bool {
+  @has_sender_or_time and (@has_machine_field or (below is :likely and not @has_sent))
 }
 
 fn begins_email(separator: Separator, below: [u8]) -> Bool {
-  header = header_lines(below)
-  if not header.any(gives_sender_or_time) { return false }
+  var signs = Signs {}
+  for at, line in below.split('\n') {
+    if ends_header(line) or (at == 0 and field_name(line) is none) { break }
+    signs.note(line)
+    next = separator_in(line) else continue
+    if signs.show_an_email(below: separator) { return true }
 
-  // Only a copy in a reply has a Sent line.
-  names = header.filter_map(field_name)
-  names.any(name => is_for_machines(name)) or (separator is :likely and not names.has("sent"))
+    // The caller looks below this line next, and always going on would take quadratic time. But a
+    // field's own text mustn't hide the rest of the header from a separator that's more certain.
+    if next is not :in_field or separator is :in_field { break }
+  }
+
+  signs.show_an_email(below: separator)
 }
 
 pub fn hides_an_email(stored: [u8]) -> Bool {
