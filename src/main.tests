@@ -254,6 +254,68 @@ test "nor is it lost for a label that says From" with scenarios {
   expect_one_skipped(seventy + correction + may_2, 1, runs_on, from_may_2_alone)
 }
 
+// A report for Hill in Gmail's export, which was sent on that day of May.
+fn exported(day: Int, report: Str, labels: Str = "Archived,Opened,From volunteers") -> Text {
+  "From 1830000000000000001@xxx Sat May 02 23:00:00 +0000 2026\nX-Gmail-Labels: {labels}\n"
+    + "From: Ann Lee <ann@example.org>\nDate: {day} May 2026 18:00:00 -0500\nSubject: Traps\n"
+    + "Message-ID: <{day}@example.org>\n\n{report}\n\n"
+}
+
+const hill_1 = hill("2026-05-01", 3, 55, 75)
+const hill_2 = hill("2026-05-02", 9, 60, 80)
+
+const from_both_days = """
+  Degree-days from 2026-05-01, base 50.0°F, cutoff 88.0°F
+
+  Hill
+    Degree-days   35.00 through 2026-05-02, lately 17.50 a day
+    Days          2 reported, 0 missing
+    Moths         12 in all, 9 on the last day, peak of 9 on 2026-05-02
+    flight (100)  projected for 2026-05-06
+
+    Date        Moths   Min   Max  Gained  Total  From
+    2026-05-01      3  55.0  75.0   15.00  15.00  ann@example.org
+    2026-05-02      9  60.0  80.0   20.00  35.00  ann@example.org
+
+  """
+
+test "emails that are labeled From volunteers give their forecast" with scenarios {
+  expect_forecast(exported(1, hill_1) + exported(2, hill_2), "{flight} --daily", from_both_days)
+}
+
+test "so do those whose sender or spam report says From" with scenarios {
+  file = exported(1, hill_1, "Archived,Opened").replace("Ann Lee", "\"Lee,From Hill\"")
+    + exported(2, hill_2, "Archived,Opened\nX-Spam-Report: From and EnvelopeFrom 2nd level")
+  expect_forecast(file, "{flight} --daily", from_both_days)
+}
+
+test "a correction counts, though only it has such a label" with scenarios {
+  file = exported(1, hill("2026-05-01", 70, 55, 85), "Archived,Opened")
+    + exported(2, hill_1, "Inbox,Traps/From volunteers,Opened")
+  expect_forecast(file.replace("\n", "\r\n"), flight, from_may_1_alone)
+}
+
+test "a deleted email with such a label is only counted" with scenarios {
+  with_mailbox(exported(1, hill_1) + exported(2, hill_2, "Trash,From volunteers"), () => {
+    expect run_command(flight) == CommandResult {
+      stdout: from_may_1_alone,
+      stderr: "trapcast: emails left out as deleted or drafts: 1\n",
+    }
+  })
+}
+
+test "a join in a header, or a bad separator, still gets a warning among them" with scenarios {
+  first = exported(1, hill("2026-05-01", 70, 55, 85))
+  second = exported(2, hill_1, each("Archived,Opened", "Archived,Opened,From volunteers"))
+  (_, some(unseparated)) = second.cut('\n') else panic("it has lines")
+  joined = each(
+    "{first.cut_text("ened,").0}From - \n{unseparated}",
+    "{first.cut_text("ample.org>\n\n").0}From root\n{unseparated}",
+    "{first}From root\n{unseparated.replace("Ann Lee ", "\"Ann Lee\"\n ")}",
+  )
+  expect_one_skipped(joined + exported(3, hill_2), 1, runs_on, from_may_2_alone)
+}
+
 test "a minimum isn't read as Fahrenheit beside a maximum in Celsius" with scenarios {
   file = may_1 + email("Site: Hill\nDate: 2026-05-02\nMoths: 2\nMin: 14\nMax: 25°C")
   reason = "Max names a scale that isn't the forecast's, and Min names none"
