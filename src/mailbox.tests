@@ -456,6 +456,63 @@ test "so does one whose Sent field comes after a name that says From" {
   expect problems("{email(body)}From root\n{header}\n{body}\n\n") == [:runs_on]
 }
 
+test "an email whose header says From is read, skipped or counted as with other words there" (
+  header: WordyHeader,
+  mark: letters.Mark?,
+  is_report: Bool,
+  has_crlf: Bool,
+) {
+  text = if is_report { body } else { "See you on Friday" }
+  [with_from, with_other] = ["From", "With"].map(word => {
+    file = "From - \n{header.written(word)}{mark?.header else ""}\n{text}\n\n"
+    var contents = read_all(file.replace("\n", if has_crlf { "\r\n" } else { "\n" }))
+    for edit skipped in contents.skipped {
+      skipped.subject = skipped.subject.map(subject => subject.replace(word, "From"))
+    }
+
+    contents
+  }) else panic("there are two words")
+
+  expect with_from == with_other
+  expect with_from.skipped.all(skipped => skipped.problem is :mistake(:missing(:site)))
+}
+
+// Where an export was cut off in a header, with the next one's separator joined on.
+table HeaderJoin | written: Str {
+  dash           | "X-Gmail-Labels: Archived,OpFrom - \n"
+  address        | "X-Gmail-Labels: Trash,OpFrom ann@example.org\n"
+  dated          | "X-Spam-Report: a\n bFrom ann Sat May  2 18:00:00 2026\n"
+  between_fields | "X-Status: D\nFrom root\n"
+  below_a_sender | "From: Bo <bo@example.org>\nMessage-ID: <1@exFrom root\n"
+  in_a_sender    | "FROM : Bo <bo@exFrom root\n"
+}
+
+test "a join in a header gets a warning if it's proper, has its own line or leaves two senders" (
+  join: HeaderJoin,
+  header: WordyHeader,
+  has_crlf: Bool,
+) {
+  // README.md gives this limit: a malformed separator in a field can be missed above a later From.
+  word = if join is :below_a_sender | :in_a_sender { "With" } else { "From" }
+  stamp = "Date: 3 May 2026 19:30 -0700\nReceived: by example.org\n"
+  expect_only_first_skipped(
+    "From - \n{join.written}{header.written(word)}{stamp}\n{body}\n\n",
+    has_crlf,
+  )
+}
+
+test "a proper separator in a field is one, though From comes again in its line" {
+  labels = each("From - Hill,From Bo", "From Bo,From - Hill,From Bo", "From 18:00 2026,From Bo")
+  file = email(body, headers: "Message-ID: <1@example.org>\n")
+  expect problems(file.replace("From:", "X-Gmail-Labels: Opened,{labels}\nFrom:")) == [:runs_on]
+}
+
+test "below an email's header, a separator that's joined to a field still gets a warning" {
+  hidden = "Tel: 555 0100From root\nDate: 3 May 2026 19:30\nMessage-ID: <1@example.org>\n\n{body}"
+  text = each(hidden, "{body}\n{hidden}")
+  expect problems(email(text, headers: "X-Gmail-Labels: Opened,From volunteers\n")) == [:runs_on]
+}
+
 test "From in an email's own header, or in an attachment's, isn't a separator" {
   header = each(
     "Thread-Topic: Counts From - Hill\n",
