@@ -16,7 +16,7 @@
    taken for a report.
 8. Every email is read as a report, named in a warning, or counted in the line about deleted emails and
    drafts. The only exception is a mail program's own first record. An email with no separator at all is
-   part of the one above.
+   part of the one above, and so is one after a join that rule 15 leaves out.
 9. An estimate never replaces or changes a reported day, and always lies between the least and the most
    degree-days of the reports that it's drawn from.
 10. A stage is never called plainly "reached" on the strength of an estimate.
@@ -26,8 +26,12 @@
 13. A margin never changes whether a stage is called reached or probably reached.
 14. A copy of an old report, below a known opening, never changes the forecast.
 15. An email that follows a bad separator is never lost without a warning, whatever its From header
-    looks like.
+    looks like. The exception is a join inside a header that rule 17 takes for a field's text.
 16. Changing the style of a name's dashes, apostrophes or quotes never changes which reports count.
+17. The word "From" in a label, subject, name or other field of an email's own header never changes the
+    forecast, the warnings or the exit code. There are two exceptions, where it may be a join: the rest
+    of its line would be a proper separator on a line of its own, or the header has more than one From
+    field.
 
 ## Other rules
 - "Latest" goes by the email's Date header, whoever sent it. A header with no known time zone is in UTC.
@@ -62,6 +66,8 @@
   dividing line or line of a report. It's taken for a reply's copy instead if it has a Sent field, or if
   the line above is escaped as `>From` and doesn't read as a proper separator. But one with a field that
   a copy wouldn't have, such as Message-ID, is always another email's.
+- A header line that's neither a field nor indented, such as `From root`, isn't a field's text under
+  rule 17. Nor is a header that's copied, pasted or attached in an email that email's own.
 - Site names that differ only in case, spacing, invisible characters or the style of their quotes and
   dashes are one site. It's spelled as in the report for its last day, with plain punctuation, in which
   an em dash is `--` and any other dash or a minus sign is `-`. Sites are listed in order of that

@@ -161,7 +161,15 @@ In the mailbox:
 - After a bad separator, both emails are skipped, with one warning. That takes a line with `From ` in
   it, and the header directly below. With an empty line or other text between them, it's as if there
   were no separator. One that's both malformed and joined to the line above, as in `Ann From root`, may
-  also be missed, most of all if the header has no field such as Message-ID or Content-Type.
+  also be missed, most of all if the header has no field such as Message-ID or Content-Type, or if
+  one of its fields says "From" too.
+- In an email's own header, "From " inside a field is just that field's text, as in the label
+  `From volunteers`. But an export may have been cut off there and another joined on, so a good email can
+  still be skipped in two cases. One is if the rest of that line would be a proper separator, as in
+  `X-Gmail-Labels: Archived,OpFrom - `: it's empty, is just an address, has a dash as its first word, or
+  has a time and a year. The other is if the header has more than one From field.
+- Any other join inside a header's field goes unnoticed, as `X-Gmail-Labels: Archived,OpFrom root` does
+  above the From field. The two emails are then taken for one.
 - A volunteer's line that's directly above an older email's header can be taken for a bad separator, and
   the reply is then skipped, with a warning. That's so for "From Ann" if the mailbox doesn't escape it as
   `>From Ann`, and for a line that ends as a separator might, such as "Sent From ann@example.org".
@@ -242,6 +250,8 @@ Only tested:
   and each email has to be accounted for. All of that mail is made up.
 - That an email after a bad separator gets a warning, and that a reply which says "From" doesn't. Both
   are tried on random mixes of separators, headers and replies.
+- That "From" in an email's own header changes nothing. Good, flawed and deleted emails with random
+  fields are compared with the same emails in other words.
 - Leaving out quotes and older emails, under openings in random case and spacing. An old report that's
   mistaken for a new one can undo a correction.
 - Reading an email's labels, values and dates, converting temperatures, refusing an unclear scale, and

@@ -2,6 +2,7 @@
 // separator between them. The bytes here are as the mailbox stores them: a line of text that begins
 // with "From " is escaped as ">From ", and a separator isn't.
 import extra/mbox
+import extra/mime
 import ./form
 
 // A doubtful separator is more often a volunteer's own words. One that's in a field is more often
@@ -26,8 +27,20 @@ fn separator_in(line: [u8]) -> Separator? {
 
   // A header's own fields may say From, and they have a header below them.
   if is_subject or is_folded(line) or (name is not none and not is_run_on) { return none }
-  if name is not none { return :in_field }
-  if is_run_on { :likely } else { :doubtful }
+  if name is none {
+    return if is_run_on { :likely } else { :doubtful }
+  }
+
+  if has_earlier_separator(line) { :doubtful } else { :in_field }
+}
+
+// Whether a proper separator begins before the line's last "From ". It would have a time and a
+// year, which the first "From " then has after it too, or a dash. Asking the reader about each one
+// would take quadratic time.
+fn has_earlier_separator(line: [u8]) -> Bool {
+  rests = line.find_all_bytes("From ").map(at => line[at + "From ".size..])
+  [first, _, ..] = rests else return false
+  as_separator(first) is not none or rests.any(rest => rest.words().first() == "-")
 }
 
 // What the reader would make of "From " and this, on a line of their own below another email.
@@ -100,14 +113,30 @@ fn begins_email(separator: Separator, below: [u8]) -> Bool {
   signs.show_an_email(below: separator)
 }
 
+// How many of an email's first bytes are known to be its own header. With a second From field, it
+// may be one header that was cut off and another that was joined on.
+fn own_header_size(stored: [u8]) -> Size {
+  headers = mime.Headers.parse(stored)
+  if headers.get_all("from").size > 1 { 0 } else { headers.raw.size }
+}
+
 pub fn hides_an_email(stored: [u8]) -> Bool {
   // Most emails have no suspect line, and this is quicker than going through a photo's.
   if not stored.contains("From ") { return false }
 
-  var rest = stored
+  var rest = stored, header_size: Size? = none
   while rest.cut('\n') is (line, some(below)) {
-    if separator_in(line) is some(separator) and begins_email(separator, below) { return true }
+    start = stored.size - rest.size
     rest = below
+    separator = separator_in(line) else continue
+    if separator is :in_field {
+      // Few emails get here, so the header is only parsed when it's first needed.
+      size = header_size else own_header_size(stored)
+      header_size = size
+      if start < size { continue }
+    }
+
+    if begins_email(separator, below) { return true }
   }
 
   false
