@@ -456,6 +456,11 @@ test "so does one whose Sent field comes after a name that says From" {
   expect problems("{email(body)}From root\n{header}\n{body}\n\n") == [:runs_on]
 }
 
+test "a reply is read above a copy with a Sent line, though two of the copy's names say From" {
+  older = "To: \"Bo,From Hill\" <bo@example.org>\nFrom: \"Lee,From Hill\"\nSent: Friday"
+  expect read_all(email("{body}\nFrom Ann\n{older}")) == read_all(email(body))
+}
+
 test "an email whose header says From is read, skipped or counted as with other words there" (
   header: WordyHeader,
   mark: letters.Mark?,

@@ -98,12 +98,15 @@ fn Signs.show_an_email(self, below: Separator) -> Bool {
 }
 
 fn begins_email(separator: Separator, below: [u8]) -> Bool {
-  var signs = Signs {}
+  var signs = Signs {}, has_passed_suspect = false
   for at, line in below.split('\n') {
     if ends_header(line) or (at == 0 and field_name(line) is none) { break }
     signs.note(line)
     next = separator_in(line) else continue
-    if signs.show_an_email(below: separator) { return true }
+
+    // The header may end at its first suspect line. If it doesn't, it's judged as a whole.
+    if not has_passed_suspect and signs.show_an_email(below: separator) { return true }
+    has_passed_suspect = true
 
     // The caller looks below this line next, and always going on would take quadratic time. But a
     // field's own text mustn't hide the rest of the header from a separator that's more certain.
