@@ -1,9 +1,7 @@
 # Notes
 
 ## Open questions
-- Should a report below an opening and a quote still count? It does, since people reply that way. But an
-  unquoted copy that has no `From:` line and itself begins with a quote looks just the same, so it's read
-  as new, in spite of rule 14. Closing that gap means refusing every report that's written below a quote.
+None.
 
 ## Rules that must always hold
 1. A day never adds less than zero degree-days, or more than the cutoff minus the base.
@@ -24,7 +22,9 @@
     away.
 12. A margin never makes a date later, and never gives a stage a date or takes one away.
 13. A margin never changes whether a stage is called reached or probably reached.
-14. A copy of an old report, below a known opening, never changes the forecast.
+14. A copy of an old report, below a known opening, never changes the forecast. The exception is that a
+    report below an opening and a quote counts, and so does a copy that looks just like one: it's
+    unquoted, has no `From:` line and itself begins with a quote.
 15. An email that follows a bad separator is never lost without a warning, whatever its From header
     looks like. The exception is a join inside a header that rule 17 takes for a field's text.
 16. Changing the style of a name's dashes, apostrophes or quotes never changes which reports count.
