@@ -4,39 +4,112 @@ import server/scenarios { CommandResult, run_command, start_command }
 import ./heat { Degrees }
 import ./letters { Letter }
 import ./model { Pest }
-import ./samples { email }
+import ./samples { email, report, separator }
 
-const pest = "--start 2020-05-01 --base 50 --cutoff 88 --stage flight=20 --stage hatch=100"
+// The arguments that forecast these stages from in.mbox.
+fn arguments_for(
+  stages: [Str],
+  base: Int = 50,
+  cutoff: Int = 88,
+  start: Str = "2026-05-01",
+) -> Text {
+  "in.mbox --start {start} --base {base} --cutoff {cutoff}"
+    + stages.map(stage => " --stage {stage}").join("")
+}
 
 fn with_mailbox(file: Str, scene: fn()) {
   scenarios.run(main, autostart: false, files: [("in.mbox", file)], scene)
 }
 
-// The five lines of a report for Hill.
-fn hill(date: Str, moths: Int, low: Int, high: Int) -> Text {
-  "Site: Hill\nDate: {date}\nMoths: {moths}\nMin: {low}\nMax: {high}"
+fn expect_result(file: Str, arguments: Str, expected: CommandResult) {
+  with_mailbox(file, () => { expect run_command(arguments) == expected })
 }
 
-const corrected = email(hill("2020-05-01", 1, 50, 70), "1 May 2020 18:00 -0700")
-  + email(hill("2020-05-02", 60, 54, 96), "2 May 2020 18:00 -0700")
-  + email(hill("2020-05-02", 6, 54, 76), "3 May 2020 07:00 -0700")
+fn expect_forecast(file: Str, arguments: Str, stdout: Str) {
+  expect_result(file, arguments, CommandResult { stdout })
+}
 
-const corrected_forecast = """
-  Degree-days from 2020-05-01, base 50.0°F, cutoff 88.0°F
+fn warning(number: Int, reason: Str) -> Text {
+  "trapcast: skipped email {number} (from \"ann@example.org\", subject Traps): {reason}\n"
+}
+
+fn left_out(count: Int) -> Text { "trapcast: emails left out as deleted or drafts: {count}\n" }
+
+const flight = arguments_for(["flight=100"])
+
+fn expect_one_skipped(file: Str, number: Int, reason: Str, stdout: Str) {
+  stderr = warning(number, reason)
+  expect_result(file, flight, CommandResult { exit_code: 1, stdout, stderr })
+}
+
+// The email that a site's volunteer sends at `hour` on the report's own day, which is in 2026.
+fn sent_in(site: Str, day: Str, moths: Int, low: Degrees, high: Degrees, hour: Int = 18) -> Text {
+  sender = match site.lower_ascii() {
+    "ash" => "cy"
+    "creek" | "creek orchard" => "bo"
+    else => "ann"
+  }
+
+  email(report("{day}, 2026", moths, low, high, site), "{day} 2026 {hour}:00 -0500")
+    .replace("ann@", "{sender}@")
+}
+
+const hill_1 = report("2026-05-01", 3, 55, 75)
+const hill_2 = report("2026-05-02", 9, 60, 80)
+const may_1 = email(hill_1, "Fri, 01 May 2026 18:00:00 -0500")
+const may_2 = email(hill_2, "Sat, 02 May 2026 17:00:00 -0500")
+
+// This is the report that `may_1` corrects.
+const miscounted = report("2026-05-01", 70, 55, 85)
+const seventy = email(miscounted, "Fri, 01 May 2026 17:00:00 -0500")
+
+const undated = "Site: Hill\nMoths: 3\nMin: 55\nMax: 75"
+
+const from_may_1_alone = """
+  Degree-days from 2026-05-01, base 50.0°F, cutoff 88.0°F
 
   Hill
-    Degree-days  25.00 through 2020-05-02, lately 12.50 a day
+    Degree-days   15.00 through 2026-05-01, lately 15.00 a day
+    Days          1 reported, 0 missing
+    Moths         3 in all, 3 on the last day, peak of 3 on 2026-05-01
+    flight (100)  projected for 2026-05-07
+
+  """
+
+const from_may_2_alone = """
+  Degree-days from 2026-05-01, base 50.0°F, cutoff 88.0°F
+
+  Hill
+    Degree-days   20.00 through 2026-05-02, lately 20.00 a day
+    Days          1 reported, 1 missing, so the degree-days may be low
+    Moths         9 in all, 9 on the last day, peak of 9 on 2026-05-02
+    flight (100)  projected for 2026-05-06
+
+  """
+
+const two_stages = arguments_for(["flight=20", "hatch=100"])
+
+const corrected = email(report("2026-05-01", 1, 50, 70), "1 May 2026 18:00 -0700")
+  + email(report("2026-05-02", 60, 54, 96), "2 May 2026 18:00 -0700")
+  + email(report("2026-05-02", 6, 54, 76), "3 May 2026 07:00 -0700")
+
+const corrected_forecast = """
+  Degree-days from 2026-05-01, base 50.0°F, cutoff 88.0°F
+
+  Hill
+    Degree-days  25.00 through 2026-05-02, lately 12.50 a day
     Days         2 reported, 0 missing
-    Moths        7 in all, 6 on the last day, peak of 6 on 2020-05-02
-    flight (20)  reached by 2020-05-02
-    hatch (100)  projected for 2020-05-08
+    Moths        7 in all, 6 on the last day, peak of 6 on 2026-05-02
+    flight (20)  reached by 2026-05-02
+    hatch (100)  projected for 2026-05-08
 
   """
 
 test "a file or standard input gives a forecast from the corrected reports" with scenarios {
   with_mailbox(corrected, () => {
-    expect run_command("in.mbox {pest}") == CommandResult { stdout: corrected_forecast }
-    expect run_command("- {pest}", input: corrected) == CommandResult { stdout: corrected_forecast }
+    expect run_command(two_stages) == CommandResult { stdout: corrected_forecast }
+    expect run_command(two_stages.replace("in.mbox", "-"), input: corrected)
+      == CommandResult { stdout: corrected_forecast }
   })
 }
 
@@ -72,84 +145,36 @@ test "--daily lists the reports that were kept" with scenarios {
   days = """
 
       Date        Moths   Min   Max  Gained  Total  From
-      2020-05-01      1  50.0  70.0   10.00  10.00  ann@example.org
-      2020-05-02      6  54.0  76.0   15.00  25.00  ann@example.org
+      2026-05-01      1  50.0  70.0   10.00  10.00  ann@example.org
+      2026-05-02      6  54.0  76.0   15.00  25.00  ann@example.org
 
     """
-  with_mailbox(corrected, () => {
-    expect run_command("in.mbox {pest} --daily")
-      == CommandResult { stdout: corrected_forecast + days }
-  })
+  expect_forecast(corrected, "{two_stages} --daily", corrected_forecast + days)
 }
 
 test "--scale celsius reads plain numbers as Celsius, and converts Fahrenheit" with scenarios {
   readings = each("Min: 12\nMax: 20", "Min: 12\nMax: 20C", "Min: 12C\nMax: 68F")
-  file = email("Site: Hill\nDate: 2020-05-01\nMoths: 1\n{readings}", "1 May 2020 18:00 -0700")
+  file = email("Site: Hill\nDate: 2026-05-01\nMoths: 1\n{readings}", "1 May 2026 18:00 -0700")
   with_mailbox(file, () => {
-    in_celsius = "in.mbox --scale celsius --start 2020-05-01 --base 10 --stage flight=20"
-    lines = run_command("{in_celsius} --cutoff 31").stdout
-    expect lines.starts_with("Degree-days from 2020-05-01, base 10.0°C, cutoff 31.0°C\n")
-    expect lines.contains("  6.00 through 2020-05-01")
-    expect run_command("{in_celsius} --cutoff 88").exit_code == 2
+    in_celsius = "{arguments_for(["flight=20"], base: 10, cutoff: 31)} --scale celsius"
+    lines = run_command(in_celsius).stdout
+    expect lines.starts_with("Degree-days from 2026-05-01, base 10.0°C, cutoff 31.0°C\n")
+    expect lines.contains("  6.00 through 2026-05-01")
+    expect run_command(in_celsius.replace("--cutoff 31", "--cutoff 88")).exit_code == 2
   })
 }
 
 test "the latest report is found by its instant, across time zones" with scenarios {
-  earlier =
-    email("Site: Hill\nDate: 2020-05-02\nMoths: 0\nMin: 0\nMax: 0", "3 May 2020 09:00 -0400")
-  with_mailbox(corrected + earlier, () => {
-    expect run_command("in.mbox {pest}") == CommandResult { stdout: corrected_forecast }
-  })
+  earlier = email(report("2026-05-02", 0, 0, 0), "3 May 2026 09:00 -0400")
+  expect_forecast(corrected + earlier, two_stages, corrected_forecast)
 }
 
 test "an unreadable correction is named, and the earlier report stands" with scenarios {
-  typo =
-    email("Site: Hill\nDate: 2020-05-02\nMoths: 6\nMin: 54\nMax: 760", "3 May 2020 09:00 -0700")
-  with_mailbox(corrected + typo, () => {
-    expect run_command("in.mbox {pest}") == CommandResult {
-      exit_code: 1,
-      stdout: corrected_forecast,
-      stderr: "trapcast: skipped email 4 (from \"ann@example.org\", subject Traps): "
-        + "Max isn't a possible temperature\n",
-    }
-  })
-}
-
-const flight = "in.mbox --start 2026-05-01 --base 50 --cutoff 88 --stage flight=100"
-const may_1 = email(hill("2026-05-01", 3, 55, 75), "Fri, 01 May 2026 18:00:00 -0500")
-const may_2 = email(hill("2026-05-02", 9, 60, 80), "Sat, 02 May 2026 17:00:00 -0500")
-const undated = "Site: Hill\nMoths: 3\nMin: 55\nMax: 75"
-
-const from_may_1_alone = """
-  Degree-days from 2026-05-01, base 50.0°F, cutoff 88.0°F
-
-  Hill
-    Degree-days   15.00 through 2026-05-01, lately 15.00 a day
-    Days          1 reported, 0 missing
-    Moths         3 in all, 3 on the last day, peak of 3 on 2026-05-01
-    flight (100)  projected for 2026-05-07
-
-  """
-
-const from_may_2_alone = """
-  Degree-days from 2026-05-01, base 50.0°F, cutoff 88.0°F
-
-  Hill
-    Degree-days   20.00 through 2026-05-02, lately 20.00 a day
-    Days          1 reported, 1 missing, so the degree-days may be low
-    Moths         9 in all, 9 on the last day, peak of 9 on 2026-05-02
-    flight (100)  projected for 2026-05-06
-
-  """
-
-fn warning(number: Int, reason: Str) -> Text {
-  "trapcast: skipped email {number} (from \"ann@example.org\", subject Traps): {reason}\n"
-}
-
-fn expect_one_skipped(file: Str, number: Int, reason: Str, stdout: Str) {
-  with_mailbox(file, () => {
-    expect run_command(flight)
-      == CommandResult { exit_code: 1, stdout, stderr: warning(number, reason) }
+  typo = email(report("2026-05-02", 6, 54, 760), "3 May 2026 09:00 -0700")
+  expect_result(corrected + typo, two_stages, CommandResult {
+    exit_code: 1,
+    stdout: corrected_forecast,
+    stderr: warning(4, "Max isn't a possible temperature"),
   })
 }
 
@@ -169,9 +194,9 @@ test "a report needs a Date line even if it's sent on its own day" with scenario
 }
 
 test "the Date line gives the day, and the Date header says which is the latest" with scenarios {
-  file = email(hill("2026-05-01", 30, 55, 75), "Sat, 02 May 2026 00:30:00 +0000")
+  file = email(report("2026-05-01", 30, 55, 75), "Sat, 02 May 2026 00:30:00 +0000")
     + may_2
-    + email(hill("May 1, 2026", 4, 55, 75), "Sat, 02 May 2026 19:00:00 -0500")
+    + email(report("May 1, 2026", 4, 55, 75), "Sat, 02 May 2026 19:00:00 -0500")
       .replace("Traps", "Re: Traps")
   stdout = """
     Degree-days from 2026-05-01, base 50.0°F, cutoff 88.0°F
@@ -183,24 +208,20 @@ test "the Date line gives the day, and the Date header says which is the latest"
       flight (100)  projected for 2026-05-06
 
     """
-  with_mailbox(file, () => { expect run_command(flight) == CommandResult { stdout } })
+  expect_forecast(file, flight, stdout)
 }
 
 test "a second report below a -- line isn't lost without a word" with scenarios {
   creek = "Site: Creek\nDate: 2026-05-02\nCount: 8\nMin: 58\nMax: 78"
-  file = may_1 + email("{hill("2026-05-02", 9, 60, 80)}\n--\n{creek}")
+  file = may_1 + email("{hill_2}\n--\n{creek}")
   expect_one_skipped(file, 2, "it has a Moths line in its signature", from_may_1_alone)
 }
 
 test "a signature may have other labels, and a quote or an older email below it" with scenarios {
   signature = "-- \nAnn\nSite: hill.example.org\n\n> Moths: 40\n"
-  older = "-----Original Message-----\nFrom: Ann\n\n{hill("2026-05-01", 30, 55, 75)}"
-  with_mailbox(email("{hill("2026-05-01", 3, 55, 75)}\n{signature}\n{older}"), () => {
-    expect run_command(flight) == CommandResult { stdout: from_may_1_alone }
-  })
+  older = "-----Original Message-----\nFrom: Ann\n\n{report("2026-05-01", 30, 55, 75)}"
+  expect_forecast(email("{hill_1}\n{signature}\n{older}"), flight, from_may_1_alone)
 }
-
-const seventy = email(hill("2026-05-01", 70, 55, 85), "Fri, 01 May 2026 17:00:00 -0500")
 
 test "a reply that holds a copy of the old report doesn't undo its correction" with scenarios {
   opening = each(
@@ -212,27 +233,23 @@ test "a reply that holds a copy of the old report doesn't undo its correction" w
     ">From : Ann <ann@example.org>",
     "-----Original\u{a0}Message-----",
   )
-  thanks = email("Thanks!\n\n{opening}\n{hill("2026-05-01", 70, 55, 85)}")
+  thanks = email("Thanks!\n\n{opening}\n{miscounted}")
   expect_one_skipped(seventy + may_1 + thanks, 3, "it has no Site line", from_may_1_alone)
 }
 
 test "a correction counts above such a copy, or below talk of an older email" with scenarios {
-  correction = hill("2026-05-01", 3, 55, 75)
-  older = "-------- Original message --------From: Ann\n{hill("2026-05-01", 70, 55, 85)}"
-  text = each(
-    "{correction}\n\n{older}",
-    "My original message was wrong. Last night I wrote: 70.\n{correction}",
-  )
+  older = "-------- Original message --------From: Ann\n{miscounted}"
+  text =
+    each("{hill_1}\n\n{older}", "My original message was wrong. Last night I wrote: 70.\n{hill_1}")
   expect_forecast(seventy + email(text), flight, from_may_1_alone)
 }
 
 test "a correction that begins with From counts, with an older email below it" with scenarios {
   older = "________________________________\nFrom: Agent <agent@example.org>"
-  correction = email(">From the north field:\n{hill("2026-05-01", 3, 55, 75)}\n{older}")
+  correction = email(">From the north field:\n{hill_1}\n{older}")
   expect_forecast(seventy + correction, flight, from_may_1_alone)
 }
 
-const separator = "From - Mon May  4 02:30:00 2026\n"
 const runs_on = "another email begins inside it, after a From line that isn't a proper separator"
 const folded_from = "From: \"Ann Lee (Master Gardener Volunteer)\"\n <ann@example.org>"
 
@@ -243,7 +260,7 @@ test "a correction after a bad separator isn't lost, whatever its From header" w
     "\nAnnFrom - \nFrom: ann@example.org",
     "\nAnnFrom ann@example.org Sat May  2 18:00:00 2026\n{folded_from}",
   )
-  correction = "Date: Sat, 02 May 2026 18:00:00 +0000\n\n{hill("2026-05-01", 7, 55, 75)}\n\n"
+  correction = "Date: Sat, 02 May 2026 18:00:00 +0000\n\n{report("2026-05-01", 7, 55, 75)}\n\n"
   whole = may_2.replace("From: Ann Lee <ann@example.org>", folded_from)
   file = "{seventy.trim_end()}{seam}\n{correction}{whole}"
   expect_one_skipped(file, 1, runs_on, from_may_2_alone)
@@ -254,15 +271,11 @@ test "nor is it lost for a label that says From" with scenarios {
   expect_one_skipped(seventy + correction + may_2, 1, runs_on, from_may_2_alone)
 }
 
-// A report for Hill in Gmail's export, which was sent on that day of May.
-fn exported(day: Int, report: Str, labels: Str = "Archived,Opened,From volunteers") -> Text {
-  "From 1830000000000000001@xxx Sat May 02 23:00:00 +0000 2026\nX-Gmail-Labels: {labels}\n"
-    + "From: Ann Lee <ann@example.org>\nDate: {day} May 2026 18:00:00 -0500\nSubject: Traps\n"
-    + "Message-ID: <{day}@example.org>\n\n{report}\n\n"
+// The same email as Gmail exports it, with its labels at the top of its header.
+fn from_gmail(message: Str, labels: Str = "Archived,Opened,From volunteers") -> Text {
+  top = "From 1830000000000000001@xxx Sat May 02 23:00:00 +0000 2026\nX-Gmail-Labels: {labels}\n"
+  message.replace(separator, top).replace_first("\n\n", "\nMessage-ID: <1@example.org>\n\n")
 }
-
-const hill_1 = hill("2026-05-01", 3, 55, 75)
-const hill_2 = hill("2026-05-02", 9, 60, 80)
 
 const from_both_days = """
   Degree-days from 2026-05-01, base 50.0°F, cutoff 88.0°F
@@ -280,40 +293,39 @@ const from_both_days = """
   """
 
 test "emails that are labeled From volunteers give their forecast" with scenarios {
-  expect_forecast(exported(1, hill_1) + exported(2, hill_2), "{flight} --daily", from_both_days)
+  expect_forecast(from_gmail(may_1) + from_gmail(may_2), "{flight} --daily", from_both_days)
 }
 
 test "so do those whose sender or spam report says From" with scenarios {
-  file = exported(1, hill_1, "Archived,Opened").replace("Ann Lee", "\"Lee,From Hill\"")
-    + exported(2, hill_2, "Archived,Opened\nX-Spam-Report: From and EnvelopeFrom 2nd level")
+  file = from_gmail(may_1, "Archived,Opened").replace("Ann Lee", "\"Lee,From Hill\"")
+    + from_gmail(may_2, "Archived,Opened\nX-Spam-Report: From and EnvelopeFrom 2nd level")
   expect_forecast(file, "{flight} --daily", from_both_days)
 }
 
 test "a correction counts, though only it has such a label" with scenarios {
-  file = exported(1, hill("2026-05-01", 70, 55, 85), "Archived,Opened")
-    + exported(2, hill_1, "Inbox,Traps/From volunteers,Opened")
+  file =
+    from_gmail(seventy, "Archived,Opened") + from_gmail(may_1, "Inbox,Traps/From volunteers,Opened")
   expect_forecast(file.replace("\n", "\r\n"), flight, from_may_1_alone)
 }
 
 test "a deleted email with such a label is only counted" with scenarios {
-  with_mailbox(exported(1, hill_1) + exported(2, hill_2, "Trash,From volunteers"), () => {
-    expect run_command(flight) == CommandResult {
-      stdout: from_may_1_alone,
-      stderr: "trapcast: emails left out as deleted or drafts: 1\n",
-    }
-  })
+  expect_result(
+    from_gmail(may_1) + from_gmail(may_2, "Trash,From volunteers"),
+    flight,
+    CommandResult { stdout: from_may_1_alone, stderr: left_out(1) },
+  )
 }
 
 test "a join in a header, or a bad separator, still gets a warning among them" with scenarios {
-  first = exported(1, hill("2026-05-01", 70, 55, 85))
-  second = exported(2, hill_1, each("Archived,Opened", "Archived,Opened,From volunteers"))
+  first = from_gmail(seventy)
+  second = from_gmail(may_1, each("Archived,Opened", "Archived,Opened,From volunteers"))
   (_, some(unseparated)) = second.cut('\n') else panic("it has lines")
   joined = each(
     "{first.cut_text("ened,").0}From - \n{unseparated}",
     "{first.cut_text("ample.org>\n\n").0}From root\n{unseparated}",
     "{first}From root\n{unseparated.replace("Ann Lee ", "\"Ann Lee\"\n ")}",
   )
-  expect_one_skipped(joined + exported(3, hill_2), 1, runs_on, from_may_2_alone)
+  expect_one_skipped(joined + from_gmail(may_2), 1, runs_on, from_may_2_alone)
 }
 
 test "a minimum isn't read as Fahrenheit beside a maximum in Celsius" with scenarios {
@@ -337,10 +349,8 @@ test "the same goes for Fahrenheit in a Celsius forecast, unless both name it" w
 
     """
   stderr = warning(2, "Max names a scale that isn't the forecast's, and Min names none")
-  arguments = "in.mbox --start 2026-05-01 --base 10 --cutoff 31 --stage flight=100 --scale celsius"
-  with_mailbox(file, () => {
-    expect run_command(arguments) == CommandResult { exit_code: 1, stdout, stderr }
-  })
+  arguments = "{arguments_for(["flight=100"], base: 10, cutoff: 31)} --scale celsius"
+  expect_result(file, arguments, CommandResult { exit_code: 1, stdout, stderr })
 }
 
 test "a correction replaces its report, whatever the style of its punctuation" with scenarios {
@@ -365,50 +375,25 @@ test "a dash isn't a space or nothing, and sites are listed by their names" with
 test "deleted emails and drafts are counted, but not the folder's own record" with scenarios {
   file = email("Not a real message.", headers: "X-IMAP: 1 2\n")
     + may_1
-    + email(hill("2026-05-01", 30, 55, 75), headers: "X-Gmail-Labels: Drafts\n")
-    + email(hill("2026-05-02", 9, 60, 80), headers: "X-Status: D\n")
-  with_mailbox(file, () => {
-    expect run_command(flight) == CommandResult {
-      stdout: from_may_1_alone,
-      stderr: "trapcast: emails left out as deleted or drafts: 2\n",
-    }
-  })
+    + email(report("2026-05-01", 30, 55, 75), headers: "X-Gmail-Labels: Drafts\n")
+    + email(hill_2, headers: "X-Status: D\n")
+  expect_result(file, flight, CommandResult { stdout: from_may_1_alone, stderr: left_out(2) })
 }
 
 test "their count comes after the warnings, and a deleted email gets no warning" with scenarios {
   file = email(undated, headers: "X-Gmail-Labels: Trash,Opened\n")
     + may_2
     + email("Date 2026-05-01\n{undated}")
-  with_mailbox(file, () => {
-    expect run_command(flight) == CommandResult {
-      exit_code: 1,
-      stdout: from_may_2_alone,
-      stderr: warning(3, "it has no Date line")
-        + "trapcast: emails left out as deleted or drafts: 1\n",
-    }
+  expect_result(file, flight, CommandResult {
+    exit_code: 1,
+    stdout: from_may_2_alone,
+    stderr: warning(3, "it has no Date line") + left_out(1),
   })
 }
 
-// A report that's sent at `hour` on its own day, which is in 2026.
-fn trap(site: Str, day: Str, moths: Int, low: Degrees, high: Degrees, hour: Int = 18) -> Text {
-  sender = match site.lower_ascii() {
-    "ash" => "cy"
-    "creek" | "creek orchard" => "bo"
-    else => "ann"
-  }
+const weekend_off = sent_in("Hill", "May 1", 2, 55, 75) + sent_in("Hill", "May 4", 6, 60, 80.1)
 
-  body = "Site: {site}\nDate: {day}, 2026\nMoths: {moths}\nMin: {low}\nMax: {high}"
-  email(body, "{day} 2026 {hour}:00 -0500").replace("ann@", "{sender}@")
-}
-
-fn expect_forecast(file: Str, arguments: Str, stdout: Str) {
-  with_mailbox(file, () => { expect run_command(arguments) == CommandResult { stdout } })
-}
-
-const weekend_off = trap("Hill", "May 1", 2, 55, 75) + trap("Hill", "May 4", 6, 60, 80.1)
-
-const four_stages = "in.mbox --start 2026-05-01 --base 50 --cutoff 88 --stage flight=35.05 "
-  + "--stage eggs=70.09 --stage hatch=70.1 --stage pupae=200 --daily"
+const four_stages = arguments_for(["flight=35.05", "eggs=70.09", "hatch=70.1", "pupae=200"])
 
 test "--estimate fills a short gap, and says which stages depend on that" with scenarios {
   stdout = """
@@ -430,7 +415,7 @@ test "--estimate fills a short gap, and says which stages depend on that" with s
       2026-05-04      6  60.0  80.1   20.05  70.09  ann@example.org
 
     """
-  expect_forecast(weekend_off, "{four_stages} --estimate", stdout)
+  expect_forecast(weekend_off, "{four_stages} --daily --estimate", stdout)
 }
 
 test "without --estimate, the same gap adds nothing" with scenarios {
@@ -451,16 +436,16 @@ test "without --estimate, the same gap adds nothing" with scenarios {
       2026-05-04      6  60.0  80.1   20.05  35.05  ann@example.org
 
     """
-  expect_forecast(weekend_off, four_stages, stdout)
+  expect_forecast(weekend_off, "{four_stages} --daily", stdout)
 }
 
 test "a farm that joins late is estimated from the others' kept reports" with scenarios {
-  file = trap("Ash", "May 1", 0, 50, 70)
-    + trap("Creek", "May 1", 1, 54, 72.1)
-    + trap("Creek", "May 2", 0, 56, 76, hour: 20)
-    + trap("creek", "May 2", 0, 70, 88)
-    + trap("Creek", "May 3", 4, 58, 78)
-    + trap("Hill", "May 3", 5, 60, 80)
+  file = sent_in("Ash", "May 1", 0, 50, 70)
+    + sent_in("Creek", "May 1", 1, 54, 72.1)
+    + sent_in("Creek", "May 2", 0, 56, 76, hour: 20)
+    + sent_in("creek", "May 2", 0, 70, 88)
+    + sent_in("Creek", "May 3", 4, 58, 78)
+    + sent_in("Hill", "May 3", 5, 60, 80)
   stdout = """
     Degree-days from 2026-05-01, base 50.0°F, cutoff 88.0°F
 
@@ -500,13 +485,13 @@ test "a farm that joins late is estimated from the others' kept reports" with sc
 }
 
 test "a gap of four days takes other sites' reports, but never their estimates" with scenarios {
-  file = trap("Hill", "May 1", 1, 50, 70)
-    + trap("Hill", "May 5", 2, 60, 80)
-    + trap("Hill", "May 10", 3, 64, 84)
-    + trap("Creek", "May 3", 0, 70, 88)
-    + trap("Creek", "May 6", 0, 52, 72)
-    + trap("Creek", "May 8", 1, 56, 76)
-    + trap("Creek", "May 9", 2, 58, 78)
+  file = sent_in("Hill", "May 1", 1, 50, 70)
+    + sent_in("Hill", "May 5", 2, 60, 80)
+    + sent_in("Hill", "May 10", 3, 64, 84)
+    + sent_in("Creek", "May 3", 0, 70, 88)
+    + sent_in("Creek", "May 6", 0, 52, 72)
+    + sent_in("Creek", "May 8", 1, 56, 76)
+    + sent_in("Creek", "May 9", 2, 58, 78)
   stdout = """
     Degree-days from 2026-05-01, base 50.0°F, cutoff 88.0°F
 
@@ -544,15 +529,15 @@ test "a gap of four days takes other sites' reports, but never their estimates" 
       2026-05-10      3  64.0  84.0   24.00  145.00  ann@example.org
 
     """
-  expect_forecast(file, "{flight.replace("=100", "=200")} --daily --estimate", stdout)
+  expect_forecast(file, "{arguments_for(["flight=200"])} --daily --estimate", stdout)
 }
 
 test "a gap is counted from a report that's before the start date" with scenarios {
-  file = trap("Ash", "Apr 29", 9, 50, 70)
-    + trap("Creek", "Apr 28", 9, 50, 70)
-    + trap("Creek", "May 3", 1, 54, 74)
-    + trap("Hill", "Apr 29", 9, 52, 72)
-    + trap("Hill", "May 3", 2, 60, 80)
+  file = sent_in("Ash", "Apr 29", 9, 50, 70)
+    + sent_in("Creek", "Apr 28", 9, 50, 70)
+    + sent_in("Creek", "May 3", 1, 54, 74)
+    + sent_in("Hill", "Apr 29", 9, 52, 72)
+    + sent_in("Hill", "May 3", 2, 60, 80)
   stdout = """
     Degree-days from 2026-05-01, base 50.0°F, cutoff 88.0°F
 
@@ -584,10 +569,10 @@ test "a gap is counted from a report that's before the start date" with scenario
 }
 
 test "a deleted or skipped email isn't drawn on, and is mentioned as ever" with scenarios {
-  file = trap("Creek", "May 1", 0, 52, 72)
-    + trap("Creek", "May 2", 0, 70, 88).replace("Traps\n", "Traps\nX-Status: D\n")
+  file = sent_in("Creek", "May 1", 0, 52, 72)
+    + sent_in("Creek", "May 2", 0, 70, 88).replace("Traps\n", "Traps\nX-Status: D\n")
     + email("Site: Ash\nMoths: 0\nMin: 70\nMax: 88", "Fri, 01 May 2026 18:00:00 -0500")
-    + trap("Hill", "May 3", 2, 60, 80)
+    + sent_in("Hill", "May 3", 2, 60, 80)
   stdout = """
     Degree-days from 2026-05-01, base 50.0°F, cutoff 88.0°F
 
@@ -611,18 +596,15 @@ test "a deleted or skipped email isn't drawn on, and is mentioned as ever" with 
       2026-05-03      2  60.0  80.0   20.00  32.00  ann@example.org
 
     """
-  stderr = warning(3, "it has no Date line") + "trapcast: emails left out as deleted or drafts: 1\n"
-  with_mailbox(file, () => {
-    expect run_command("{flight} --daily --estimate")
-      == CommandResult { exit_code: 1, stdout, stderr }
-  })
+  stderr = warning(3, "it has no Date line") + left_out(1)
+  expect_result(file, "{flight} --daily --estimate", CommandResult { exit_code: 1, stdout, stderr })
 }
 
 test "estimates work in Celsius, and add nothing to the pace" with scenarios {
-  file = trap("Ash", "May 1", 3, 32, 40)
-    + trap("Ash", "May 2", 4, 8, 15)
-    + trap("Creek", "May 1", 0, 12, 20.3)
-    + trap("Hill", "May 3", 0, 2, 9)
+  file = sent_in("Ash", "May 1", 3, 32, 40)
+    + sent_in("Ash", "May 2", 4, 8, 15)
+    + sent_in("Creek", "May 1", 0, 12, 20.3)
+    + sent_in("Hill", "May 3", 0, 2, 9)
   stdout = """
     Degree-days from 2026-05-01, base 10.0°C, cutoff 30.0°C
 
@@ -648,17 +630,17 @@ test "estimates work in Celsius, and add nothing to the pace" with scenarios {
       hatch (16)   no date, too cold lately to project
 
     """
-  arguments = "in.mbox --start 2026-05-01 --base 10 --cutoff 30 --stage flight=15 --stage hatch=16"
+  arguments = arguments_for(["flight=15", "hatch=16"], base: 10, cutoff: 30)
   expect_forecast(file, "{arguments} --scale celsius --estimate", stdout)
 }
 
-const two_farms = trap("Hill Farm", "May 1", 2, 52, 78)
-  + trap("Hill Farm", "May 2", 7, 58, 91)
-  + trap("Hill Farm", "May 3", 5, 55, 80)
-  + trap("Creek Orchard", "May 1", 0, 44, 66)
-  + trap("Creek Orchard", "May 3", 1, 47, 72)
+const two_farms = sent_in("Hill Farm", "May 1", 2, 52, 78)
+  + sent_in("Hill Farm", "May 2", 7, 58, 91)
+  + sent_in("Hill Farm", "May 3", 5, 55, 80)
+  + sent_in("Creek Orchard", "May 1", 0, 44, 66)
+  + sent_in("Creek Orchard", "May 3", 1, 47, 72)
 
-const hatch = "in.mbox --start 2026-05-01 --base 50 --cutoff 88 --stage hatch=250"
+const hatch = arguments_for(["hatch=250"])
 
 test "--margin shows projected dates earlier, and is named on the first line" with scenarios {
   stdout = """
@@ -738,7 +720,7 @@ test "a margin of 1 day leaves the estimates and the daily table alone" with sce
 }
 
 test "the longest margin works in Celsius, and across a leap day" with scenarios {
-  file = trap("Hill Farm", "Feb 9", 0, 8, 16) + trap("Hill Farm", "Feb 10", 1, 12, 18)
+  file = sent_in("Hill Farm", "Feb 9", 0, 8, 16) + sent_in("Hill Farm", "Feb 10", 1, 12, 18)
   stdout = """
     Degree-days from 2024-02-09, base 10.0°C, cutoff 30.0°C, margin 30 days
 
@@ -750,16 +732,15 @@ test "the longest margin works in Celsius, and across a leap day" with scenarios
       hatch (200)   projected for 2024-02-28
 
     """
-  arguments = "in.mbox --start 2024-02-09 --base 10 --cutoff 30 --stage flight=196 "
-    + "--stage hatch=200 --scale celsius --margin 30"
-  expect_forecast(file.replace("2026", "2024"), arguments, stdout)
+  arguments = arguments_for(["flight=196", "hatch=200"], base: 10, cutoff: 30, start: "2024-02-09")
+  expect_forecast(file.replace("2026", "2024"), "{arguments} --scale celsius --margin 30", stdout)
 }
 
 test "a margin is named even when nothing is projected, and changes no warning" with scenarios {
-  file = trap("Hill Farm", "May 1", 1, 60, 80)
-    + trap("Hill Farm", "May 9", 0, 35, 48)
+  file = sent_in("Hill Farm", "May 1", 1, 60, 80)
+    + sent_in("Hill Farm", "May 9", 0, 35, 48)
     + email("Site: Hill Farm\nMoths: 4\nMin: 60\nMax: 80", "Sun, 10 May 2026 18:00:00 +0000")
-    + trap("Creek Orchard", "Apr 30", 0, 50, 70)
+    + sent_in("Creek Orchard", "Apr 30", 0, 50, 70)
   stdout = """
     Degree-days from 2026-05-01, base 50.0°F, cutoff 88.0°F, margin 5 days
 
@@ -774,15 +755,16 @@ test "a margin is named even when nothing is projected, and changes no warning" 
       hatch (250)  no date, too cold lately to project
 
     """
-  with_mailbox(file, () => {
-    expect run_command("{hatch} --stage flight=20 --margin 5")
-      == CommandResult { exit_code: 1, stdout, stderr: warning(3, "it has no Date line") }
+  expect_result(file, "{hatch} --stage flight=20 --margin 5", CommandResult {
+    exit_code: 1,
+    stdout,
+    stderr: warning(3, "it has no Date line"),
   })
 }
 
 // With no margin, Creek Orchard's flight is projected for May 8, and Hill Farm's for May 4.
 test "a margin never shows a date before the site's own last reported day" with scenarios {
-  file = two_farms + trap("Creek Orchard", "May 4", 0, 50, 72)
+  file = two_farms + sent_in("Creek Orchard", "May 4", 0, 50, 72)
   stdout = """
     Degree-days from 2026-05-01, base 50.0°F, cutoff 88.0°F, margin 5 days
 
@@ -856,20 +838,20 @@ test "a patchy season prints what the model does" (seed: u64, drawn_pest: Pest) 
 
 test "a mailbox that can't be read gives no forecast" with scenarios {
   with_mailbox("Site: Hill\n", () => {
-    expect run_command("x {pest}")
+    expect run_command(two_stages.replace("in.mbox", "x"))
       == CommandResult { exit_code: 2, stderr: "trapcast: \"x\": no such file or folder\n" }
-    expect run_command("in.mbox {pest}")
+    expect run_command(two_stages)
       == CommandResult { exit_code: 2, stderr: "trapcast: {mbox.FormatError {}}\n" }
   })
 }
 
 table WrongOptions | arguments: Str                                         | complaint: Str {
   no_start         | "--base 50 --cutoff 88 --stage a=1"                    | "--start"
-  bad_start        | "--start 2020-02-30 --base 50 --cutoff 88 --stage a=1" | "--start"
-  no_range         | "--start 2020-05-01 --base 50 --cutoff 50 --stage a=1" | "above --base"
-  too_hot          | "--start 2020-05-01 --base 50 --cutoff 880 --stage a=1" | "--cutoff"
-  no_stage         | "--start 2020-05-01 --base 50 --cutoff 88"             | "at least one --stage"
-  no_heat          | "--start 2020-05-01 --base 50 --cutoff 88 --stage a=0" | "--stage"
+  bad_start        | "--start 2026-02-30 --base 50 --cutoff 88 --stage a=1" | "--start"
+  no_range         | "--start 2026-05-01 --base 50 --cutoff 50 --stage a=1" | "above --base"
+  too_hot          | "--start 2026-05-01 --base 50 --cutoff 880 --stage a=1" | "--cutoff"
+  no_stage         | "--start 2026-05-01 --base 50 --cutoff 88"             | "at least one --stage"
+  no_heat          | "--start 2026-05-01 --base 50 --cutoff 88 --stage a=0" | "--stage"
 }
 
 test "a wrong option is refused by name" with scenarios {
@@ -883,7 +865,7 @@ test "a wrong option is refused by name" with scenarios {
 
 test "lost output has its own exit code" with scenarios {
   with_mailbox(corrected, () => {
-    process = start_command("in.mbox {pest}")
+    process = start_command(two_stages)
     process.close_output()
     expect process.wait_for_exit(1m) == 3
   })

@@ -24,8 +24,15 @@ pub fn season_of(
   Season(sites.flat_map(site => site.reports), start, range, county)
 }
 
+// The five lines of a report.
+pub fn report(date: Str, moths: Int, low: Degrees, high: Degrees, site: Str = "Hill") -> Text {
+  "Site: {site}\nDate: {date}\nMoths: {moths}\nMin: {low.text().without_trailing_zeros()}\n"
+    + "Max: {high.text().without_trailing_zeros()}"
+}
+
+pub const separator = "From - Mon May  4 02:30:00 2026\n"
+
 // One message of a mailbox, from Ann. Each of the other headers has to end with a line break.
 pub fn email(body: Str, sent: Str = "Sun, 3 May 2026 19:30:00 -0700", headers: Str = "") -> Text {
-  "From - Mon May  4 02:30:00 2026\nFrom: Ann Lee <ann@example.org>\nSubject: Traps\n"
-    + "Date: {sent}\n{headers}\n{body}\n\n"
+  "{separator}From: Ann Lee <ann@example.org>\nSubject: Traps\nDate: {sent}\n{headers}\n{body}\n\n"
 }
