@@ -1,4 +1,5 @@
-// These tests run the real main on a simulated machine.
+// These tests run the real main on a simulated machine. The helpers come first, and then the tests
+// by subject, roughly in the order that a report goes through the program.
 import extra/mbox
 import server/scenarios { CommandResult, run_command, start_command }
 import ./heat { Degrees }
@@ -105,6 +106,8 @@ const corrected_forecast = """
 
   """
 
+// ---- Input, options and output
+
 test "a file or standard input gives a forecast from the corrected reports" with scenarios {
   with_mailbox(corrected, () => {
     expect run_command(two_stages) == CommandResult { stdout: corrected_forecast }
@@ -112,6 +115,54 @@ test "a file or standard input gives a forecast from the corrected reports" with
       == CommandResult { stdout: corrected_forecast }
   })
 }
+
+test "a mailbox that can't be read gives no forecast" with scenarios {
+  with_mailbox("Site: Hill\n", () => {
+    expect run_command(two_stages.replace("in.mbox", "x"))
+      == CommandResult { exit_code: 2, stderr: "trapcast: \"x\": no such file or folder\n" }
+    expect run_command(two_stages)
+      == CommandResult { exit_code: 2, stderr: "trapcast: {mbox.FormatError {}}\n" }
+  })
+}
+
+table WrongOptions | arguments: Str                                         | complaint: Str {
+  no_start         | "--base 50 --cutoff 88 --stage a=1"                    | "--start"
+  bad_start        | "--start 2026-02-30 --base 50 --cutoff 88 --stage a=1" | "--start"
+  no_range         | "--start 2026-05-01 --base 50 --cutoff 50 --stage a=1" | "above --base"
+  too_hot          | "--start 2026-05-01 --base 50 --cutoff 880 --stage a=1" | "--cutoff"
+  no_stage         | "--start 2026-05-01 --base 50 --cutoff 88"             | "at least one --stage"
+  no_heat          | "--start 2026-05-01 --base 50 --cutoff 88 --stage a=0" | "--stage"
+}
+
+test "a wrong option is refused by name" with scenarios {
+  wrong = each(WrongOptions.all)
+  with_mailbox(corrected, () => {
+    ran = run_command("in.mbox {wrong.arguments}")
+    expect ran.exit_code == 2 and ran.stdout == ""
+    expect ran.stderr.lines()[0].contains(wrong.complaint)
+  })
+}
+
+test "--daily lists the reports that were kept" with scenarios {
+  days = """
+
+      Date        Moths   Min   Max  Gained  Total  From
+      2026-05-01      1  50.0  70.0   10.00  10.00  ann@example.org
+      2026-05-02      6  54.0  76.0   15.00  25.00  ann@example.org
+
+    """
+  expect_forecast(corrected, "{two_stages} --daily", corrected_forecast + days)
+}
+
+test "lost output has its own exit code" with scenarios {
+  with_mailbox(corrected, () => {
+    process = start_command(two_stages)
+    process.close_output()
+    expect process.wait_for_exit(1m) == 3
+  })
+}
+
+// ---- The examples in README.md
 
 const readme: [u8] = embed "../README.md"
 const example: [u8] = embed "../example/reports.mbox"
@@ -141,42 +192,151 @@ test "README.md shows what --margin prints" with scenarios {
   expect_forecast(example.utf8_lossy(), arguments, shown)
 }
 
-test "--daily lists the reports that were kept" with scenarios {
-  days = """
+// ---- Bad separators
 
-      Date        Moths   Min   Max  Gained  Total  From
-      2026-05-01      1  50.0  70.0   10.00  10.00  ann@example.org
-      2026-05-02      6  54.0  76.0   15.00  25.00  ann@example.org
+const runs_on = "another email begins inside it, after a From line that isn't a proper separator"
+const folded_from = "From: \"Ann Lee (Master Gardener Volunteer)\"\n <ann@example.org>"
 
-    """
-  expect_forecast(corrected, "{two_stages} --daily", corrected_forecast + days)
+test "a correction after a bad separator isn't lost, whatever its From header" with scenarios {
+  seam = each(
+    "\n\nFrom root\n{folded_from}",
+    "\n\nFrom root\nFrom: ann",
+    "\nAnnFrom - \nFrom: ann@example.org",
+    "\nAnnFrom ann@example.org Sat May  2 18:00:00 2026\n{folded_from}",
+  )
+  correction = "Date: Sat, 02 May 2026 18:00:00 +0000\n\n{report("2026-05-01", 7, 55, 75)}\n\n"
+  whole = may_2.replace("From: Ann Lee <ann@example.org>", folded_from)
+  file = "{seventy.trim_end()}{seam}\n{correction}{whole}"
+  expect_one_skipped(file, 1, runs_on, from_may_2_alone)
 }
 
-test "--scale celsius reads plain numbers as Celsius, and converts Fahrenheit" with scenarios {
-  readings = each("Min: 12\nMax: 20", "Min: 12\nMax: 20C", "Min: 12C\nMax: 68F")
-  file = email("Site: Hill\nDate: 2026-05-01\nMoths: 1\n{readings}", "1 May 2026 18:00 -0700")
-  with_mailbox(file, () => {
-    in_celsius = "{arguments_for(["flight=20"], base: 10, cutoff: 31)} --scale celsius"
-    lines = run_command(in_celsius).stdout
-    expect lines.starts_with("Degree-days from 2026-05-01, base 10.0°C, cutoff 31.0°C\n")
-    expect lines.contains("  6.00 through 2026-05-01")
-    expect run_command(in_celsius.replace("--cutoff 31", "--cutoff 88")).exit_code == 2
-  })
+test "a correction after a bad separator isn't lost for a label that says From" with scenarios {
+  correction = may_1.replace(separator, "From root\nX-Gmail-Labels: Opened,From volunteers\n")
+  expect_one_skipped(seventy + correction + may_2, 1, runs_on, from_may_2_alone)
 }
 
-test "the latest report is found by its instant, across time zones" with scenarios {
-  earlier = email(report("2026-05-02", 0, 0, 0), "3 May 2026 09:00 -0400")
-  expect_forecast(corrected + earlier, two_stages, corrected_forecast)
+// ---- "From" in an email's own header
+
+// The same email as Gmail exports it, with its labels at the top of its header.
+fn from_gmail(message: Str, labels: Str = "Archived,Opened,From volunteers") -> Text {
+  top = "From 1830000000000000001@xxx Sat May 02 23:00:00 +0000 2026\nX-Gmail-Labels: {labels}\n"
+  message.replace(separator, top).replace_first("\n\n", "\nMessage-ID: <1@example.org>\n\n")
 }
 
-test "an unreadable correction is named, and the earlier report stands" with scenarios {
-  typo = email(report("2026-05-02", 6, 54, 760), "3 May 2026 09:00 -0700")
-  expect_result(corrected + typo, two_stages, CommandResult {
+const from_both_days = """
+  Degree-days from 2026-05-01, base 50.0°F, cutoff 88.0°F
+
+  Hill
+    Degree-days   35.00 through 2026-05-02, lately 17.50 a day
+    Days          2 reported, 0 missing
+    Moths         12 in all, 9 on the last day, peak of 9 on 2026-05-02
+    flight (100)  projected for 2026-05-06
+
+    Date        Moths   Min   Max  Gained  Total  From
+    2026-05-01      3  55.0  75.0   15.00  15.00  ann@example.org
+    2026-05-02      9  60.0  80.0   20.00  35.00  ann@example.org
+
+  """
+
+test "emails that are labeled From volunteers give their forecast" with scenarios {
+  expect_forecast(from_gmail(may_1) + from_gmail(may_2), "{flight} --daily", from_both_days)
+}
+
+test "emails whose sender or spam report says From give their forecast" with scenarios {
+  file = from_gmail(may_1, "Archived,Opened").replace("Ann Lee", "\"Lee,From Hill\"")
+    + from_gmail(may_2, "Archived,Opened\nX-Spam-Report: From and EnvelopeFrom 2nd level")
+  expect_forecast(file, "{flight} --daily", from_both_days)
+}
+
+test "a correction counts, though only it has a label that says From" with scenarios {
+  file =
+    from_gmail(seventy, "Archived,Opened") + from_gmail(may_1, "Inbox,Traps/From volunteers,Opened")
+  expect_forecast(file.replace("\n", "\r\n"), flight, from_may_1_alone)
+}
+
+test "a deleted email with a label that says From is only counted" with scenarios {
+  expect_result(
+    from_gmail(may_1) + from_gmail(may_2, "Trash,From volunteers"),
+    flight,
+    CommandResult { stdout: from_may_1_alone, stderr: left_out(1) },
+  )
+}
+
+test "a join or a bad separator gets a warning among labels that say From" with scenarios {
+  first = from_gmail(seventy)
+  second = from_gmail(may_1, each("Archived,Opened", "Archived,Opened,From volunteers"))
+  (_, some(unseparated)) = second.cut('\n') else panic("it has lines")
+  joined = each(
+    "{first.cut_text("ened,").0}From - \n{unseparated}",
+    "{first.cut_text("ample.org>\n\n").0}From root\n{unseparated}",
+    "{first}From root\n{unseparated.replace("Ann Lee ", "\"Ann Lee\"\n ")}",
+  )
+  expect_one_skipped(joined + from_gmail(may_2), 1, runs_on, from_may_2_alone)
+}
+
+// ---- Deleted emails and drafts
+
+test "deleted emails and drafts are counted, but not the folder's own record" with scenarios {
+  file = email("Not a real message.", headers: "X-IMAP: 1 2\n")
+    + may_1
+    + email(report("2026-05-01", 30, 55, 75), headers: "X-Gmail-Labels: Drafts\n")
+    + email(hill_2, headers: "X-Status: D\n")
+  expect_result(file, flight, CommandResult { stdout: from_may_1_alone, stderr: left_out(2) })
+}
+
+test "a deleted email gets no warning, and is counted after the warnings" with scenarios {
+  file = email(undated, headers: "X-Gmail-Labels: Trash,Opened\n")
+    + may_2
+    + email("Date 2026-05-01\n{undated}")
+  expect_result(file, flight, CommandResult {
     exit_code: 1,
-    stdout: corrected_forecast,
-    stderr: warning(4, "Max isn't a possible temperature"),
+    stdout: from_may_2_alone,
+    stderr: warning(3, "it has no Date line") + left_out(1),
   })
 }
+
+// ---- Signatures and older emails
+
+test "a second report below a -- line isn't lost without a word" with scenarios {
+  creek = "Site: Creek\nDate: 2026-05-02\nCount: 8\nMin: 58\nMax: 78"
+  file = may_1 + email("{hill_2}\n--\n{creek}")
+  expect_one_skipped(file, 2, "it has a Moths line in its signature", from_may_1_alone)
+}
+
+test "a signature may have other labels, and a quote or an older email below it" with scenarios {
+  signature = "-- \nAnn\nSite: hill.example.org\n\n> Moths: 40\n"
+  older = "-----Original Message-----\nFrom: Ann\n\n{report("2026-05-01", 30, 55, 75)}"
+  expect_forecast(email("{hill_1}\n{signature}\n{older}"), flight, from_may_1_alone)
+}
+
+test "a reply that holds a copy of the old report doesn't undo its correction" with scenarios {
+  opening = each(
+    "-------- Original message --------From: Ann <ann@example.org> Date: 5/1/26 6:00 PM",
+    "On Fri, May 1, 2026 at 6:00 PM, Ann <ann@example.org> wrote: Hi,",
+    "===== Original Message =====",
+    "----- Forwarded message from Ann <ann@example.org> -----",
+    "From : Ann <ann@example.org>",
+    ">From : Ann <ann@example.org>",
+    "-----Original\u{a0}Message-----",
+  )
+  thanks = email("Thanks!\n\n{opening}\n{miscounted}")
+  expect_one_skipped(seventy + may_1 + thanks, 3, "it has no Site line", from_may_1_alone)
+}
+
+test "a correction counts above a copy of an older email, or below talk of one" with scenarios {
+  older = "-------- Original message --------From: Ann\n{miscounted}"
+  text =
+    each("{hill_1}\n\n{older}", "My original message was wrong. Last night I wrote: 70.\n{hill_1}")
+  expect_forecast(seventy + email(text), flight, from_may_1_alone)
+}
+
+test "a correction that begins with From counts, with an older email below it" with scenarios {
+  older = "________________________________\nFrom: Agent <agent@example.org>"
+  correction = email(">From the north field:\n{hill_1}\n{older}")
+  expect_forecast(seventy + correction, flight, from_may_1_alone)
+}
+
+// ---- The Date line
 
 test "an undated evening report that's stamped in UTC isn't filed a day late" with scenarios {
   file = email(undated, "Sat, 02 May 2026 00:30:00 +0000") + may_2
@@ -211,121 +371,18 @@ test "the Date line gives the day, and the Date header says which is the latest"
   expect_forecast(file, flight, stdout)
 }
 
-test "a second report below a -- line isn't lost without a word" with scenarios {
-  creek = "Site: Creek\nDate: 2026-05-02\nCount: 8\nMin: 58\nMax: 78"
-  file = may_1 + email("{hill_2}\n--\n{creek}")
-  expect_one_skipped(file, 2, "it has a Moths line in its signature", from_may_1_alone)
-}
+// ---- Temperature scales
 
-test "a signature may have other labels, and a quote or an older email below it" with scenarios {
-  signature = "-- \nAnn\nSite: hill.example.org\n\n> Moths: 40\n"
-  older = "-----Original Message-----\nFrom: Ann\n\n{report("2026-05-01", 30, 55, 75)}"
-  expect_forecast(email("{hill_1}\n{signature}\n{older}"), flight, from_may_1_alone)
-}
-
-test "a reply that holds a copy of the old report doesn't undo its correction" with scenarios {
-  opening = each(
-    "-------- Original message --------From: Ann <ann@example.org> Date: 5/1/26 6:00 PM",
-    "On Fri, May 1, 2026 at 6:00 PM, Ann <ann@example.org> wrote: Hi,",
-    "===== Original Message =====",
-    "----- Forwarded message from Ann <ann@example.org> -----",
-    "From : Ann <ann@example.org>",
-    ">From : Ann <ann@example.org>",
-    "-----Original\u{a0}Message-----",
-  )
-  thanks = email("Thanks!\n\n{opening}\n{miscounted}")
-  expect_one_skipped(seventy + may_1 + thanks, 3, "it has no Site line", from_may_1_alone)
-}
-
-test "a correction counts above such a copy, or below talk of an older email" with scenarios {
-  older = "-------- Original message --------From: Ann\n{miscounted}"
-  text =
-    each("{hill_1}\n\n{older}", "My original message was wrong. Last night I wrote: 70.\n{hill_1}")
-  expect_forecast(seventy + email(text), flight, from_may_1_alone)
-}
-
-test "a correction that begins with From counts, with an older email below it" with scenarios {
-  older = "________________________________\nFrom: Agent <agent@example.org>"
-  correction = email(">From the north field:\n{hill_1}\n{older}")
-  expect_forecast(seventy + correction, flight, from_may_1_alone)
-}
-
-const runs_on = "another email begins inside it, after a From line that isn't a proper separator"
-const folded_from = "From: \"Ann Lee (Master Gardener Volunteer)\"\n <ann@example.org>"
-
-test "a correction after a bad separator isn't lost, whatever its From header" with scenarios {
-  seam = each(
-    "\n\nFrom root\n{folded_from}",
-    "\n\nFrom root\nFrom: ann",
-    "\nAnnFrom - \nFrom: ann@example.org",
-    "\nAnnFrom ann@example.org Sat May  2 18:00:00 2026\n{folded_from}",
-  )
-  correction = "Date: Sat, 02 May 2026 18:00:00 +0000\n\n{report("2026-05-01", 7, 55, 75)}\n\n"
-  whole = may_2.replace("From: Ann Lee <ann@example.org>", folded_from)
-  file = "{seventy.trim_end()}{seam}\n{correction}{whole}"
-  expect_one_skipped(file, 1, runs_on, from_may_2_alone)
-}
-
-test "nor is it lost for a label that says From" with scenarios {
-  correction = may_1.replace(separator, "From root\nX-Gmail-Labels: Opened,From volunteers\n")
-  expect_one_skipped(seventy + correction + may_2, 1, runs_on, from_may_2_alone)
-}
-
-// The same email as Gmail exports it, with its labels at the top of its header.
-fn from_gmail(message: Str, labels: Str = "Archived,Opened,From volunteers") -> Text {
-  top = "From 1830000000000000001@xxx Sat May 02 23:00:00 +0000 2026\nX-Gmail-Labels: {labels}\n"
-  message.replace(separator, top).replace_first("\n\n", "\nMessage-ID: <1@example.org>\n\n")
-}
-
-const from_both_days = """
-  Degree-days from 2026-05-01, base 50.0°F, cutoff 88.0°F
-
-  Hill
-    Degree-days   35.00 through 2026-05-02, lately 17.50 a day
-    Days          2 reported, 0 missing
-    Moths         12 in all, 9 on the last day, peak of 9 on 2026-05-02
-    flight (100)  projected for 2026-05-06
-
-    Date        Moths   Min   Max  Gained  Total  From
-    2026-05-01      3  55.0  75.0   15.00  15.00  ann@example.org
-    2026-05-02      9  60.0  80.0   20.00  35.00  ann@example.org
-
-  """
-
-test "emails that are labeled From volunteers give their forecast" with scenarios {
-  expect_forecast(from_gmail(may_1) + from_gmail(may_2), "{flight} --daily", from_both_days)
-}
-
-test "so do those whose sender or spam report says From" with scenarios {
-  file = from_gmail(may_1, "Archived,Opened").replace("Ann Lee", "\"Lee,From Hill\"")
-    + from_gmail(may_2, "Archived,Opened\nX-Spam-Report: From and EnvelopeFrom 2nd level")
-  expect_forecast(file, "{flight} --daily", from_both_days)
-}
-
-test "a correction counts, though only it has such a label" with scenarios {
-  file =
-    from_gmail(seventy, "Archived,Opened") + from_gmail(may_1, "Inbox,Traps/From volunteers,Opened")
-  expect_forecast(file.replace("\n", "\r\n"), flight, from_may_1_alone)
-}
-
-test "a deleted email with such a label is only counted" with scenarios {
-  expect_result(
-    from_gmail(may_1) + from_gmail(may_2, "Trash,From volunteers"),
-    flight,
-    CommandResult { stdout: from_may_1_alone, stderr: left_out(1) },
-  )
-}
-
-test "a join in a header, or a bad separator, still gets a warning among them" with scenarios {
-  first = from_gmail(seventy)
-  second = from_gmail(may_1, each("Archived,Opened", "Archived,Opened,From volunteers"))
-  (_, some(unseparated)) = second.cut('\n') else panic("it has lines")
-  joined = each(
-    "{first.cut_text("ened,").0}From - \n{unseparated}",
-    "{first.cut_text("ample.org>\n\n").0}From root\n{unseparated}",
-    "{first}From root\n{unseparated.replace("Ann Lee ", "\"Ann Lee\"\n ")}",
-  )
-  expect_one_skipped(joined + from_gmail(may_2), 1, runs_on, from_may_2_alone)
+test "--scale celsius reads plain numbers as Celsius, and converts Fahrenheit" with scenarios {
+  readings = each("Min: 12\nMax: 20", "Min: 12\nMax: 20C", "Min: 12C\nMax: 68F")
+  file = email("Site: Hill\nDate: 2026-05-01\nMoths: 1\n{readings}", "1 May 2026 18:00 -0700")
+  with_mailbox(file, () => {
+    in_celsius = "{arguments_for(["flight=20"], base: 10, cutoff: 31)} --scale celsius"
+    lines = run_command(in_celsius).stdout
+    expect lines.starts_with("Degree-days from 2026-05-01, base 10.0°C, cutoff 31.0°C\n")
+    expect lines.contains("  6.00 through 2026-05-01")
+    expect run_command(in_celsius.replace("--cutoff 31", "--cutoff 88")).exit_code == 2
+  })
 }
 
 test "a minimum isn't read as Fahrenheit beside a maximum in Celsius" with scenarios {
@@ -334,7 +391,7 @@ test "a minimum isn't read as Fahrenheit beside a maximum in Celsius" with scena
   expect_one_skipped(file, 2, reason, from_may_1_alone)
 }
 
-test "the same goes for Fahrenheit in a Celsius forecast, unless both name it" with scenarios {
+test "a Celsius forecast takes Fahrenheit only if both temperatures name it" with scenarios {
   file = email("Site: Hill\nDate: 2026-05-01\nMoths: 1\nMin: 14\nMax: 25°C")
     + email("Site: Hill\nDate: 2026-05-02\nMoths: 2\nMin: 14\nMax: 77°F")
     + email("Site: Hill\nDate: 2026-05-03\nMoths: 3\nMin: 59°F\nMax: 77°F")
@@ -352,6 +409,8 @@ test "the same goes for Fahrenheit in a Celsius forecast, unless both name it" w
   arguments = "{arguments_for(["flight=100"], base: 10, cutoff: 31)} --scale celsius"
   expect_result(file, arguments, CommandResult { exit_code: 1, stdout, stderr })
 }
+
+// ---- Sites' names
 
 test "a correction replaces its report, whatever the style of its punctuation" with scenarios {
   (first, second, shown) = each(
@@ -372,24 +431,23 @@ test "a dash isn't a space or nothing, and sites are listed by their names" with
   expect_forecast(file, flight, "{heading}\n{sections.join("")}")
 }
 
-test "deleted emails and drafts are counted, but not the folder's own record" with scenarios {
-  file = email("Not a real message.", headers: "X-IMAP: 1 2\n")
-    + may_1
-    + email(report("2026-05-01", 30, 55, 75), headers: "X-Gmail-Labels: Drafts\n")
-    + email(hill_2, headers: "X-Status: D\n")
-  expect_result(file, flight, CommandResult { stdout: from_may_1_alone, stderr: left_out(2) })
+// ---- Corrections
+
+test "the latest report is found by its instant, across time zones" with scenarios {
+  earlier = email(report("2026-05-02", 0, 0, 0), "3 May 2026 09:00 -0400")
+  expect_forecast(corrected + earlier, two_stages, corrected_forecast)
 }
 
-test "their count comes after the warnings, and a deleted email gets no warning" with scenarios {
-  file = email(undated, headers: "X-Gmail-Labels: Trash,Opened\n")
-    + may_2
-    + email("Date 2026-05-01\n{undated}")
-  expect_result(file, flight, CommandResult {
+test "an unreadable correction is named, and the earlier report stands" with scenarios {
+  typo = email(report("2026-05-02", 6, 54, 760), "3 May 2026 09:00 -0700")
+  expect_result(corrected + typo, two_stages, CommandResult {
     exit_code: 1,
-    stdout: from_may_2_alone,
-    stderr: warning(3, "it has no Date line") + left_out(1),
+    stdout: corrected_forecast,
+    stderr: warning(4, "Max isn't a possible temperature"),
   })
 }
+
+// ---- Estimates
 
 const weekend_off = sent_in("Hill", "May 1", 2, 55, 75) + sent_in("Hill", "May 4", 6, 60, 80.1)
 
@@ -418,7 +476,7 @@ test "--estimate fills a short gap, and says which stages depend on that" with s
   expect_forecast(weekend_off, "{four_stages} --daily --estimate", stdout)
 }
 
-test "without --estimate, the same gap adds nothing" with scenarios {
+test "without --estimate, a short gap adds nothing" with scenarios {
   stdout = """
     Degree-days from 2026-05-01, base 50.0°F, cutoff 88.0°F
 
@@ -568,7 +626,7 @@ test "a gap is counted from a report that's before the start date" with scenario
   expect_forecast(file, "{flight} --daily --estimate", stdout)
 }
 
-test "a deleted or skipped email isn't drawn on, and is mentioned as ever" with scenarios {
+test "a deleted or skipped email is mentioned, but no estimate draws on it" with scenarios {
   file = sent_in("Creek", "May 1", 0, 52, 72)
     + sent_in("Creek", "May 2", 0, 70, 88).replace("Traps\n", "Traps\nX-Status: D\n")
     + email("Site: Ash\nMoths: 0\nMin: 70\nMax: 88", "Fri, 01 May 2026 18:00:00 -0500")
@@ -633,6 +691,8 @@ test "estimates work in Celsius, and add nothing to the pace" with scenarios {
   arguments = arguments_for(["flight=15", "hatch=16"], base: 10, cutoff: 30)
   expect_forecast(file, "{arguments} --scale celsius --estimate", stdout)
 }
+
+// ---- The margin
 
 const two_farms = sent_in("Hill Farm", "May 1", 2, 52, 78)
   + sent_in("Hill Farm", "May 2", 7, 58, 91)
@@ -801,6 +861,8 @@ test "--help shows --margin" with scenarios {
   })
 }
 
+// ---- The whole command, against src/model.tests
+
 // Runs the command with and without --estimate, and with and without the drawn margin.
 fn expect_as_modeled(sent: [Letter], drawn_pest: Pest, lists_days: Bool) {
   daily = if lists_days { " --daily" } else { "" }
@@ -834,39 +896,4 @@ test "a busy season prints what the model does" (seed: u64, drawn_pest: Pest) wi
 test "a patchy season prints what the model does" (seed: u64, drawn_pest: Pest) with scenarios {
   busy = letters.busy_season(seed)
   expect_as_modeled(busy[..busy.size / 4], drawn_pest, lists_days: true)
-}
-
-test "a mailbox that can't be read gives no forecast" with scenarios {
-  with_mailbox("Site: Hill\n", () => {
-    expect run_command(two_stages.replace("in.mbox", "x"))
-      == CommandResult { exit_code: 2, stderr: "trapcast: \"x\": no such file or folder\n" }
-    expect run_command(two_stages)
-      == CommandResult { exit_code: 2, stderr: "trapcast: {mbox.FormatError {}}\n" }
-  })
-}
-
-table WrongOptions | arguments: Str                                         | complaint: Str {
-  no_start         | "--base 50 --cutoff 88 --stage a=1"                    | "--start"
-  bad_start        | "--start 2026-02-30 --base 50 --cutoff 88 --stage a=1" | "--start"
-  no_range         | "--start 2026-05-01 --base 50 --cutoff 50 --stage a=1" | "above --base"
-  too_hot          | "--start 2026-05-01 --base 50 --cutoff 880 --stage a=1" | "--cutoff"
-  no_stage         | "--start 2026-05-01 --base 50 --cutoff 88"             | "at least one --stage"
-  no_heat          | "--start 2026-05-01 --base 50 --cutoff 88 --stage a=0" | "--stage"
-}
-
-test "a wrong option is refused by name" with scenarios {
-  wrong = each(WrongOptions.all)
-  with_mailbox(corrected, () => {
-    ran = run_command("in.mbox {wrong.arguments}")
-    expect ran.exit_code == 2 and ran.stdout == ""
-    expect ran.stderr.lines()[0].contains(wrong.complaint)
-  })
-}
-
-test "lost output has its own exit code" with scenarios {
-  with_mailbox(corrected, () => {
-    process = start_command(two_stages)
-    process.close_output()
-    expect process.wait_for_exit(1m) == 3
-  })
 }

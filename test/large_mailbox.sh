@@ -1,6 +1,7 @@
 #!/bin/sh
 # Runs the built program, $PROGRAM, on a large mailbox: 300 sites that report for 336 days, newest
 # first as in a Gmail export, with a correction to every report, and a draft of each.
+# Only the corrections may count, and the drafts have to be counted before the forecast.
 set -eu
 
 awk 'BEGIN {
