@@ -1,5 +1,6 @@
 // These tests run the real main on a simulated machine. The helpers come first, and then the tests
 // by subject, roughly in the order that a report goes through the program.
+import codec
 import extra/mbox
 import server/scenarios { CommandResult, run_command, start_command }
 import ./heat { Degrees }
@@ -116,6 +117,11 @@ test "a file or standard input gives a forecast from the corrected reports" with
   })
 }
 
+test "an empty mailbox has no reports, and that isn't an error" with scenarios {
+  stdout = "Degree-days from 2026-05-01, base 50.0°F, cutoff 88.0°F\n\nNo reports\n"
+  expect_forecast("", flight, stdout)
+}
+
 test "a mailbox that can't be read gives no forecast" with scenarios {
   with_mailbox("Site: Hill\n", () => {
     expect run_command(two_stages.replace("in.mbox", "x"))
@@ -160,6 +166,32 @@ test "lost output has its own exit code" with scenarios {
     process.close_output()
     expect process.wait_for_exit(1m) == 3
   })
+}
+
+test "Latin-1 and Base64 reports are for one site, whatever their labels" with scenarios {
+  multipart = "--b\nContent-Type: text/plain; charset=iso-8859-1\n"
+    + "Content-Transfer-Encoding: quoted-printable\n\n"
+    + "Site: Pe=F1a Or=\nchard\nDate: May 1, 2026\nCount: 4\nLow: 55\nHigh: 75\n"
+    + "--b\nContent-Type: text/html\n\n<p>Moths: 99</p>\n--b--"
+  text = "MAXIMUM: 80\nminimum: 60\nMoth  count: 9\nDate: 2026-05-02\nSite: Peña Orchard\n"
+  in_base64 = "Content-Type: text/plain; charset=utf-8\nContent-Transfer-Encoding: base64\n"
+  file = email(multipart, headers: "Content-Type: multipart/alternative; boundary=b\n")
+    + email(codec.base64(text), headers: in_base64)
+  stdout = """
+    Degree-days from 2026-05-01, base 50.0°F, cutoff 88.0°F
+
+    Peña Orchard
+      Degree-days   35.00 through 2026-05-02, lately 17.50 a day
+      Days          2 reported, 0 missing
+      Moths         13 in all, 9 on the last day, peak of 9 on 2026-05-02
+      flight (100)  projected for 2026-05-06
+
+      Date        Moths   Min   Max  Gained  Total  From
+      2026-05-01      4  55.0  75.0   15.00  15.00  ann@example.org
+      2026-05-02      9  60.0  80.0   20.00  35.00  ann@example.org
+
+    """
+  expect_forecast(file, "{flight} --daily", stdout)
 }
 
 // ---- The examples in README.md
@@ -213,6 +245,19 @@ test "a correction after a bad separator isn't lost, whatever its From header" w
 test "a correction after a bad separator isn't lost for a label that says From" with scenarios {
   correction = may_1.replace(separator, "From root\nX-Gmail-Labels: Opened,From volunteers\n")
   expect_one_skipped(seventy + correction + may_2, 1, runs_on, from_may_2_alone)
+}
+
+test "an email that's hidden in a folder's record or a deleted one gets a warning" with scenarios {
+  hidden = may_2.replace(separator, "From root\n")
+  pasted = ">From - \nFrom: bo@example.org\nMessage-ID: <1@example.org>\n\n{hill_2}"
+  file = email("This is not a real message.", headers: "X-IMAP: 1 2\n")
+    + hidden
+    + may_1
+    + email(hill_2, headers: "X-Status: D\n")
+    + hidden
+    + email("{hill_2}\n\n{pasted}")
+  stderr = warning(1, runs_on) + warning(3, runs_on) + warning(4, runs_on)
+  expect_result(file, flight, CommandResult { exit_code: 1, stdout: from_may_1_alone, stderr })
 }
 
 // ---- "From" in an email's own header
@@ -336,6 +381,22 @@ test "a correction that begins with From counts, with an older email below it" w
   expect_forecast(seventy + correction, flight, from_may_1_alone)
 }
 
+test "a report counts below a quote, or if its site's name ends like an opening" with scenarios {
+  reply = email("On Friday, Agent wrote:\n> Site: Creek\n> Moths: 70\n\n{hill_1}")
+  file = reply.replace("Traps", "Counts From - Hill")
+    + email(report("2026-05-01", 5, 60, 80, site: "Where Ann wrote -"))
+  second_site = """
+
+    Where Ann wrote -
+      Degree-days   20.00 through 2026-05-01, lately 20.00 a day
+      Days          1 reported, 0 missing
+      Moths         5 in all, 5 on the last day, peak of 5 on 2026-05-01
+      flight (100)  projected for 2026-05-05
+
+    """
+  expect_forecast(file, flight, from_may_1_alone + second_site)
+}
+
 // ---- The Date line
 
 test "an undated evening report that's stamped in UTC isn't filed a day late" with scenarios {
@@ -445,6 +506,47 @@ test "an unreadable correction is named, and the earlier report stands" with sce
     stdout: corrected_forecast,
     stderr: warning(4, "Max isn't a possible temperature"),
   })
+}
+
+test "each kind of bad correction gets its warning, and none replaces the report" with scenarios {
+  file = may_1
+    + email(report("2026-05-01", 11, 55, 75), headers: "Content-Type: text/html\n")
+    + email(report("2026-05-01", 12, 75, 55))
+    + email(report("5/1/2026", 13, 55, 75))
+    + email(report("2026-05-05", 14, 55, 75))
+    + email(report("2026-05-01", 15, 55, 141))
+    + email("Site: Hill\nDate: 2026-05-01\nMin: 55\nMax: 75\nMoths: 12").trim_end()
+  stderr = warning(2, "it has no plain text")
+    + warning(3, "Min is above Max")
+    + warning(4, "Date isn't a date such as 2026-05-03")
+    + warning(5, "its Date line is after the day it was sent")
+    + warning(6, "Max isn't a possible temperature")
+    + warning(7, "the mailbox ends in the middle of it")
+  expect_result(file, flight, CommandResult { exit_code: 1, stdout: from_may_1_alone, stderr })
+}
+
+test "a correction sent at the same instant wins, even with a day past the cutoff" with scenarios {
+  file = email(report("2026-05-01", 70, 55, 75), "Fri, 01 May 2026 18:00:00 -0500")
+    + email(report("2026-05-01", 7, 90, 101), "Fri, 01 May 2026 16:00:00 -0700")
+      .replace("ann@", "bo@")
+    + email(report("2026-05-02", 0, -3, 49.9))
+    + email(report("2026-05-03", 2, 40, 95))
+  stdout = """
+    Degree-days from 2026-05-01, base 50.0°F, cutoff 88.0°F
+
+    Hill
+      Degree-days   57.00 through 2026-05-03, lately 19.00 a day
+      Days          3 reported, 0 missing
+      Moths         9 in all, 2 on the last day, peak of 7 on 2026-05-01
+      flight (100)  projected for 2026-05-06
+
+      Date        Moths   Min    Max  Gained  Total  From
+      2026-05-01      7  90.0  101.0   38.00  38.00  bo@example.org
+      2026-05-02      0  -3.0   49.9    0.00  38.00  ann@example.org
+      2026-05-03      2  40.0   95.0   19.00  57.00  ann@example.org
+
+    """
+  expect_forecast(file, "{flight} --daily", stdout)
 }
 
 // ---- Estimates
