@@ -1,24 +1,13 @@
 import codec
-import random
 import tasks
 import ./letters { Letter }
-import ./samples { email }
+import ./samples { body, email, moment, problems, read_all }
 
-const body = "Site: Hill Farm\nDate: 2026-05-03\nMoths: 4\nMin: 48\nMax: 71"
 const undated = "Site: Hill Farm\nMoths: 4\nMin: 48\nMax: 71"
-
-fn moment(text: Str) -> Moment { time.parse(text) else panic("that's a timestamp") }
-
-fn read_all(file: [u8]) -> Contents {
-  var unread: List<u8>? = copy file
-  read(:fahrenheit, moment("2026-06-01T00:00:00Z"), () => unread.take())
-}
 
 fn dates(file: Str) -> List<Text> {
   read_all(file).reports.map(report => "{time.Date.from_day_number(report.day)}")
 }
-
-fn problems(file: Str) -> List<Problem> { read_all(file).skipped.map(skipped => skipped.problem) }
 
 test "an email becomes a report" {
   report = Report {
@@ -278,332 +267,6 @@ test "a Content-Length header can't hide the next email" {
   next = email(body)
   length = "{body}\n\n{next}".size - 1
   expect read_all(email(body, headers: "Content-Length: {length}\n") + next).reports.size == 2
-}
-
-test "a correction after a separator that the reader doesn't know isn't lost without a word" {
-  (_, some(rest)) = email(body.replace("4\n", "7\n")).cut('\n') else panic("it has lines")
-  contents = read_all("{email(body)}From root\n{rest}")
-  expect contents.reports.is_empty()
-  expect contents.skipped.map(skipped => skipped.number) == [1]
-}
-
-// What's between one email's last character and the next one's header. The last two are what
-// joining two exports can leave.
-table BadSeam  | written: Str {
-  local_user   | "\n\nFrom root\n"
-  no_time      | "\n\nFrom ann@example.org 2026-05-03\n"
-  no_year      | "\nFrom ann@example.org Sun May 3\n"
-  after_a_mark | "\n\n\u{feff}From - Mon May  4 02:30:00 2026\n"
-  in_mid_line  | "From - Mon May  4 02:30:00 2026\n"
-}
-
-test "two emails that run together get a warning, whatever the first one is" (
-  first: Letter,
-  seam: BadSeam,
-  has_crlf: Bool,
-) {
-  (_, some(second)) = email(body).cut('\n') else panic("it has lines")
-  file = "{letters.mailbox_of([first]).trim_end()}{seam.written}{second}{email(body)}"
-  contents = read_all(file.replace("\n", if has_crlf { "\r\n" } else { "\n" }))
-  expect contents.skipped.map(skipped => skipped.number) == [1]
-  expect contents.reports == read_all(email(body)).reports
-  expect contents.discarded == 0
-}
-
-// The end of the email above a separator. Only the first leaves it at the start of a line.
-table LastWords | written: Str {
-  whole_line    | "\n\n"
-  name          | "\nAnn"
-  thanks        | "\nThanks!"
-  mark          | "\n\n\u{feff}"
-  says_from     | "\nGreetings From Ann"
-  escaped       | "\n>From Ann"
-  phone         | "\nTel: 555 0100"
-  address       | "\nAnn <ann@example.org>"
-  space         | "\nSent from my phone "
-}
-
-table Envelope | written: Str                                    | is_proper: Bool {
-  dated        | "From ann@example.org Sat May  2 18:00:00 2026" | true
-  dash         | "From - "                                       | true
-  address      | "From ann@example.org"                          | true
-  empty        | "From "                                         | true
-  local_user   | "From root"                                     | false
-  no_year      | "From ann@example.org Sun May 3"                | false
-}
-
-table FromHeader | written: Str {
-  plain          | "From: ann@example.org\n"
-  folded         | "From: \"Ann Lee\"\n <ann@example.org>\n"
-  folded_at_once | "From:\n\tann@example.org\n"
-  local_user     | "From: ann\n"
-  upper          | "FROM:Ann\n"
-  spaced         | "From : ann@example.org\n"
-  encoded        | "From: =?UTF-8?Q?Pe=C3=B1a?=\n"
-  says_from      | "From: \"News From Hill\" <ann@example.org>\n"
-  empty          | "From:\n"
-  missing        | ""
-}
-
-table OtherHeader | written: Str {
-  subject         | "Subject: News From Hill\n"
-  folded          | "Received: by example.org;\n\tSat, 2 May 2026\n"
-  not_ascii       | "X-Note: a\n 山田\n"
-  badly_wrapped   | "To: Agent\n<agent@example.org>\n"
-  spam_report     | "X-Spam-Report:\n * From and EnvelopeFrom differ\n"
-}
-
-test "an email after a bad separator gets a warning, whatever its header looks like" (
-  first: Letter,
-  last_words: LastWords,
-  envelope: Envelope,
-  others: List<OtherHeader>,
-  from: FromHeader,
-  has_date: Bool,
-  has_id: Bool,
-  has_crlf: Bool,
-) {
-  var header = "{others.map(other => other.written).join("")}{from.written}"
-  if has_date or from is :missing { header += "Date: 3 May 2026 19:30 -0700\n" }
-
-  // README.md gives this limit: without a server's field, these are just like words in a reply.
-  is_like_words = not envelope.is_proper and last_words is :phone | :address | :space
-  if has_id or is_like_words { header += "Message-ID: <1@example.org>\n" }
-
-  above = "{letters.mailbox_of([first]).trim_end()}{last_words.written}"
-  file = "{above}{envelope.written}\n{header}\n{body}\n\n{email(body)}"
-  contents = read_all(file.replace("\n", if has_crlf { "\r\n" } else { "\n" }))
-  if last_words is :whole_line and envelope.is_proper {
-    expect contents.reports.size + contents.skipped.size + contents.discarded == 3
-    return
-  }
-
-  expect contents.skipped.map(skipped => (skipped.number, skipped.problem)) == [(1, :runs_on)]
-  expect contents.reports == read_all(email(body)).reports
-  expect contents.discarded == 0
-}
-
-// A piece of a field's text. None makes the rest of its line a proper separator.
-table Scrap | written: Str {
-  from      | "From volunteers"
-  label     | "Opened,From Hill"
-  word      | "Envelope"
-  trash     | ",Trash,"
-  slash     | "/"
-  colon     | ":"
-  quote     | "'"
-  space     | " "
-  fold      | "\n Hill"
-}
-
-table FreeField | opening: Str {
-  labels        | "X-Gmail-Labels: "
-  subject       | "Subject: "
-  recipient     | "To: "
-  spam_report   | "X-Spam-Report: "
-  unspaced      | "Comments:"
-}
-
-// The header of an email from Ann, whose name and other fields may say From anywhere.
-data WordyHeader {
-  name: List<Scrap>,
-  others: List<(FreeField, List<Scrap>)>,
-  has_id: Bool,
-  order_seed: u64,
-}
-
-// `word` is written in place of each From in the fields' text.
-fn WordyHeader.written(self, word: Str = "From") -> Text {
-  var fields = @others.map(((field, scraps)) => "{field.opening}{text_of(scraps, word)}\n")
-  fields.push("From: \"{text_of(@name, word)}\" <ann@example.org>\n")
-  fields.push("Date: 3 May 2026 19:30 -0700\n")
-  if @has_id { fields.push("Message-ID: <1@example.org>\n") }
-  var rng = random.new(@order_seed)
-  rng.shuffle(edit fields)
-  fields.join("")
-}
-
-fn text_of(scraps: [Scrap], word: Str) -> Text {
-  scraps.map(scrap => scrap.written.replace("From", word)).join("")
-}
-
-fn expect_only_first_skipped(file: Str, has_crlf: Bool) {
-  contents = read_all("{file}{email(body)}".replace("\n", if has_crlf { "\r\n" } else { "\n" }))
-  expect contents.skipped.map(skipped => (skipped.number, skipped.problem)) == [(1, :runs_on)]
-  expect contents.reports == read_all(email(body)).reports
-  expect contents.discarded == 0
-}
-
-test "an email after a bad separator gets a warning, wherever its own fields say From" (
-  first: Letter,
-  seam: BadSeam,
-  header: WordyHeader,
-  has_crlf: Bool,
-) {
-  above = letters.mailbox_of([first])
-  expect_only_first_skipped(
-    "{above.trim_end()}{seam.written}{header.written()}\n{body}\n\n",
-    has_crlf,
-  )
-
-  // README.md gives this limit: without a server's field, this one is just like words in a reply.
-  with_id = WordyHeader { ..header, has_id: true }
-  expect_only_first_skipped("{above}Ann From root\n{with_id.written()}\n{body}\n\n", has_crlf)
-}
-
-test "so does one whose Sent field comes after a name that says From" {
-  header = "From: \"Lee,From Hill\" <ann@example.org>\nSent: Sunday\n"
-  expect problems("{email(body)}From root\n{header}\n{body}\n\n") == [:runs_on]
-}
-
-test "a reply is read above a copy with a Sent line, though two of the copy's names say From" {
-  older = "To: \"Bo,From Hill\" <bo@example.org>\nFrom: \"Lee,From Hill\"\nSent: Friday"
-  expect read_all(email("{body}\nFrom Ann\n{older}")) == read_all(email(body))
-}
-
-test "an email whose header says From is read, skipped or counted as with other words there" (
-  header: WordyHeader,
-  mark: letters.Mark?,
-  is_report: Bool,
-  has_crlf: Bool,
-) {
-  text = if is_report { body } else { "See you on Friday" }
-  [with_from, with_other] = ["From", "With"].map(word => {
-    file = "From - \n{header.written(word)}{mark?.header else ""}\n{text}\n\n"
-    var contents = read_all(file.replace("\n", if has_crlf { "\r\n" } else { "\n" }))
-    for edit skipped in contents.skipped {
-      skipped.subject = skipped.subject.map(subject => subject.replace(word, "From"))
-    }
-
-    contents
-  }) else panic("there are two words")
-
-  expect with_from == with_other
-  expect with_from.skipped.all(skipped => skipped.problem is :mistake(:missing(:site)))
-}
-
-// Where an export was cut off in a header, with the next one's separator joined on.
-table HeaderJoin | written: Str {
-  dash           | "X-Gmail-Labels: Archived,OpFrom - \n"
-  address        | "X-Gmail-Labels: Trash,OpFrom ann@example.org\n"
-  dated          | "X-Spam-Report: a\n bFrom ann Sat May  2 18:00:00 2026\n"
-  between_fields | "X-Status: D\nFrom root\n"
-  below_a_sender | "From: Bo <bo@example.org>\nMessage-ID: <1@exFrom root\n"
-  in_a_sender    | "FROM : Bo <bo@exFrom root\n"
-}
-
-test "a join in a header gets a warning if it's proper, has its own line or leaves two senders" (
-  join: HeaderJoin,
-  header: WordyHeader,
-  has_crlf: Bool,
-) {
-  // README.md gives this limit: a malformed separator in a field can be missed above a later From.
-  word = if join is :below_a_sender | :in_a_sender { "With" } else { "From" }
-  stamp = "Date: 3 May 2026 19:30 -0700\nReceived: by example.org\n"
-  expect_only_first_skipped(
-    "From - \n{join.written}{header.written(word)}{stamp}\n{body}\n\n",
-    has_crlf,
-  )
-}
-
-test "a proper separator in a field is one, though From comes again in its line" {
-  labels = each("From - Hill,From Bo", "From Bo,From - Hill,From Bo", "From 18:00 2026,From Bo")
-  file = email(body, headers: "Message-ID: <1@example.org>\n")
-  expect problems(file.replace("From:", "X-Gmail-Labels: Opened,{labels}\nFrom:")) == [:runs_on]
-}
-
-test "below an email's header, a separator that's joined to a field still gets a warning" {
-  hidden = "Tel: 555 0100From root\nDate: 3 May 2026 19:30\nMessage-ID: <1@example.org>\n\n{body}"
-  text = each(hidden, "{body}\n{hidden}")
-  expect problems(email(text, headers: "X-Gmail-Labels: Opened,From volunteers\n")) == [:runs_on]
-}
-
-test "From in an email's own header, or in an attachment's, isn't a separator" {
-  header = each(
-    "Thread-Topic: Counts From - Hill\n",
-    "To: \"From Hill\" <agent@example.org>\n",
-    "X-Spam-Report:\n * From and EnvelopeFrom differ\n",
-    "Subject: Counts From ann@example.org\n",
-  )
-  file = email(body, headers: "Message-ID: <1@example.org>\n").replace("From:", "{header}From:")
-  expect read_all(file) == read_all(email(body))
-
-  photo = "Content-Disposition: attachment;\n filename=\"From Hill\"\nContent-Type: image/png\n\n"
-  mixed = "Content-Type: multipart/mixed; boundary=b\n"
-  expect read_all(email("--b\n\n{body}\n--b\n{photo}--b--", headers: mixed))
-    == read_all(email(body))
-}
-
-test "a volunteer's own From isn't taken for another email" {
-  text = each(
-    "From the north field\n{body}\nFrom: Ann",
-    "{body}\nFrom all of us\n\nFrom: Bo <bo@example.org>",
-    "{body}\n\nSubject: News From Bo\nFrom: Bo <bo@example.org>",
-  )
-  expect read_all(email(text)) == read_all(email(body))
-}
-
-// A line of a volunteer's own that has From in it.
-table Remark | written: Str {
-  heading    | "From the north field:"
-  sign_off   | "From Ann"
-  greeting   | "Greetings From Hill"
-  bold       | "*From the north field*"
-  quoted     | ">From the agent"
-}
-
-// How an older email begins, where it's copied below a reply.
-table Older  | written: Str {
-  outlook    | "From: Agent <agent@example.org>\nSent: Friday\nSubject: Traps"
-  no_address | "From: Agent\nSent: Friday"
-  apple      | "From: Agent <agent@example.org>\nDate: 1 May 2026 at 18:00:00"
-  spaced     | "From : Agent <agent@example.org>\nDate: 1 May 2026 18:00"
-  subject    | "Subject: News From bo@example.org\nFrom: Bo <bo@example.org>"
-}
-
-table Divider | written: Str {
-  nothing     | ""
-  blank       | "\n"
-  underscores | "________________________________\n"
-  banner      | "-----Original Message-----\n"
-}
-
-type LineIndex = Int where 0 <= it <= 5
-
-test "a reply is read wherever it says From, and whatever older email is below it" (
-  remark: Remark,
-  at: LineIndex,
-  divider: Divider,
-  older: Older,
-  is_escaped: Bool,
-  has_crlf: Bool,
-) {
-  var lines = body.lines().map(line => copy line)
-  lines.insert(at, remark.written)
-  text = "{lines.join("\n")}\n{divider.written}{older.written}\n\n{body.replace("4", "40")}"
-  var file = email(text).into_bytes()
-  if is_escaped {
-    [message] = mbox.parse(email("TEXT")) else panic("it's one email")
-    file = []
-    mbox.write(mbox.Message { bytes: message.bytes.replace("TEXT", text) }, edit file)
-  }
-
-  // README.md gives this limit: such a line is just like "From root" above a header.
-  is_like_a_separator = remark is :heading | :sign_off and not is_escaped
-  if is_like_a_separator
-      and at == 5
-      and divider is :nothing
-      and older is :apple | :spaced | :subject {
-    return
-  }
-
-  expect read_all(file.replace("\n", if has_crlf { "\r\n" } else { "\n" })) == read_all(email(body))
-}
-
-test "an email with a piece of a mailbox pasted into it is skipped" {
-  separator = each(">From bo@example.org Fri May  1 18:00:00 2026", ">From - ", ">From root")
-  pasted = "{separator}\nFrom: bo@example.org\nMessage-ID: <1@example.org>\n\n{body}"
-  expect problems(email("{body}\n\n{pasted}")) == [:runs_on]
 }
 
 test "a line that the mailbox escaped isn't taken for a quote" {
