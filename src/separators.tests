@@ -2,57 +2,89 @@ import random
 import ./letters { Letter }
 import ./samples { body, email, problems, read_all }
 
-test "a correction after a separator that the reader doesn't know isn't lost without a word" {
-  (_, some(rest)) = email(body.replace("4\n", "7\n")).cut('\n') else panic("it has lines")
-  contents = read_all("{email(body)}From root\n{rest}")
-  expect contents.reports.is_empty()
-  expect contents.skipped.map(skipped => skipped.number) == [1]
-}
+// ---- Seams between emails
 
-// What's between one email's last character and the next one's header. The last two are what
-// joining two exports can leave.
-table BadSeam  | written: Str {
-  local_user   | "\n\nFrom root\n"
-  no_time      | "\n\nFrom ann@example.org 2026-05-03\n"
-  no_year      | "\nFrom ann@example.org Sun May 3\n"
-  after_a_mark | "\n\n\u{feff}From - Mon May  4 02:30:00 2026\n"
-  in_mid_line  | "From - Mon May  4 02:30:00 2026\n"
-}
+// Where a separator is left. A header that has a From field above the join ends up with two, so
+// that join is only `in_a_field`.
+type Landing = own_line | on_a_word | after_a_space | in_a_field | in_own_header
 
-test "two emails that run together get a warning, whatever the first one is" (
-  first: Letter,
-  seam: BadSeam,
-  has_crlf: Bool,
-) {
-  (_, some(second)) = email(body).cut('\n') else panic("it has lines")
-  file = "{letters.mailbox_of([first]).trim_end()}{seam.written}{second}{email(body)}"
-  contents = read_all(file.replace("\n", if has_crlf { "\r\n" } else { "\n" }))
-  expect contents.skipped.map(skipped => skipped.number) == [1]
-  expect contents.reports == read_all(email(body)).reports
-  expect contents.discarded == 0
-}
-
-// The end of the email above a separator. Only the first leaves it at the start of a line.
-table LastWords | written: Str {
-  whole_line    | "\n\n"
-  name          | "\nAnn"
-  thanks        | "\nThanks!"
-  mark          | "\n\n\u{feff}"
-  says_from     | "\nGreetings From Ann"
-  escaped       | "\n>From Ann"
-  phone         | "\nTel: 555 0100"
-  address       | "\nAnn <ann@example.org>"
-  space         | "\nSent from my phone "
+// What's directly above a separator. It's added to a whole email's last line, or it's all that's
+// left of a header where an export was cut off.
+table LastWords | written: Str                  | landing: Landing | is_cut_header: Bool {
+  empty_line    | "\n\n"                        | :own_line        | false
+  whole_line    | "\n"                          | :own_line        | false
+  nothing       | ""                            | :in_a_field      | false
+  name          | "\nAnn"                       | :on_a_word       | false
+  thanks        | "\nThanks!"                   | :on_a_word       | false
+  mark          | "\n\n\u{feff}"                | :on_a_word       | false
+  says_from     | "\nGreetings From Ann"        | :on_a_word       | false
+  escaped       | "\n>From Ann"                 | :on_a_word       | false
+  phone         | "\nTel: 555 0100"             | :in_a_field      | false
+  address       | "\nAnn <ann@example.org>"     | :after_a_space   | false
+  space         | "\nSent from my phone "       | :after_a_space   | false
+  spaced_name   | "\n\nAnn "                    | :after_a_space   | false
+  labels        | "X-Gmail-Labels: Archived,Op" | :in_own_header   | true
+  trash         | "X-Gmail-Labels: Trash,Op"    | :in_own_header   | true
+  folded        | "X-Spam-Report: a\n b"        | :in_own_header   | true
+  whole_field   | "X-Status: D\n"               | :own_line        | true
+  below_sender  | "From: bo\nMessage-ID: <1@ex" | :in_a_field      | true
+  in_sender     | "FROM : Bo <bo@ex"            | :in_a_field      | true
 }
 
 table Envelope | written: Str                                    | is_proper: Bool {
   dated        | "From ann@example.org Sat May  2 18:00:00 2026" | true
+  dated_user   | "From ann Sat May  2 18:00:00 2026"             | true
+  dated_dash   | "From - Mon May  4 02:30:00 2026"               | true
   dash         | "From - "                                       | true
   address      | "From ann@example.org"                          | true
   empty        | "From "                                         | true
   local_user   | "From root"                                     | false
+  no_time      | "From ann@example.org 2026-05-03"               | false
   no_year      | "From ann@example.org Sun May 3"                | false
 }
+
+// Where one email meets the next one's header.
+data Seam { last_words: LastWords, envelope: Envelope }
+
+const seams =
+  LastWords.all.flat_map(last_words => Envelope.all.map(envelope => Seam { last_words, envelope }))
+
+// What it takes for the email below a seam to be noticed. README.md gives these as limits.
+type Need = nothing | server_field | server_field_and_no_from | more_than_any_header
+
+fn Seam.need(self) -> Need {
+  if @envelope.is_proper { return :nothing }
+  match @last_words.landing {
+    :own_line | :on_a_word => :nothing
+    :after_a_space => :server_field
+    :in_a_field => :server_field_and_no_from
+    :in_own_header => :more_than_any_header
+  }
+}
+
+// Joins an email with this header on to `first`, and follows them with a good one. The first two
+// have to get one warning, unless the seam is just as a mailbox should have it.
+fn Seam.expect_noticed(self, first: Letter, header: Str, has_crlf: Bool) {
+  above = if @last_words.is_cut_header {
+    "From - \n"
+  } else {
+    letters.mailbox_of([first]).trim_end()
+  }
+
+  file = "{above}{@last_words.written}{@envelope.written}\n{header}\n{body}\n\n{email(body)}"
+  contents = read_all(file.replace("\n", if has_crlf { "\r\n" } else { "\n" }))
+  if @last_words.landing is :own_line and @envelope.is_proper {
+    expect contents.reports.size + contents.skipped.size + contents.discarded == 3
+    return
+  }
+
+  // The seam is compared too, so that a failure names it.
+  expect (self, contents.skipped.map(one => (one.number, one.problem))) == (self, [(1, :runs_on)])
+  expect contents.reports == read_all(email(body)).reports
+  expect contents.discarded == 0
+}
+
+// ---- Headers
 
 table FromHeader | written: Str {
   plain          | "From: ann@example.org\n"
@@ -73,36 +105,6 @@ table OtherHeader | written: Str {
   not_ascii       | "X-Note: a\n 山田\n"
   badly_wrapped   | "To: Agent\n<agent@example.org>\n"
   spam_report     | "X-Spam-Report:\n * From and EnvelopeFrom differ\n"
-}
-
-test "an email after a bad separator gets a warning, whatever its header looks like" (
-  first: Letter,
-  last_words: LastWords,
-  envelope: Envelope,
-  others: List<OtherHeader>,
-  from: FromHeader,
-  has_date: Bool,
-  has_id: Bool,
-  has_crlf: Bool,
-) {
-  var header = "{others.map(other => other.written).join("")}{from.written}"
-  if has_date or from is :missing { header += "Date: 3 May 2026 19:30 -0700\n" }
-
-  // README.md gives this limit: without a server's field, these are just like words in a reply.
-  is_like_words = not envelope.is_proper and last_words is :phone | :address | :space
-  if has_id or is_like_words { header += "Message-ID: <1@example.org>\n" }
-
-  above = "{letters.mailbox_of([first]).trim_end()}{last_words.written}"
-  file = "{above}{envelope.written}\n{header}\n{body}\n\n{email(body)}"
-  contents = read_all(file.replace("\n", if has_crlf { "\r\n" } else { "\n" }))
-  if last_words is :whole_line and envelope.is_proper {
-    expect contents.reports.size + contents.skipped.size + contents.discarded == 3
-    return
-  }
-
-  expect contents.skipped.map(skipped => (skipped.number, skipped.problem)) == [(1, :runs_on)]
-  expect contents.reports == read_all(email(body)).reports
-  expect contents.discarded == 0
 }
 
 // A piece of a field's text. None makes the rest of its line a proper separator.
@@ -149,38 +151,98 @@ fn text_of(scraps: [Scrap], word: Str) -> Text {
   scraps.map(scrap => scrap.written.replace("From", word)).join("")
 }
 
-fn expect_only_first_skipped(file: Str, has_crlf: Bool) {
-  contents = read_all("{file}{email(body)}".replace("\n", if has_crlf { "\r\n" } else { "\n" }))
-  expect contents.skipped.map(skipped => (skipped.number, skipped.problem)) == [(1, :runs_on)]
-  expect contents.reports == read_all(email(body)).reports
-  expect contents.discarded == 0
+// ---- An email below a bad separator is noticed
+
+test "a correction after a separator that the reader doesn't know isn't lost without a word" {
+  contents = read_all(
+    email(body) + email(body.replace("4\n", "7\n")).replace(samples.separator, "From root\n")
+  )
+  expect contents.reports.is_empty()
+  expect contents.skipped.map(skipped => skipped.number) == [1]
+}
+
+test "an email after a bad separator gets a warning, whatever its header looks like" (
+  first: Letter,
+  others: List<OtherHeader>,
+  from: FromHeader,
+  has_date: Bool,
+  has_id: Bool,
+  has_crlf: Bool,
+) {
+  var header = "{others.map(other => other.written).join("")}{from.written}"
+  if has_date or from is :missing { header += "Date: 3 May 2026 19:30 -0700\n" }
+
+  // A join in a header depends on the From fields below it, and is left to the next test.
+  for seam in seams.filter(seam => not seam.last_words.is_cut_header) {
+    id = if has_id or seam.need() is not :nothing { "Message-ID: <1@example.org>\n" } else { "" }
+    seam.expect_noticed(first, header + id, has_crlf)
+  }
 }
 
 test "an email after a bad separator gets a warning, wherever its own fields say From" (
   first: Letter,
-  seam: BadSeam,
   header: WordyHeader,
   has_crlf: Bool,
 ) {
-  above = letters.mailbox_of([first])
-  expect_only_first_skipped(
-    "{above.trim_end()}{seam.written}{header.written()}\n{body}\n\n",
-    has_crlf,
-  )
-
-  // README.md gives this limit: without a server's field, this one is just like words in a reply.
   with_id = WordyHeader { ..header, has_id: true }
-  expect_only_first_skipped("{above}Ann From root\n{with_id.written()}\n{body}\n\n", has_crlf)
+  for seam in seams {
+    written = match seam.need() {
+      :nothing => header.written()
+      :server_field => with_id.written()
+      :server_field_and_no_from => with_id.written("With")
+      :more_than_any_header => continue
+    }
+
+    seam.expect_noticed(first, written, has_crlf)
+  }
 }
 
-test "so does one whose Sent field comes after a name that says From" {
+test "any field that only a server writes shows an email below a doubtful separator" {
+  name = each("Received", "Return-Path", "Message-ID", "MIME-Version", "Content-Type")
+  copied = "{body}\nAnn From root\nFrom: bo@example.org\n"
+  expect problems(email(copied)).is_empty()
+  expect problems(email("{copied}{name}: 1")) == [:runs_on]
+}
+
+test "an email after a bad separator gets a warning, with Sent below a name that says From" {
   header = "From: \"Lee,From Hill\" <ann@example.org>\nSent: Sunday\n"
   expect problems("{email(body)}From root\n{header}\n{body}\n\n") == [:runs_on]
 }
 
-test "a reply is read above a copy with a Sent line, though two of the copy's names say From" {
-  older = "To: \"Bo,From Hill\" <bo@example.org>\nFrom: \"Lee,From Hill\"\nSent: Friday"
-  expect read_all(email("{body}\nFrom Ann\n{older}")) == read_all(email(body))
+test "a proper separator in a field is one, though From comes again in its line" {
+  labels = each("From - Hill,From Bo", "From Bo,From - Hill,From Bo", "From 18:00 2026,From Bo")
+  file = email(body, headers: "Message-ID: <1@example.org>\n")
+  expect problems(file.replace("From:", "X-Gmail-Labels: Opened,{labels}\nFrom:")) == [:runs_on]
+}
+
+test "below an email's header, a separator that's joined to a field still gets a warning" {
+  hidden = "Tel: 555 0100From root\nDate: 3 May 2026 19:30\nMessage-ID: <1@example.org>\n\n{body}"
+  text = each(hidden, "{body}\n{hidden}")
+  expect problems(email(text, headers: "X-Gmail-Labels: Opened,From volunteers\n")) == [:runs_on]
+}
+
+test "an email with a piece of a mailbox pasted into it is skipped" {
+  separator = each(">From bo@example.org Fri May  1 18:00:00 2026", ">From - ", ">From root")
+  pasted = "{separator}\nFrom: bo@example.org\nMessage-ID: <1@example.org>\n\n{body}"
+  expect problems(email("{body}\n\n{pasted}")) == [:runs_on]
+}
+
+// ---- "From" in an email's own header isn't a separator
+
+test "From in an email's own header, or in an attachment's, isn't a separator" {
+  header = each(
+    "Thread-Topic: Counts From - Hill\n",
+    "To: \"From Hill\" <agent@example.org>\n",
+    "X-Spam-Report:\n * From and EnvelopeFrom differ\n",
+    "Subject: Counts From ann@example.org\n",
+  )
+  file = email(body, headers: "Message-ID: <1@example.org>\n").replace("From:", "{header}From:")
+  expect read_all(file) == read_all(email(body))
+
+  photo = "Content-Disposition: attachment;\n filename=\"From Hill\"\nContent-Type: image/png\n\n"
+  mixed = "Content-Type: multipart/mixed; boundary=b\n"
+  expect read_all(email("--b\n\n{body}\n--b\n{photo}--b--", headers: mixed))
+    == read_all(email(body))
 }
 
 test "an email whose header says From is read, skipped or counted as with other words there" (
@@ -204,57 +266,7 @@ test "an email whose header says From is read, skipped or counted as with other 
   expect with_from.skipped.all(skipped => skipped.problem is :mistake(:missing(:site)))
 }
 
-// Where an export was cut off in a header, with the next one's separator joined on.
-table HeaderJoin | written: Str {
-  dash           | "X-Gmail-Labels: Archived,OpFrom - \n"
-  address        | "X-Gmail-Labels: Trash,OpFrom ann@example.org\n"
-  dated          | "X-Spam-Report: a\n bFrom ann Sat May  2 18:00:00 2026\n"
-  between_fields | "X-Status: D\nFrom root\n"
-  below_a_sender | "From: Bo <bo@example.org>\nMessage-ID: <1@exFrom root\n"
-  in_a_sender    | "FROM : Bo <bo@exFrom root\n"
-}
-
-test "a join in a header gets a warning if it's proper, has its own line or leaves two senders" (
-  join: HeaderJoin,
-  header: WordyHeader,
-  has_crlf: Bool,
-) {
-  // README.md gives this limit: a malformed separator in a field can be missed above a later From.
-  word = if join is :below_a_sender | :in_a_sender { "With" } else { "From" }
-  stamp = "Date: 3 May 2026 19:30 -0700\nReceived: by example.org\n"
-  expect_only_first_skipped(
-    "From - \n{join.written}{header.written(word)}{stamp}\n{body}\n\n",
-    has_crlf,
-  )
-}
-
-test "a proper separator in a field is one, though From comes again in its line" {
-  labels = each("From - Hill,From Bo", "From Bo,From - Hill,From Bo", "From 18:00 2026,From Bo")
-  file = email(body, headers: "Message-ID: <1@example.org>\n")
-  expect problems(file.replace("From:", "X-Gmail-Labels: Opened,{labels}\nFrom:")) == [:runs_on]
-}
-
-test "below an email's header, a separator that's joined to a field still gets a warning" {
-  hidden = "Tel: 555 0100From root\nDate: 3 May 2026 19:30\nMessage-ID: <1@example.org>\n\n{body}"
-  text = each(hidden, "{body}\n{hidden}")
-  expect problems(email(text, headers: "X-Gmail-Labels: Opened,From volunteers\n")) == [:runs_on]
-}
-
-test "From in an email's own header, or in an attachment's, isn't a separator" {
-  header = each(
-    "Thread-Topic: Counts From - Hill\n",
-    "To: \"From Hill\" <agent@example.org>\n",
-    "X-Spam-Report:\n * From and EnvelopeFrom differ\n",
-    "Subject: Counts From ann@example.org\n",
-  )
-  file = email(body, headers: "Message-ID: <1@example.org>\n").replace("From:", "{header}From:")
-  expect read_all(file) == read_all(email(body))
-
-  photo = "Content-Disposition: attachment;\n filename=\"From Hill\"\nContent-Type: image/png\n\n"
-  mixed = "Content-Type: multipart/mixed; boundary=b\n"
-  expect read_all(email("--b\n\n{body}\n--b\n{photo}--b--", headers: mixed))
-    == read_all(email(body))
-}
+// ---- "From" in a reply isn't a separator
 
 test "a volunteer's own From isn't taken for another email" {
   text = each(
@@ -322,10 +334,31 @@ test "a reply is read wherever it says From, and whatever older email is below i
   expect read_all(file.replace("\n", if has_crlf { "\r\n" } else { "\n" })) == read_all(email(body))
 }
 
-test "an email with a piece of a mailbox pasted into it is skipped" {
-  separator = each(">From bo@example.org Fri May  1 18:00:00 2026", ">From - ", ">From root")
-  pasted = "{separator}\nFrom: bo@example.org\nMessage-ID: <1@example.org>\n\n{body}"
-  expect problems(email("{body}\n\n{pasted}")) == [:runs_on]
+test "a reply is read above a copy with a Sent line, though two of the copy's names say From" {
+  older = "To: \"Bo,From Hill\" <bo@example.org>\nFrom: \"Lee,From Hill\"\nSent: Friday"
+  expect read_all(email("{body}\nFrom Ann\n{older}")) == read_all(email(body))
+}
+
+// ---- Any bytes
+
+type Noise = from | mark | dash | dated | field | line_break | lone_cr | byte(u8)
+
+test "no bytes make the search for a hidden email panic" (noise: List<Noise>) {
+  var stored = List<u8>()
+  for piece in noise {
+    match piece {
+      :from => stored.extend("From ")
+      :mark => stored.push('>')
+      :dash => stored.push('-')
+      :dated => stored.extend("ann Sat May  2 18:00:00 2026")
+      :field => stored.extend("From:")
+      :line_break => stored.push('\n')
+      :lone_cr => stored.push('\r')
+      :byte(byte) => stored.push(byte)
+    }
+  }
+
+  _ = hides_an_email(concat([stored, "\n"]))
 }
 
 type Piece = mark | from | space | word | line_break | crlf
@@ -348,24 +381,4 @@ test "unescaping undoes what a mailbox's writer does" (pieces: List<Piece>) {
   var stored = copy file[file.find_or_end('\n') + 1..]
   unescape(edit stored)
   expect stored.trim_end() == text.bytes.trim_end()
-}
-
-type Noise = from | mark | dash | dated | field | line_break | lone_cr | byte(u8)
-
-test "no bytes make the search for a hidden email panic" (noise: List<Noise>) {
-  var stored = List<u8>()
-  for piece in noise {
-    match piece {
-      :from => stored.extend("From ")
-      :mark => stored.push('>')
-      :dash => stored.push('-')
-      :dated => stored.extend("ann Sat May  2 18:00:00 2026")
-      :field => stored.extend("From:")
-      :line_break => stored.push('\n')
-      :lone_cr => stored.push('\r')
-      :byte(byte) => stored.push(byte)
-    }
-  }
-
-  _ = hides_an_email(concat([stored, "\n"]))
 }
