@@ -41,7 +41,6 @@ pub table Flaw | reason: Str {
   upside_down  | "Min is above Max"
   postdated    | "its Date line is after the day it was sent"
   undated      | "it has no Date line"
-  bare_reply   | "it has no Date line"
   anonymous    | "its From header has no address"
   timeless     | "its Date header is missing or unreadable"
   wrong_clock  | "its Date header is in the future"
@@ -69,6 +68,7 @@ pub data Letter {
   moths: u8,
   readings: (Tenths, Tenths),
   wrapping: Wrapping,
+  is_reply: Bool,
   fate: Fate,
 }
 
@@ -117,7 +117,7 @@ fn Letter.text(self) -> Text {
   unit = if @has(:one_scale) { "°C" } else { "" }
   var text = "Site: {@place.spellings[@spelling]}\nMin: {low}\nMax: {high}{unit}\nMoths: {@moths}\n"
   date = date_at(if @has(:postdated) { @offset + 1 } else { @offset })
-  if not @has(:undated) and not @has(:bare_reply) { text += "Date: {date}\n" }
+  if not @has(:undated) { text += "Date: {date}\n" }
   if @has(:two_counts) { text += "Count: 3\n" }
   if @has(:two_reports) { text += "--\n{text.replace("Site: ", "Site: Upper ")}" }
   if @has(:thanks) { text = "Thanks!\n\nOn Friday, Bo wrote: Hi,\n{text}" }
@@ -146,7 +146,7 @@ fn Letter.content(self) -> Text {
 fn Letter.email(self, number: Int) -> Text {
   var text = "From - Mon May  4 02:30:00 2026\nSubject: Traps\nDate: {@date_header()}\n"
   if not @has(:anonymous) { text += "From: {sender(number)}\n" }
-  if @has(:bare_reply) { text += "In-Reply-To: <1@example.org>\n" }
+  if @is_reply { text += "In-Reply-To: <1@example.org>\n" }
   if @fate is :marked(mark) { text += mark.header }
   "{text}{@content()}\n"
 }
@@ -169,6 +169,7 @@ pub fn busy_season(seed: u64) -> List<Letter> {
     moths: u8(rng.below(10)),
     readings: (400 + rng.below(601), 400 + rng.below(601)),
     wrapping: Wrapping.all[rng.below(Wrapping.all.size)],
+    is_reply: rng.below(2) == 0,
     fate: match rng.below(10) {
       0 => :flawed(Flaw.all[rng.below(Flaw.all.size)])
       1 => :marked(Mark.all[rng.below(Mark.all.size)])

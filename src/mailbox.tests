@@ -41,14 +41,11 @@ test "a report may be 300 days late, and last season's mail is still read" {
   expect dates(email("Date: 2025-05-02\n{undated}", "3 May 2025 19:30 -0700")) == ["2025-05-02"]
 }
 
-test "a reply has to name its day" {
-  headers = "In-Reply-To: <1@example.org>\n"
-  expect problems(email(undated, headers: headers)) == [:mistake(:missing(:date))]
-  expect dates(email("Date: 2026-05-01\n{undated}", headers: headers)) == ["2026-05-01"]
-}
-
-test "so does a reply that has no In-Reply-To header" {
-  expect problems(email(undated).replace("Traps", "RE: Traps")) == [:mistake(:missing(:date))]
+test "an email needs a Date line, whether or not it's a reply" {
+  headers = each("", "In-Reply-To: <1@example.org>\n")
+  file = email(undated, headers: headers).replace("Traps", each("Traps", "RE: Traps"))
+  expect problems(file) == [:mistake(:missing(:date))]
+  expect dates(file.replace("Site:", "Date: 2026-05-01\nSite:")) == ["2026-05-01"]
 }
 
 table Subject | written: Str {
@@ -236,7 +233,7 @@ test "deleted emails and drafts are only counted" {
   expect read_all(email(body, headers: headers)) == Contents { discarded: 1 }
 }
 
-test "so is what Gmail exports from its Trash and Drafts" {
+test "what Gmail exports from its Trash and Drafts is only counted" {
   labels = each("Trash", "Drafts", "Archived,Trash,Opened")
   expect read_all(email(body, headers: "X-Gmail-Labels: {labels}\n")) == Contents { discarded: 1 }
 }
