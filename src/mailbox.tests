@@ -9,6 +9,8 @@ fn dates(file: Str) -> List<Text> {
   read_all(file).reports.map(report => "{time.Date.from_day_number(report.day)}")
 }
 
+// ---- The whole mailbox
+
 test "an email becomes a report" {
   report = Report {
     site: "Hill Farm",
@@ -22,6 +24,137 @@ test "an email becomes a report" {
 
   expect read_all(email(body)) == Contents { reports: [report] }
   expect read_all(email(body).replace("\n", "\r\n")) == Contents { reports: [report] }
+}
+
+test "a file has to be a mailbox, though it may be empty" {
+  expect read_all("") == Contents {}
+  expect read_all(body) fails mbox.FormatError {}
+}
+
+test "a skipped email is listed, and doesn't stop the others" {
+  contents = read_all(email(body) + email("See you on Friday") + email(body))
+  expect contents.reports.size == 2
+  expect contents.skipped == [
+    Skipped {
+      number: 2,
+      sender: "ann@example.org",
+      subject: "Traps",
+      problem: :mistake(:missing(:site)),
+    },
+  ]
+}
+
+test "a Content-Length header can't hide the next email" {
+  next = email(body)
+  length = "{body}\n\n{next}".size - 1
+  expect read_all(email(body, headers: "Content-Length: {length}\n") + next).reports.size == 2
+}
+
+test "a line that the mailbox escaped isn't taken for a quote" {
+  expect problems(email("On Friday, Ann wrote:\n>From the north field:\n{body}"))
+    == [:mistake(:missing(:site))]
+  expect problems(email("On Friday, Ann wrote:\n>>From the north field:\n{body}")).is_empty()
+}
+
+type ChunkBytes = Int where 1 <= it <= 600
+
+test "each email of a mailbox is read as written, listed, or counted as discarded" (
+  sent: List<Letter>,
+  has_crlf: Bool,
+  chunk_bytes: ChunkBytes,
+) {
+  var reports = List<Report>(), skipped = List<(Int, Text?, Text)>()
+  for at, letter in sent {
+    sender = letters.sender(at + 1)
+    match letter.fate {
+      :same_day | :late(_) => reports.push(Report {
+        site: letter.site(),
+        day: letters.day_at(letter.offset),
+        moths: letter.moths,
+        low: letter.low(),
+        high: letter.high(),
+        sender,
+        sent_at: letter.sent_at(),
+      })
+      :flawed(flaw) => {
+        skipped.push((at + 1, if flaw is :anonymous { none } else { sender }, flaw.reason))
+      }
+      :marked(_) => {}
+    }
+  }
+
+  file = letters.mailbox_of(sent).replace("\n", if has_crlf { "\r\n" } else { "\n" })
+  var unread = file.bytes.chunks(chunk_bytes).map(chunk => copy chunk).reversed()
+  contents = read(:fahrenheit, moment("2026-06-01T00:00:00Z"), () => unread.pop())
+  expect contents.reports == reports
+  expect contents.skipped.map(one => (one.number, one.sender, one.problem.message())) == skipped
+  expect contents.discarded == sent.count(letter => letter.fate is :marked(_))
+}
+
+// ---- Deleted emails, drafts and the folder's own record
+
+test "deleted emails and drafts are only counted" {
+  headers = each("X-Status: D\n", "X-Status: T\n", "X-Mozilla-Status: 0009\n")
+  expect read_all(email(body, headers: headers)) == Contents { discarded: 1 }
+}
+
+test "what Gmail exports from its Trash and Drafts is only counted" {
+  labels = each("Trash", "Drafts", "Archived,Trash,Opened")
+  expect read_all(email(body, headers: "X-Gmail-Labels: {labels}\n")) == Contents { discarded: 1 }
+}
+
+table Label  | written: Str            | is_discarded: Bool {
+  inbox      | "Inbox"                 | false
+  spam       | "Spam"                  | false
+  look_alike | "Trash pickup"          | false
+  nested     | "Farms/Drafts"          | false
+  encoded    | "=?UTF-8?Q?Pe=C3=B1a?=" | false
+  trash      | "Trash"                 | true
+  draft      | "Draft"                 | true
+  drafts     | "Drafts"                | true
+}
+
+test "whatever its labels, an email counts unless it was thrown away or never sent" (
+  labels: List<Label>,
+  is_folded: Bool,
+) {
+  value = labels.map(label => label.written).join(if is_folded { ",\n " } else { "," })
+  file = email(body, headers: "X-Gmail-Labels: {value}\n")
+  is_discarded = labels.any(label => label.is_discarded)
+  expect read_all(file)
+    == if is_discarded { Contents { discarded: 1 } } else { read_all(email(body)) }
+}
+
+test "only the first message can be the folder's own record" {
+  record = email("This is not a real message.", headers: "X-IMAP: 1 2\n")
+  expect read_all(record) == Contents {}
+  expect problems(email(body) + record) == [:mistake(:missing(:site))]
+  expect read_all(email(body) + email(body, headers: "X-IMAP: 1 2\n")).reports.size == 2
+}
+
+test "the folder's own record isn't counted, even if it's marked as deleted" {
+  mark = each(letters.Mark.all)
+  record = email("This is not a real message.", headers: "X-IMAP: 1 2\n{mark.header}")
+  expect read_all(record) == Contents {}
+  expect read_all(record + record) == Contents { discarded: 1 }
+}
+
+test "a first email that also holds the folder's data is still read" {
+  expect read_all(email(body, headers: "X-IMAPbase: 1 2\n")) == read_all(email(body))
+}
+
+// ---- Senders and dates
+
+test "an email needs a sender and a believable sending time" {
+  expect problems(email(body).replace("Ann Lee <ann@example.org>", "")) == [:no_sender]
+  expect problems(email(body, "soon")) == [:no_sending_time]
+  expect problems(email(body, "2 Jun 2026 00:00:01 +0000")) == [:sent_in_future]
+  expect problems(email(body, "2 Jun 2026 00:00:00 +0000")).is_empty()
+}
+
+test "a sending time with no zone is in UTC" {
+  expect read_all(email(body, "3 May 2026 19:30")).reports[0].sent_at
+    == moment("2026-05-03T19:30:00Z")
 }
 
 test "a Date line names the day, but never a later one than the email's" {
@@ -95,17 +228,7 @@ test "whenever and however it's sent, a report is for the day in its Date line o
   expect dates(file.replace("Moths", "Date: 2026-05-01\nMoths")) == ["2026-05-01"]
 }
 
-test "a sending time with no zone is in UTC" {
-  expect read_all(email(body, "3 May 2026 19:30")).reports[0].sent_at
-    == moment("2026-05-03T19:30:00Z")
-}
-
-test "an email needs a sender and a believable sending time" {
-  expect problems(email(body).replace("Ann Lee <ann@example.org>", "")) == [:no_sender]
-  expect problems(email(body, "soon")) == [:no_sending_time]
-  expect problems(email(body, "2 Jun 2026 00:00:01 +0000")) == [:sent_in_future]
-  expect problems(email(body, "2 Jun 2026 00:00:00 +0000")).is_empty()
-}
+// ---- Encodings and damage
 
 const multipart_header = "Content-Type: multipart/alternative; boundary=b\n"
 
@@ -132,6 +255,36 @@ test "the plain text is found and decoded" {
     == "Peña Orchard"
   expect problems(email(body, headers: "Content-Type: text/html\n")) == [:no_plain_text]
 }
+
+test "damaged Base64 is skipped, since what's left of it may still look like a report" {
+  encoded = codec.base64(body)
+  headers = "Content-Transfer-Encoding: base64\n"
+  expect read_all(email(encoded, headers: headers)).reports[0].site == "Hill Farm"
+
+  // Without these four characters, it would be a report for a site named Hilarm.
+  expect problems(email("{encoded[..12]}!!!!{encoded[16..]}", headers: headers))
+    == [:undecodable(:damaged)]
+}
+
+test "a site's name isn't guessed from bytes that its charset doesn't have" {
+  headers = "Content-Type: text/plain; charset=utf-8\nContent-Transfer-Encoding: quoted-printable\n"
+  expect problems(email(body.replace("Hill", "Pe=F1a"), headers: headers))
+    == [:mistake(:unreadable(:site))]
+  expect problems(email("{body}\nYours, Pe=F1a", headers: headers)).is_empty()
+}
+
+test "a damaged email is read or listed, and never hangs" (position: u16, new_byte: u8?) {
+  var file = email(multipart_body, headers: multipart_header).into_bytes()
+
+  // The separator line is left whole, since without it the file isn't a mailbox.
+  first = file.find_or_end('\n') + 1
+  at = first + Int(position) % (file.size - first)
+  if new_byte is some(byte) { file[at] = byte } else { file.truncate(at) }
+  contents = tasks.isolated(limits: tasks.Limits { cpu: :total(1s) }, () => read_all(file))
+  expect contents.reports.size + contents.skipped.size == 1
+}
+
+// ---- A mailbox that was cut off
 
 test "an email that was cut short is skipped, since a number may have lost a digit" {
   (cut_short, _) = multipart_body.cut_text("1\n--b")
@@ -196,147 +349,4 @@ test "wherever a mailbox is cut, its last email is read in full or is listed" (
     expect contents.reports.all(report => report.moths == moths)
     expect contents.skipped.all(skipped => skipped.number == 2)
   }
-}
-
-test "damaged Base64 is skipped, since what's left of it may still look like a report" {
-  encoded = codec.base64(body)
-  headers = "Content-Transfer-Encoding: base64\n"
-  expect read_all(email(encoded, headers: headers)).reports[0].site == "Hill Farm"
-
-  // Without these four characters, it would be a report for a site named Hilarm.
-  expect problems(email("{encoded[..12]}!!!!{encoded[16..]}", headers: headers))
-    == [:undecodable(:damaged)]
-}
-
-test "a site's name isn't guessed from bytes that its charset doesn't have" {
-  headers = "Content-Type: text/plain; charset=utf-8\nContent-Transfer-Encoding: quoted-printable\n"
-  expect problems(email(body.replace("Hill", "Pe=F1a"), headers: headers))
-    == [:mistake(:unreadable(:site))]
-  expect problems(email("{body}\nYours, Pe=F1a", headers: headers)).is_empty()
-}
-
-test "a skipped email is listed, and doesn't stop the others" {
-  contents = read_all(email(body) + email("See you on Friday") + email(body))
-  expect contents.reports.size == 2
-  expect contents.skipped == [
-    Skipped {
-      number: 2,
-      sender: "ann@example.org",
-      subject: "Traps",
-      problem: :mistake(:missing(:site)),
-    },
-  ]
-}
-
-test "deleted emails and drafts are only counted" {
-  headers = each("X-Status: D\n", "X-Status: T\n", "X-Mozilla-Status: 0009\n")
-  expect read_all(email(body, headers: headers)) == Contents { discarded: 1 }
-}
-
-test "what Gmail exports from its Trash and Drafts is only counted" {
-  labels = each("Trash", "Drafts", "Archived,Trash,Opened")
-  expect read_all(email(body, headers: "X-Gmail-Labels: {labels}\n")) == Contents { discarded: 1 }
-}
-
-table Label  | written: Str            | is_discarded: Bool {
-  inbox      | "Inbox"                 | false
-  spam       | "Spam"                  | false
-  look_alike | "Trash pickup"          | false
-  nested     | "Farms/Drafts"          | false
-  encoded    | "=?UTF-8?Q?Pe=C3=B1a?=" | false
-  trash      | "Trash"                 | true
-  draft      | "Draft"                 | true
-  drafts     | "Drafts"                | true
-}
-
-test "whatever its labels, an email counts unless it was thrown away or never sent" (
-  labels: List<Label>,
-  is_folded: Bool,
-) {
-  value = labels.map(label => label.written).join(if is_folded { ",\n " } else { "," })
-  file = email(body, headers: "X-Gmail-Labels: {value}\n")
-  is_discarded = labels.any(label => label.is_discarded)
-  expect read_all(file)
-    == if is_discarded { Contents { discarded: 1 } } else { read_all(email(body)) }
-}
-
-test "a Content-Length header can't hide the next email" {
-  next = email(body)
-  length = "{body}\n\n{next}".size - 1
-  expect read_all(email(body, headers: "Content-Length: {length}\n") + next).reports.size == 2
-}
-
-test "a line that the mailbox escaped isn't taken for a quote" {
-  expect problems(email("On Friday, Ann wrote:\n>From the north field:\n{body}"))
-    == [:mistake(:missing(:site))]
-  expect problems(email("On Friday, Ann wrote:\n>>From the north field:\n{body}")).is_empty()
-}
-
-test "only the first message can be the folder's own record" {
-  record = email("This is not a real message.", headers: "X-IMAP: 1 2\n")
-  expect read_all(record) == Contents {}
-  expect problems(email(body) + record) == [:mistake(:missing(:site))]
-  expect read_all(email(body) + email(body, headers: "X-IMAP: 1 2\n")).reports.size == 2
-}
-
-test "the folder's own record isn't counted, even if it's marked as deleted" {
-  mark = each(letters.Mark.all)
-  record = email("This is not a real message.", headers: "X-IMAP: 1 2\n{mark.header}")
-  expect read_all(record) == Contents {}
-  expect read_all(record + record) == Contents { discarded: 1 }
-}
-
-test "a first email that also holds the folder's data is still read" {
-  expect read_all(email(body, headers: "X-IMAPbase: 1 2\n")) == read_all(email(body))
-}
-
-test "a file has to be a mailbox, though it may be empty" {
-  expect read_all("") == Contents {}
-  expect read_all(body) fails mbox.FormatError {}
-}
-
-test "a damaged email is read or listed, and never hangs" (position: u16, new_byte: u8?) {
-  var file = email(multipart_body, headers: multipart_header).into_bytes()
-
-  // The separator line is left whole, since without it the file isn't a mailbox.
-  first = file.find_or_end('\n') + 1
-  at = first + Int(position) % (file.size - first)
-  if new_byte is some(byte) { file[at] = byte } else { file.truncate(at) }
-  contents = tasks.isolated(limits: tasks.Limits { cpu: :total(1s) }, () => read_all(file))
-  expect contents.reports.size + contents.skipped.size == 1
-}
-
-type ChunkBytes = Int where 1 <= it <= 600
-
-test "each email of a mailbox is read as written, listed, or counted as discarded" (
-  sent: List<Letter>,
-  has_crlf: Bool,
-  chunk_bytes: ChunkBytes,
-) {
-  var reports = List<Report>(), skipped = List<(Int, Text?, Text)>()
-  for at, letter in sent {
-    sender = letters.sender(at + 1)
-    match letter.fate {
-      :same_day | :late(_) => reports.push(Report {
-        site: letter.site(),
-        day: letters.day_at(letter.offset),
-        moths: letter.moths,
-        low: letter.low(),
-        high: letter.high(),
-        sender,
-        sent_at: letter.sent_at(),
-      })
-      :flawed(flaw) => {
-        skipped.push((at + 1, if flaw is :anonymous { none } else { sender }, flaw.reason))
-      }
-      :marked(_) => {}
-    }
-  }
-
-  file = letters.mailbox_of(sent).replace("\n", if has_crlf { "\r\n" } else { "\n" })
-  var unread = file.bytes.chunks(chunk_bytes).map(chunk => copy chunk).reversed()
-  contents = read(:fahrenheit, moment("2026-06-01T00:00:00Z"), () => unread.pop())
-  expect contents.reports == reports
-  expect contents.skipped.map(one => (one.number, one.sender, one.problem.message())) == skipped
-  expect contents.discarded == sent.count(letter => letter.fate is :marked(_))
 }
