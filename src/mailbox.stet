@@ -149,17 +149,45 @@ fn is_discarded_in_gmail(headers: mime.Headers) -> Bool {
   labels.split(',').any(label => label.trim() is "Trash" | "Draft" | "Drafts")
 }
 
-type Kind = mail | discarded | own_record
-
-// Mail programs leave deleted messages and drafts in the file, and some begin it with a record of
-// their own.
-fn kind_of(edit message: mbox.Message, is_first: Bool) -> Kind {
-  is_own_record = is_first and message.is_folder_data()
-  is_marked = is_own_record
-    or message.take_flags().standard.any(flag => flag is :deleted | :draft)
+// Mail programs leave deleted messages and drafts in the file.
+fn is_discarded(edit message: mbox.Message) -> Bool {
+  message.take_flags().standard.any(flag => flag is :deleted | :draft)
     or is_discarded_in_gmail(mime.Headers.parse(message.bytes))
-  if not is_marked { return :mail }
-  if is_own_record { :own_record } else { :discarded }
+}
+
+// Undoes the mailbox's escapes, by taking one > off each line that has "From " after one or more.
+fn unescape(edit bytes: List<u8>) {
+  if not bytes.contains(">From ") { return }
+  var unescaped = List<u8>()
+  for at, line in bytes.split('\n') {
+    if at > 0 { unescaped.push('\n') }
+    is_escaped = line.starts_with(">") and line.trim_start_chars(">").starts_with("From ")
+    unescaped.extend(if is_escaped { line[1..] } else { line })
+  }
+
+  bytes = unescaped
+}
+
+// What becomes of a message. Some mail programs begin the file with a record of their own.
+type Outcome = report(Report) | skipped(Problem) | discarded | own_record
+
+// The message comes as the mailbox stores it, and is left unescaped.
+fn outcome_of(
+  edit message: mbox.Message,
+  scale: Scale,
+  now: Moment,
+  ending: Ending,
+  is_first: Bool,
+) -> Outcome {
+  runs_on = separators.hides_an_email(message.bytes)
+  unescape(edit message.bytes)
+
+  // This comes first, since a message's marks say nothing about an email that's hidden in it.
+  if runs_on { return :skipped(:runs_on) }
+  if is_first and message.is_folder_data() { return :own_record }
+  if is_discarded(edit message) { return :discarded }
+  report = read_report(message.bytes, scale, now, ending) catch problem { return :skipped(problem) }
+  :report(report)
 }
 
 spec fn accounts_for(contents: Contents, messages: Int) -> Bool {
@@ -199,23 +227,15 @@ pub fn read<E>(
     }) else return contents
 
     number += 1
-    runs_on = separators.hides_an_email(message.bytes)
-    separators.unescape(edit message.bytes)
-
-    // A message's marks say nothing about an email that's hidden in it.
-    kind: Kind = if runs_on { :mail } else { kind_of(edit message, is_first: number == 1) }
-    if kind is :discarded { contents.discarded += 1 }
-    if kind is not :mail { continue }
-    report = {
-      if runs_on { fail Problem.runs_on }
-      read_report(message.bytes, scale, now, ending)
-    } catch problem {
-      headers = mime.Headers.parse(message.bytes)
-      subject = headers.get_text("subject")
-      contents.skipped.push(Skipped { number, sender: sender_of(headers), subject, problem })
-      continue
+    match outcome_of(edit message, scale, now, ending, is_first: number == 1) {
+      :report(report) => contents.reports.push(report)
+      :skipped(problem) => {
+        headers = mime.Headers.parse(message.bytes)
+        subject = headers.get_text("subject")
+        contents.skipped.push(Skipped { number, sender: sender_of(headers), subject, problem })
+      }
+      :discarded => contents.discarded += 1
+      :own_record => {}
     }
-
-    contents.reports.push(report)
   }
 }

@@ -56,6 +56,28 @@ test "a line that the mailbox escaped isn't taken for a quote" {
   expect problems(email("On Friday, Ann wrote:\n>>From the north field:\n{body}")).is_empty()
 }
 
+type Piece = mark | from | space | word | line_break | crlf
+
+test "unescaping undoes what a mailbox's writer does" (pieces: List<Piece>) {
+  var text = ""
+  for piece in pieces {
+    text += match piece {
+      :mark => ">"
+      :from => "From "
+      :space => " "
+      :word => "Hill"
+      :line_break => "\n"
+      :crlf => "\r\n"
+    }
+  }
+
+  var file = List<u8>()
+  mbox.write(mbox.Message { bytes: concat([text, "\n"]) }, edit file)
+  var stored = copy file[file.find_or_end('\n') + 1..]
+  unescape(edit stored)
+  expect stored.trim_end() == text.bytes.trim_end()
+}
+
 type ChunkBytes = Int where 1 <= it <= 600
 
 test "each email of a mailbox is read as written, listed, or counted as discarded" (
@@ -120,9 +142,9 @@ test "whatever its labels, an email counts unless it was thrown away or never se
 ) {
   value = labels.map(label => label.written).join(if is_folded { ",\n " } else { "," })
   file = email(body, headers: "X-Gmail-Labels: {value}\n")
-  is_discarded = labels.any(label => label.is_discarded)
+  is_thrown_away = labels.any(label => label.is_discarded)
   expect read_all(file)
-    == if is_discarded { Contents { discarded: 1 } } else { read_all(email(body)) }
+    == if is_thrown_away { Contents { discarded: 1 } } else { read_all(email(body)) }
 }
 
 test "only the first message can be the folder's own record" {

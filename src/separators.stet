@@ -144,16 +144,3 @@ pub fn hides_an_email(stored: [u8]) -> Bool {
 
   false
 }
-
-// Takes one > off each line that has "From " after one or more of them.
-pub fn unescape(edit bytes: List<u8>) {
-  if not bytes.contains(">From ") { return }
-  var unescaped = List<u8>()
-  for at, line in bytes.split('\n') {
-    if at > 0 { unescaped.push('\n') }
-    is_escaped = line.starts_with(">") and line.trim_start_chars(">").starts_with("From ")
-    unescaped.extend(if is_escaped { line[1..] } else { line })
-  }
-
-  bytes = unescaped
-}
