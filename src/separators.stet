@@ -5,51 +5,84 @@ import extra/mbox
 import extra/mime
 import ./form
 
-// A doubtful separator is more often a volunteer's own words. One that's in a field is more often
-// that field's text, as in "X-Gmail-Labels: Opened,From volunteers".
-type Separator = likely | doubtful | in_field
+// What the reader makes of a "From " and the rest of its line, on a line of their own. A dated
+// separator is a proper one whose date can be read.
+type Form = malformed | proper | dated
+
+// A file has to begin with a proper separator, so the reader can judge one by itself.
+fn form_of(separator: [u8]) -> Form {
+  [message] = (mbox.parse(separator) catch mbox.FormatError {} { return :malformed }) else {
+    panic("one line is one message")
+  }
+
+  if message.received_at is none { :proper } else { :dated }
+}
+
+// The kind of line that a "From " is in. A folded line continues the field above it.
+type Place = text | field | subject | folded
+
+fn place_of(line: [u8]) -> Place {
+  name = field_name(line) else return if is_folded(line) { :folded } else { :text }
+  if name == "subject" or name == "thread-topic" { :subject } else { :field }
+}
+
+// A doubtful separator is more often someone's own words.
+type Certainty = likely | doubtful
+
+// `is_joined` means that the "From " isn't a word of its own, as in "AnnFrom - ". Joining two
+// exports leaves a separator like that, if the first doesn't end with a line break.
+table certainty_of(place: Place, form: Form, is_joined: Bool) -> Certainty? {
+  // People write subjects such as "Counts From - Hill" and "News From bo@example.org".
+  :subject | :proper           | false => none
+
+  // Anywhere else, hardly anyone writes a proper separator by chance.
+  _        | :proper or :dated | _     => :likely
+
+  // "AnnFrom root" isn't how people write, but "Greetings From Hill" is.
+  :text    | :malformed        | true  => :likely
+  :text    | :malformed        | false => :doubtful
+
+  // "Tel: 555From root" is a join, but "X-Gmail-Labels: Opened,From volunteers" looks the same.
+  :field   | :malformed        | true  => :doubtful
+
+  // Names, subjects and spam reports often say From, and they always have a header below them.
+  _        | :malformed        | _     => none
+}
+
+// A line that may have a separator in it. It `may_be_field_text` if it's a field, and all that's
+// against it is a "From " that wouldn't be a proper separator.
+data Suspect { certainty: Certainty, may_be_field_text: Bool = false }
 
 // What comes before "From " where it's one of a line's words, or is escaped.
 const word_openers = ascii_set(" \t>*_\"'([")
 
-// Joining two exports can leave a separator in the middle of a line, as in "AnnFrom - ".
-fn separator_in(line: [u8]) -> Separator? {
-  (before, some(after)) = line.cut_last_bytes("From ") else return none
-  name = field_name(line)
-  if line.starts_with("From ") and name is none { return :likely }
-  if after.trim_start().starts_with(":") { return none }
+// A separator runs to the end of its line, so a line is judged by its last "From ".
+fn suspect_in(line: [u8]) -> Suspect? {
+  at = try line.find_last_bytes("From ")
+  place = place_of(line)
 
-  is_run_on = before.last() is some(byte) and not word_openers.has(byte)
-  is_subject = name == "subject" or name == "thread-topic"
-  if as_separator(after) is some(message) {
-    if is_run_on or not is_subject or message.received_at is not none { return :likely }
+  // A mailbox escapes a line of text that begins like this, so it's most likely "From root".
+  if line.starts_with("From ") and place is :text { return Suspect { certainty: :likely } }
+
+  // "From : Ann" is a From field, which may have been copied, quoted or escaped.
+  if line[at + "From ".size..].trim_start().starts_with(":") { return none }
+
+  form = form_of(line[at..])
+  is_joined = at > 0 and not word_openers.has(line[at - 1])
+  Suspect {
+    certainty: try certainty_of(place, form, is_joined),
+    may_be_field_text: place is :field and form is :malformed and not has_earlier_separator(line),
   }
-
-  // A header's own fields may say From, and they have a header below them.
-  if is_subject or is_folded(line) or (name is not none and not is_run_on) { return none }
-  if name is none {
-    return if is_run_on { :likely } else { :doubtful }
-  }
-
-  if has_earlier_separator(line) { :doubtful } else { :in_field }
 }
 
-// Whether a proper separator begins before the line's last "From ". It would have a time and a
-// year, which the first "From " then has after it too, or a dash. Asking the reader about each one
-// would take quadratic time.
+// Whether a proper separator begins before the line's last "From ", as in "From - Hill,From Bo".
+// Asking the reader about each would take quadratic time. It's enough to ask about the first, which
+// has any later one's time and year after it too, and to look for a dash after the others.
 fn has_earlier_separator(line: [u8]) -> Bool {
-  rests = line.find_all_bytes("From ").map(at => line[at + "From ".size..])
-  [first, _, ..] = rests else return false
-  as_separator(first) is not none or rests.any(rest => rest.words().first() == "-")
-}
-
-// What the reader would make of "From " and this, on a line of their own below another email.
-fn as_separator(after: [u8]) -> mbox.Message? {
-  messages = mbox.parse(concat(["From -\n\nFrom ", after, "\n"])) catch mbox.FormatError {} {
-    panic("it begins with a separator")
-  }
-
-  messages.get(1)
+  starts = line.find_all_bytes("From ")
+  [first, _, ..] = starts else return false
+  form_of(line[first..]) is not :malformed
+    or starts.any(at => line[at + "From ".size..].words().first() == "-")
 }
 
 // In lower case, or none if the line isn't a header field.
@@ -93,27 +126,27 @@ fn Signs.note(edit self, line: [u8]) {
 }
 
 // Only a copy in a reply has a Sent line.
-fn Signs.show_an_email(self, below: Separator) -> Bool {
+fn Signs.show_an_email(self, below: Certainty) -> Bool {
   @has_sender_or_time and (@has_machine_field or (below is :likely and not @has_sent))
 }
 
-fn begins_email(separator: Separator, below: [u8]) -> Bool {
+fn begins_email(suspect: Suspect, below: [u8]) -> Bool {
   var signs = Signs {}, has_passed_suspect = false
   for at, line in below.split('\n') {
     if ends_header(line) or (at == 0 and field_name(line) is none) { break }
     signs.note(line)
-    next = separator_in(line) else continue
+    next = suspect_in(line) else continue
 
     // The header may end at its first suspect line. If it doesn't, it's judged as a whole.
-    if not has_passed_suspect and signs.show_an_email(below: separator) { return true }
+    if not has_passed_suspect and signs.show_an_email(below: suspect.certainty) { return true }
     has_passed_suspect = true
 
     // The caller looks below this line next, and always going on would take quadratic time. But a
     // field's own text mustn't hide the rest of the header from a separator that's more certain.
-    if next is not :in_field or separator is :in_field { break }
+    if not next.may_be_field_text or suspect.may_be_field_text { break }
   }
 
-  signs.show_an_email(below: separator)
+  signs.show_an_email(below: suspect.certainty)
 }
 
 // How many of an email's first bytes are known to be its own header. With a second From field, it
@@ -131,15 +164,15 @@ pub fn hides_an_email(stored: [u8]) -> Bool {
   while rest.cut('\n') is (line, some(below)) {
     start = stored.size - rest.size
     rest = below
-    separator = separator_in(line) else continue
-    if separator is :in_field {
+    suspect = suspect_in(line) else continue
+    if suspect.may_be_field_text {
       // Few emails get here, so the header is only parsed when it's first needed.
       size = header_size else own_header_size(stored)
       header_size = size
       if start < size { continue }
     }
 
-    if begins_email(separator, below) { return true }
+    if begins_email(suspect, below) { return true }
   }
 
   false

@@ -2,6 +2,60 @@ import random
 import ./letters { Letter }
 import ./samples { body, email, problems, read_all }
 
+// ---- One line
+
+const likely = Suspect { certainty: :likely }
+const doubtful = Suspect { certainty: :doubtful }
+const field_text = Suspect { certainty: :doubtful, may_be_field_text: true }
+
+test suspect_in {
+  "Site: Hill"                                       => none
+  "From root"                                        => likely
+  "From root From : Ann"                             => likely
+  "From : Ann"                                       => none
+  ">From : Ann"                                      => none
+  ">From root"                                       => doubtful
+  ">From - "                                         => likely
+  "Greetings From Hill"                              => doubtful
+  "AnnFrom root"                                     => likely
+  "Subject: Counts From - Hill"                      => none
+  "Thread-Topic: News From bo@example.org"           => none
+  "Subject: TrapsFrom root"                          => none
+  "Subject: TrapsFrom - "                            => likely
+  "Subject: Traps From ann Sat May  2 18:00:00 2026" => likely
+  " EnvelopeFrom 2nd level"                          => none
+  " aFrom ann@example.org"                           => likely
+  "To: \"From Hill\""                                => none
+  "To: Lee From - "                                  => likely
+  "X-Gmail-Labels: Opened,From volunteers"           => field_text
+  "X-Gmail-Labels: Opened,From - Hill,From Bo"       => doubtful
+}
+
+table Word | written: Str {
+  from     | "From "
+  comma    | ","
+  space    | " "
+  dash     | "-"
+  name     | "Bo"
+  address  | "bo@example.org"
+  time     | "18:00"
+  year     | "2026"
+}
+
+test "the quick search for an earlier separator agrees with asking the reader about each" (
+  words: List<Word>,
+) {
+  line = "To: {words.map(word => word.written).join("")},From Hill".into_bytes()
+  expect has_earlier_separator(line)
+    == line.find_all_bytes("From ").any(at => form_of(line[at..]) is not :malformed)
+}
+
+// What the reader does below another email is what counts, and `form_of` asks about a first line.
+test "a line's form says whether the reader splits a mailbox there" (words: List<Word>) {
+  line = "From {words.map(word => word.written).join("")}"
+  expect (form_of(line) is not :malformed) == (mbox.parse("{email(body)}{line}\n").size == 2)
+}
+
 // ---- Seams between emails
 
 // Where a separator is left. A header that has a From field above the join ends up with two, so
