@@ -1,21 +1,33 @@
 // Finds an email that the mbox reader took for part of the one above, because it didn't know the
 // separator between them. The bytes here are as the mailbox stores them: a line of text that begins
 // with "From " is escaped as ">From ", and a separator isn't.
+//
+// It takes two things to show such an email: a suspect line, whose "From " may be a separator, and
+// a header directly below it. The less certain the suspect is, the more the header has to show.
 import extra/mbox
 import extra/mime
 import ./form
 
+// In lower case, or none if the line isn't a header field.
+fn field_name(line: [u8]) -> Text? {
+  (before, some(_)) = line.cut(':') else return none
+  name = before.trim_end()
+  if name.is_empty() or not name.all(byte => byte is '!'..='~') { return none }
+  name.utf8_lossy().lower_ascii()
+}
+
+fn is_folded(line: [u8]) -> Bool { line.first() is some(' ' | '\t') }
+
+// ---- Suspect lines
+
 // What the reader makes of a "From " and the rest of its line, on a line of their own. A dated
 // separator is a proper one whose date can be read.
-type Form = malformed | proper | dated
+type Shape = malformed | proper | dated
 
 // A file has to begin with a proper separator, so the reader can judge one by itself.
-fn form_of(separator: [u8]) -> Form {
-  [message] = (mbox.parse(separator) catch mbox.FormatError {} { return :malformed }) else {
-    panic("one line is one message")
-  }
-
-  if message.received_at is none { :proper } else { :dated }
+fn shape_of(separator: [u8]) -> Shape {
+  messages = mbox.parse(separator) catch mbox.FormatError {} { return :malformed }
+  if messages.any(message => message.received_at is not none) { :dated } else { :proper }
 }
 
 // The kind of line that a "From " is in. A folded line continues the field above it.
@@ -31,7 +43,7 @@ type Certainty = likely | doubtful
 
 // `is_joined` means that the "From " isn't a word of its own, as in "AnnFrom - ". Joining two
 // exports leaves a separator like that, if the first doesn't end with a line break.
-table certainty_of(place: Place, form: Form, is_joined: Bool) -> Certainty? {
+table certainty_of(place: Place, shape: Shape, is_joined: Bool) -> Certainty? {
   // People write subjects such as "Counts From - Hill" and "News From bo@example.org".
   :subject | :proper           | false => none
 
@@ -67,11 +79,11 @@ fn suspect_in(line: [u8]) -> Suspect? {
   // "From : Ann" is a From field, which may have been copied, quoted or escaped.
   if line[at + "From ".size..].trim_start().starts_with(":") { return none }
 
-  form = form_of(line[at..])
+  shape = shape_of(line[at..])
   is_joined = at > 0 and not word_openers.has(line[at - 1])
   Suspect {
-    certainty: try certainty_of(place, form, is_joined),
-    may_be_field_text: place is :field and form is :malformed and not has_earlier_separator(line),
+    certainty: try certainty_of(place, shape, is_joined),
+    may_be_field_text: place is :field and shape is :malformed and not has_earlier_separator(line),
   }
 }
 
@@ -81,19 +93,11 @@ fn suspect_in(line: [u8]) -> Suspect? {
 fn has_earlier_separator(line: [u8]) -> Bool {
   starts = line.find_all_bytes("From ")
   [first, _, ..] = starts else return false
-  form_of(line[first..]) is not :malformed
+  shape_of(line[first..]) is not :malformed
     or starts.any(at => line[at + "From ".size..].words().first() == "-")
 }
 
-// In lower case, or none if the line isn't a header field.
-fn field_name(line: [u8]) -> Text? {
-  (before, some(_)) = line.cut(':') else return none
-  name = before.trim_end()
-  if name.is_empty() or not name.all(byte => byte is '!'..='~') { return none }
-  name.utf8_lossy().lower_ascii()
-}
-
-fn is_folded(line: [u8]) -> Bool { line.first() is some(' ' | '\t') }
+// ---- The header below a suspect
 
 // An empty line ends a header, and none has a dividing line or a report's lines in it.
 fn ends_header(line: [u8]) -> Bool {
@@ -103,51 +107,59 @@ fn ends_header(line: [u8]) -> Bool {
     or form.field_in(line.utf8_lossy()) is some(:site | :moths | :low | :high)
 }
 
-// Mail programs leave these out when they copy an older email into a reply.
-fn is_for_machines(name: Str) -> Bool {
-  name is "received" | "return-path" | "message-id" | "mime-version" | "content-type"
+// A header ends at its next suspect, since the search looks below that one next, and always going
+// on would take quadratic time. But a label that says From mustn't hide the rest of the header
+// after "From root", so what may be a field's text only ends the header below another like itself.
+fn Suspect.ends_header_below(self, above: Suspect) -> Bool {
+  not @may_be_field_text or above.may_be_field_text
 }
 
-// What a header's lines have shown so far.
-type Signs {
-  has_sender_or_time: Bool = false,
-  has_machine_field: Bool = false,
-  has_sent: Bool = false,
+// What tells an email's header from other text, and from a reply's copy of a header.
+type Sign = sender_or_time | server_field | sent_field | suspect_line
+
+fn sign_of_field(line: [u8]) -> Sign? {
+  match try field_name(line) {
+    "from" => :sender_or_time
+
+    // A header's Date has a time of day, unlike a report's.
+    "date" if line.count(byte => byte == ':') > 1 => :sender_or_time
+
+    // Mail programs leave these out when they copy an older email into a reply.
+    "received" | "return-path" | "message-id" | "mime-version" | "content-type" => :server_field
+
+    // They only write this in such a copy.
+    "sent" => :sent_field
+    else => none
+  }
 }
 
-fn Signs.note(edit self, line: [u8]) {
-  name = field_name(line) else return
-
-  // A header's Date has a time of day, unlike a report's.
-  is_time = name == "date" and line.count(byte => byte == ':') > 1
-  if name == "from" or is_time { @has_sender_or_time = true }
-  if is_for_machines(name) { @has_machine_field = true }
-  if name == "sent" { @has_sent = true }
-}
-
-// Only a copy in a reply has a Sent line.
-fn Signs.show_an_email(self, below: Certainty) -> Bool {
-  @has_sender_or_time and (@has_machine_field or (below is :likely and not @has_sent))
-}
-
-fn begins_email(suspect: Suspect, below: [u8]) -> Bool {
-  var signs = Signs {}, has_passed_suspect = false
+// The signs in the header below a suspect, in the order that they first appear.
+fn Suspect.signs_in(self, below: [u8]) -> List<Sign> {
+  var signs = List<Sign>()
   for at, line in below.split('\n') {
     if ends_header(line) or (at == 0 and field_name(line) is none) { break }
-    signs.note(line)
+    if sign_of_field(line) is some(sign) { signs.push_unique(sign) }
     next = suspect_in(line) else continue
-
-    // The header may end at its first suspect line. If it doesn't, it's judged as a whole.
-    if not has_passed_suspect and signs.show_an_email(below: suspect.certainty) { return true }
-    has_passed_suspect = true
-
-    // The caller looks below this line next, and always going on would take quadratic time. But a
-    // field's own text mustn't hide the rest of the header from a separator that's more certain.
-    if not next.may_be_field_text or suspect.may_be_field_text { break }
+    signs.push_unique(:suspect_line)
+    if next.ends_header_below(self) { break }
   }
 
-  signs.show_an_email(below: suspect.certainty)
+  signs
 }
+
+// A header that has its sender by its first suspect line may really end there, so a Sent field
+// that's further down isn't held against it.
+fn is_a_copy(signs: [Sign]) -> Bool {
+  signs.has(:sent_field) and not signs.starts_with([:sender_or_time, :suspect_line])
+}
+
+fn Suspect.begins_email(self, below: [u8]) -> Bool {
+  signs = @signs_in(below)
+  signs.has(:sender_or_time)
+    and (signs.has(:server_field) or (@certainty is :likely and not is_a_copy(signs)))
+}
+
+// ---- The search
 
 // How many of an email's first bytes are known to be its own header. With a second From field, it
 // may be one header that was cut off and another that was joined on.
@@ -165,14 +177,16 @@ pub fn hides_an_email(stored: [u8]) -> Bool {
     start = stored.size - rest.size
     rest = below
     suspect = suspect_in(line) else continue
+
+    // In the email's own header, what may be a field's text is taken for that. Few emails get here,
+    // so the header is only parsed when it's first needed.
     if suspect.may_be_field_text {
-      // Few emails get here, so the header is only parsed when it's first needed.
       size = header_size else own_header_size(stored)
       header_size = size
       if start < size { continue }
     }
 
-    if begins_email(suspect, below) { return true }
+    if suspect.begins_email(below) { return true }
   }
 
   false

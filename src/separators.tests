@@ -47,13 +47,13 @@ test "the quick search for an earlier separator agrees with asking the reader ab
 ) {
   line = "To: {words.map(word => word.written).join("")},From Hill".into_bytes()
   expect has_earlier_separator(line)
-    == line.find_all_bytes("From ").any(at => form_of(line[at..]) is not :malformed)
+    == line.find_all_bytes("From ").any(at => shape_of(line[at..]) is not :malformed)
 }
 
-// What the reader does below another email is what counts, and `form_of` asks about a first line.
-test "a line's form says whether the reader splits a mailbox there" (words: List<Word>) {
+// What the reader does below another email is what counts, and `shape_of` asks about a first line.
+test "a line's shape says whether the reader splits a mailbox there" (words: List<Word>) {
   line = "From {words.map(word => word.written).join("")}"
-  expect (form_of(line) is not :malformed) == (mbox.parse("{email(body)}{line}\n").size == 2)
+  expect (shape_of(line) is not :malformed) == (mbox.parse("{email(body)}{line}\n").size == 2)
 }
 
 // ---- Seams between emails
