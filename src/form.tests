@@ -16,7 +16,7 @@ test "odd spaces don't change a site's name" {
   expect parse(filled.replace("Hill Farm", "\u{a0}Hill \u{a0}\tFarm ")) == hill_farm
 }
 
-test "nor do other Unicode spaces, or characters that can't be seen" {
+test "Unicode spaces and characters that can't be seen don't change a site's name" {
   name = each(
     "Hill\u{202f}Farm",
     "Hill\u{3000}Farm",
@@ -28,7 +28,7 @@ test "nor do other Unicode spaces, or characters that can't be seen" {
   expect parse(filled.replace("Hill Farm", "\u{200e}")) fails Mistake.unreadable(:site)
 }
 
-test "nor does the curly apostrophe that a phone types" {
+test "the curly apostrophe that a phone types doesn't change a site's name" {
   expect parse(filled.replace("Hill", "Miller’s")) == parse(filled.replace("Hill", "Miller's"))
 }
 
@@ -72,7 +72,7 @@ test "a Date line that's in bold, or has lost its colon, isn't passed over" {
   expect parse("{line}\n{undated}") fails Mistake.missing(:date)
 }
 
-test "nor is one with an invisible mark before it" {
+test "a Date line with an invisible mark before it is read" {
   expect parse("\u{200e}Date: 2026-05-01\n{undated}").date == time.Date.of(2026, 5, 1)
 }
 
@@ -141,45 +141,17 @@ test "an old report under a bold From header isn't sent again" {
   ) fails Mistake.missing(:site)
 }
 
-// How mail programs introduce an older email that they don't quote.
-table Opening | written: Str {
-  from_first  | "________________________________\nFrom: Ann\nSent: Friday"
-  bold        | "*From:* Ann\n*Sent:* Friday"
-  bold_label  | "*From*: Ann"
-  date_first  | "-------- Forwarded Message --------\nSubject: Traps\nDate: 1 May 2026\nFrom: Ann"
-  no_from     | "-----Original Message-----\nSent: Friday"
-  begin       | "Begin forwarded message:\n\nDate: 1 May 2026\nFrom: Ann"
-  wrote       | "On Friday, Ann wrote:\u{200e}"
-  odd_begin   | "Begin\u{a0}forwarded  message:"
-  odd_wrote   | "Ann wrote\u{a0}:"
-  wrote_rule  | "---- On Fri, 01 May 2026 Ann wrote ----"
-}
-
 type Reading = form(Form) | mistake(Mistake)
 
 fn reading(body: Str) -> Reading {
   :form(parse(body) catch mistake { return :mistake(mistake) })
 }
 
-test "a copy of an older email never changes what's read" (
-  has_line: [Bool; 5],
-  opening: Opening,
-  old_date: time.Date,
-) {
-  var own = ""
-  for at, line in filled.lines() {
-    if has_line[at] { own += "{line}\n" }
-  }
-
-  older = "Site: Creek\nDate: {old_date}\nMoths: 70\nMin: 50\nMax: 60\n"
-  expect reading("{own}\n{opening.written}\n\n{older}") == reading(own)
-}
-
-// The parts of an opening's line. Each _ stands for some spacing.
+// The parts of an opening. Each ~ stands for some spacing.
 table Rule | written: Str {
   dashes   | "--------"
   equals   | "====="
-  spaced   | "-_-_-"
+  spaced   | "-~-~-"
   stars    | "***"
   bracket  | "["
   long     | "——"
@@ -188,9 +160,9 @@ table Rule | written: Str {
 
 table Tail | written: Str                       | is_older_text: Bool {
   nothing  | ""                                 | false
-  rule     | "_-----"                           | false
-  quoted   | "_>_Hi,"                           | false
-  header   | "_--------From_: Ann Date: 5/1/26" | true
+  rule     | "~-----"                           | false
+  quoted   | "~>~Hi,"                           | false
+  header   | "~--------From~: Ann Date: 5/1/26" | true
 }
 
 table Spacing | written: Str {
@@ -202,59 +174,81 @@ table Spacing | written: Str {
   closed_up   | ""
 }
 
+// How mail programs introduce an older email. RULE and TAIL stand for rows of those tables.
+table Wording | pattern: Str                              | has_older_text: Bool {
+  from        | "From~:~Ann"                              | true
+  from_first  | "________________________________\nFrom: Ann\nSent: Friday" | true
+  bold        | "*From:* Ann\n*Sent:* Friday"             | true
+  bold_label  | "*From*: Ann"                             | true
+  original    | "RULE~Original~MessageTAIL"               | false
+  forwarded   | "RULE~Forwarded~message~from~AnnTAIL"     | false
+  no_from     | "RULEOriginal MessageTAIL\nSent: Friday"  | true
+  date_first  | "RULE Forwarded MessageTAIL\nSubject: Traps\nDate: 1 May 2026\nFrom: Ann" | true
+  wrote       | "On ~Friday at 6:00,~Ann~wrote~:TAIL"     | false
+  wrote_mark  | "On Friday, Ann wrote:\u{200e}"           | false
+  wrote_hi    | "On ~Friday,~Ann~wrote~:~Hi,"             | true
+  odd_wrote   | "Ann wrote\u{a0}:"                        | false
+  wrote_rule  | "---- On Fri, 01 May 2026 Ann wrote ----" | false
+  begin       | "Begin forwarded message:\n\nDate: 1 May 2026\nFrom: Ann" | true
+  odd_begin   | "Begin\u{a0}forwarded  message:"          | false
+}
+
 type Casing = as_written | lower | upper
-type Wording = original(Rule, Tail) | forwarded(Rule, Tail) | wrote(Tail) | wrote_hi | from
 
-data OpeningLine { wording: Wording, spacing: Spacing, casing: Casing }
+data Style { rule: Rule, tail: Tail, spacing: Spacing, casing: Casing }
 
-fn OpeningLine.written(self) -> Text {
-  pattern = match @wording {
-    :original(rule, tail) => "{rule.written}_Original_Message{tail.written}"
-    :forwarded(rule, tail) => "{rule.written}_Forwarded_message_from_Ann{tail.written}"
-    :wrote(tail) => "On _Friday at 6:00,_Ann_wrote_:{tail.written}"
-    :wrote_hi => "On _Friday,_Ann_wrote_:_Hi,"
-    :from => "From_:_Ann"
-  }
-
-  line = "_{pattern}_".replace("_", @spacing.written)
-  match @casing {
-    :as_written => line
-    :lower => line.lower_ascii()
-    :upper => line.upper_ascii()
+fn Wording.written(self, style: Style) -> Text {
+  text = "~{@pattern}~"
+    .replace("RULE", style.rule.written)
+    .replace("TAIL", style.tail.written)
+    .replace("~", style.spacing.written)
+  match style.casing {
+    :as_written => text
+    :lower => text.lower_ascii()
+    :upper => text.upper_ascii()
   }
 }
 
-// Whether some of the older email is on this line, with no quote mark.
-fn OpeningLine.has_older_text(self) -> Bool {
-  match @wording {
-    :original(_, tail) | :forwarded(_, tail) | :wrote(tail) => tail.is_older_text
-    :wrote_hi | :from => true
-  }
+// Whether some of the older email comes with the opening, with no quote mark.
+fn Wording.begins_the_copy(self, style: Style) -> Bool {
+  @has_older_text or (@pattern.contains("TAIL") and style.tail.is_older_text)
 }
 
 const old_report = "Site: Hill Farm\nDate: 2026-05-03\nMoths: 70\nMin: 50\nMax: 60\n"
 
+fn quoted(text: Str) -> Text { text.lines().map(line => "> {line}\n").join("") }
+
 test "however its opening is set out, a copy of an old report never changes what's read" (
-  has_line: [Bool; 5],
-  opening: OpeningLine,
+  has_line: [Bool; 6],
+  style: Style,
+  has_empty_lines: Bool,
   holds_a_quote: Bool,
+  other_date: time.Date?,
 ) {
-  var own = "Thanks!\n"
-  for at, line in filled.lines() {
+  var own = ""
+  for at, line in "Thanks!\n{filled}".lines() {
     if has_line[at] { own += "{line}\n" }
   }
 
-  quote = if holds_a_quote and opening.has_older_text() { "> How many today?\n" } else { "" }
-  expect reading("{own}{opening.written()}\n{quote}{old_report}") == reading(own)
+  gap = if has_empty_lines { "\n" } else { "" }
+  older = match other_date {
+    none => old_report
+    some(date) => old_report.replace("Hill Farm", "Creek").replace("2026-05-03", "{date}")
+  }
+
+  for wording in Wording.all {
+    quote = if holds_a_quote and wording.begins_the_copy(style) { quoted("How many?") } else { "" }
+    expect reading("{own}{gap}{wording.written(style)}\n{gap}{quote}{older}") == reading(own)
+  }
 }
 
-test "however its opening is set out, a quote doesn't hide the report below it" (
-  opening: OpeningLine,
-) {
-  quote = "> {old_report.trim().replace("\n", "\n> ")}"
-  expect parse("> {opening.written()}\n{quote}\n\n{filled}") == hill_farm
-  if not opening.has_older_text() {
-    expect parse("{opening.written()}\n{quote}\n\n{filled}") == hill_farm
+test "however its opening is set out, a quote doesn't hide the report below it" (style: Style) {
+  for wording in Wording.all {
+    opening = wording.written(style)
+    expect parse("{quoted(opening)}{quoted(old_report)}\n{filled}") == hill_farm
+    if not wording.begins_the_copy(style) {
+      expect parse("{opening}\n{quoted(old_report)}\n{filled}") == hill_farm
+    }
   }
 }
 
@@ -293,11 +287,11 @@ table Closing | written: Str             | is_count: Bool {
 test "a signature never changes a report, and never hides a count" (
   closing: List<Closing>,
   has_space: Bool,
-  opening: Opening?,
+  opening: (Wording, Style)?,
 ) {
   var body = "{filled}--{if has_space { " " } else { "" }}\n"
   for line in closing { body += "{line.written}\n" }
-  if opening is some(copied) { body += "{copied.written}\n\nMoths: 70\n" }
+  if opening is some((wording, style)) { body += "{wording.written(style)}\n\nMoths: 70\n" }
   match reading(body) {
     :form(form) => expect form == hill_farm and not closing.any(line => line.is_count)
     :mistake(mistake) => {

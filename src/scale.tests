@@ -22,7 +22,7 @@ test "each scale has its own limits" {
   expect Scale.fahrenheit.parse("71C") is none
 }
 
-test "anything else is refused" {
+test "a temperature has to be one number, with at most a degree sign and a scale" {
   expect Scale.fahrenheit.parse(each("F", "°", "71K", "71CF", "70-72", "7 1", "nan", "infinity"))
     is none
 }
