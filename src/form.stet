@@ -1,19 +1,13 @@
-// The text that a volunteer writes: one `Label: value` line for each field, among any other lines.
+// Reads a report from a volunteer's text: one `Label: value` line for each field, among any others.
 import time
 import unicode
 import zone
+import ./fields { Field, field_labeled }
 import ./heat { Temperature }
+import ./replies
 import ./scale { Scale }
 
 pub data Form { site: Text, date: time.Date, moths: u32, low: Temperature, high: Temperature }
-
-pub table Field | label: Str | expected: Str {
-  site          | "Site"     | "a name"
-  date          | "Date"     | "a date such as 2026-05-03"
-  moths         | "Moths"    | "a whole number from 0 up"
-  low           | "Min"      | "a possible temperature"
-  high          | "Max"      | "a possible temperature"
-}
 
 pub type Mistake =
   | missing(Field)
@@ -34,91 +28,6 @@ pub fn Mistake.message(self) -> Text {
     }
     :low_above_high => "Min is above Max"
   }
-}
-
-fn field_labeled(label: Str) -> Field? {
-  match unicode.name_key(unicode.words(label).join(" ")) {
-    "site" => :site
-    "date" => :date
-    "moths" | "moth count" | "count" => :moths
-    "min" | "minimum" | "low" => :low
-    "max" | "maximum" | "high" => :high
-    else => none
-  }
-}
-
-pub fn field_in(line: Str) -> Field? {
-  (label, some(_)) = line.cut(':') else return none
-  field_labeled(label)
-}
-
-fn is_ornament(c: Char) -> Bool { c is '-' | '*' | ':' or c.is_space() }
-
-fn without_case_or_spaces(text: Str) -> Text { unicode.words(text).join("").lower_ascii() }
-
-// The rest of a line that begins as "===== Original Message" does, without its case or spaces.
-fn after_banner(line: Str) -> Text? {
-  if line.get(0) is some(first) and first.is_letter() { return none }  // This is only for speed.
-  (rule, title) =
-    unicode.split_prefix_where(line, c => c.is_space() or unicode.is_punctuation_or_symbol(c))
-  if rule.is_empty() { return none }
-  letters = without_case_or_spaces(title)
-  letters.strip_prefix("originalmessage") else letters.strip_prefix("forwardedmessage")
-}
-
-// The same for "On Monday, Ann wrote:".
-fn after_attribution(line: Str) -> Text? {
-  (first_word, rest) = unicode.split_prefix_where(line, unicode.is_letter)
-  if not first_word.equals_no_case_ascii("on") { return none }
-  letters = without_case_or_spaces(rest)
-  letters.cut_text("wrote:").1
-}
-
-fn is_bare_banner(words: Str) -> Bool {
-  without_case_or_spaces(words)[..] is "originalmessage" | "forwardedmessage"
-    | "beginforwardedmessage"
-}
-
-// Whether an older email comes next, which may or may not be quoted.
-fn introduces_older_email(line: Str) -> Bool {
-  words = unicode.trim_where(line, is_ornament).lower_ascii()
-  (words.ends_with("wrote") and not line.ends_with("wrote"))
-    or (words.ends_with("message") and is_bare_banner(words))
-    or after_banner(line) is not none
-    or after_attribution(line) is not none
-}
-
-// Bold text comes through as *From:*.
-fn is_from_header(line: Str) -> Bool {
-  (label, some(_)) = line.cut(':') else return false
-  unicode.trim(label.replace("*", "")).equals_no_case_ascii("from")
-}
-
-// Whether this line begins an unquoted copy of an older email. Reading that copy would send an old
-// report again, as if it were the latest. Some programs begin it on the line that introduces it.
-fn begins_copy(line: Str, previous: Str) -> Bool {
-  if line.starts_with(">") { return false }
-  is_from_header(line)
-    or (introduces_older_email(previous) and field_in(previous) != :site)
-    or (after_banner(line) is some(rest) and rest.contains("from:"))
-    or (after_attribution(line) is some(text) and is_unquoted_text(text))
-}
-
-fn is_unquoted_text(text: Str) -> Bool {
-  not text.starts_with(">") and text.chars.any(unicode.is_letter)
-}
-
-// The lines that the volunteer wrote, without the invisible marks that mail programs put in.
-fn own_lines(body: Str) -> List<Text> {
-  visible = unicode.split_where(body, unicode.is_default_ignorable).join("")
-  lines = visible.lines().map(line => unicode.trim(line)).filter(line => not line.is_empty())
-  var own = List<Text>()
-  for at, line in lines {
-    if begins_copy(line, previous: if at > 0 { lines[at - 1] } else { "" }) { break }
-    if not line.starts_with(">") { own.push(line) }
-  }
-
-  own
 }
 
 spec fn is_moths_line(line: Str) -> Bool {
@@ -194,7 +103,7 @@ fn check_scales(low: Str, high: Str, scale: Scale) {
 }
 
 pub fn parse(body: Str, scale: Scale = :fahrenheit) -> Form {
-  values = find_values(own_lines(body))
+  values = find_values(replies.own_lines(body))
   site = required(values, :site, parse_site)
   date = required(values, :date, parse_date)
   moths = required(values, :moths, parse_count)

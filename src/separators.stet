@@ -6,7 +6,7 @@
 // a header directly below it. The less certain the suspect is, the more the header has to show.
 import extra/mbox
 import extra/mime
-import ./form
+import ./fields
 
 // In lower case, or none if the line isn't a header field.
 fn field_name(line: [u8]) -> Text? {
@@ -104,7 +104,7 @@ fn ends_header(line: [u8]) -> Bool {
   if line.trim().is_empty() { return true }
   if is_folded(line) { return false }
   line[0] is '-' | '_' | '=' | '*'
-    or form.field_in(line.utf8_lossy()) is some(:site | :moths | :low | :high)
+    or fields.field_in(line.utf8_lossy()) is some(:site | :moths | :low | :high)
 }
 
 // A header ends at its next suspect, since the search looks below that one next, and always going
