@@ -94,7 +94,7 @@ fn section(site: Site, model: Model, county: County?, lists_days: Bool, margin: 
   proved require if county is some(others) { others.range == model.range }
 
   season = Season(site.reports, model.start, model.range, county)
-  var text = unicode.format_table([[site.name]], [])
+  var text = unicode.format_table([[site.name.spelling]], [])
   rows = summary(season, model.stages, estimates: county is not none, margin: margin)
   text += indented(unicode.format_table(rows, []))
   if lists_days and not season.days.is_empty() { text += "\n{indented(daily_table(season))}" }

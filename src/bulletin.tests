@@ -1,4 +1,5 @@
 import ./heat { Temperature }
+import ./samples { named }
 
 const model = Model {
   start: 0,
@@ -8,7 +9,15 @@ const model = Model {
 }
 
 fn report(site: Str, day: DayNumber, moths: u32, high: Temperature) -> Report {
-  Report { site, day, moths, low: 40, high, sender: "ann@example.org", sent_at: Moment.epoch() }
+  Report {
+    site: named(site),
+    day,
+    moths,
+    low: 40,
+    high,
+    sender: "ann@example.org",
+    sent_at: Moment.epoch(),
+  }
 }
 
 test "each site has its accumulation, its counts and its stages in order" {

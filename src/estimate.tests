@@ -1,11 +1,12 @@
 import ./heat { Temperature }
+import ./samples { named }
 
 const range = GrowthRange { base: 50, cutoff: 88 }
 const alone = County([], range)
 
 // The day gains half of what `high` is above 50.
 fn report(day: DayNumber, high: Temperature, site: Str = "Hill") -> Report {
-  Report { site, day, moths: 0, low: 50, high, sender: "ann", sent_at: Moment.epoch() }
+  Report { site: named(site), day, moths: 0, low: 50, high, sender: "ann", sent_at: Moment.epoch() }
 }
 
 fn own(day: DayNumber, gained: DegreeDays) -> Estimate {

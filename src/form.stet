@@ -4,10 +4,11 @@ import unicode
 import zone
 import ./fields { Field, field_labeled }
 import ./heat { Temperature }
+import ./names { SiteName }
 import ./replies
 import ./scale { Scale }
 
-pub data Form { site: Text, date: time.Date, moths: u32, low: Temperature, high: Temperature }
+pub data Form { site: SiteName, date: time.Date, moths: u32, low: Temperature, high: Temperature }
 
 pub type Mistake =
   | missing(Field)
@@ -60,28 +61,6 @@ fn find_values(lines: [Text]) -> Map<Field, Text> {
   values
 }
 
-// Unicode counts the minus sign, U+2212, as a symbol.
-fn is_dash(c: Char) -> Bool { unicode.category(c) is :dash_punctuation or c == '\u{2212}' }
-
-// Phones and mail programs change punctuation as it's typed.
-fn as_typed(c: Char) -> Text {
-  match c {
-    '‘' | '’' | '‚' | 'ʼ' | '´' | '`' => "'"
-    '“' | '”' | '„' => "\""
-    '—' => "--"
-    '…' => "..."
-    _ if is_dash(c) => "-"
-    else => "{c}"
-  }
-}
-
-// Mail programs put in no-break spaces, which mustn't make a new site. Nor must a letter that was
-// lost in decoding, which leaves U+FFFD.
-fn parse_site(text: Str) -> Text? {
-  name = unicode.words(text).join(" ").char_list().map(as_typed).join("")
-  if name.is_empty() or name.contains("\u{fffd}") { none } else { name }
-}
-
 fn parse_date(text: Str) -> time.Date? {
   time.Date.parse(text) else zone.parse_email_date(text).map(written => written.local_time().date)
 }
@@ -104,7 +83,7 @@ fn check_scales(low: Str, high: Str, scale: Scale) {
 
 pub fn parse(body: Str, scale: Scale = :fahrenheit) -> Form {
   values = find_values(replies.own_lines(body))
-  site = required(values, :site, parse_site)
+  site = required(values, :site, SiteName.parse)
   date = required(values, :date, parse_date)
   moths = required(values, :moths, parse_count)
 

@@ -1,9 +1,10 @@
 import ./heat { Degrees }
+import ./samples { named }
 
 const undated = "Site: Hill Farm\nMoths: 4\nMin: 48\nMax: 71.5\n"
 const filled = "Date: 2026-05-03\n{undated}"
 const may_3 = time.Date.of(2026, 5, 3) else panic("that's a date")
-const hill_farm = Form { site: "Hill Farm", date: may_3, moths: 4, low: 48, high: 71.5 }
+const hill_farm = Form { site: named("Hill Farm"), date: may_3, moths: 4, low: 48, high: 71.5 }
 
 test "the fields are found among other lines, in any order or case" {
   expect parse(filled) == hill_farm
@@ -50,11 +51,12 @@ table Key     | typed: Str | sent: Str {
 test "a site's name is what was typed, whatever the program made of it" (keys: List<Key>) {
   typed = "A{keys.map(key => key.typed).join("")}z"
   sent = "A{keys.map(key => key.sent).join("")}z"
-  expect parse(filled.replace("Hill Farm", sent)).site == typed.words().list().join(" ")
+  expect parse(filled.replace("Hill Farm", sent)).site.spelling == typed.words().list().join(" ")
 }
 
 test "a name isn't taken for an opening, whatever dash it ends with" {
-  expect parse(filled.replace("Hill Farm", each("Bo wrote -", "Bo wrote –"))).site == "Bo wrote -"
+  expect parse(filled.replace("Hill Farm", each("Bo wrote -", "Bo wrote –"))).site.spelling
+    == "Bo wrote -"
 }
 
 test "a date is in ISO form, or has its month's name" {
@@ -408,5 +410,5 @@ test "what a volunteer writes is read back" (
   low = min(one, other)
   high = max(one, other)
   expect parse("Site: Creek\nDate: {date}\nMoths: {moths}\nMin: {low}\nMax: {high}")
-    == Form { site: "Creek", date, moths, low, high }
+    == Form { site: named("Creek"), date, moths, low, high }
 }

@@ -1,7 +1,7 @@
 import codec
 import tasks
 import ./letters { Letter }
-import ./samples { body, email, moment, problems, read_all }
+import ./samples { body, email, moment, named, problems, read_all }
 
 const undated = "Site: Hill Farm\nMoths: 4\nMin: 48\nMax: 71"
 
@@ -13,7 +13,7 @@ fn dates(file: Str) -> List<Text> {
 
 test "an email becomes a report" {
   report = Report {
-    site: "Hill Farm",
+    site: named("Hill Farm"),
     day: moment("2026-05-03T00:00:00Z").seconds() / 86_400,
     moths: 4,
     low: 48,
@@ -90,7 +90,7 @@ test "each email of a mailbox is read as written, listed, or counted as discarde
     sender = letters.sender(at + 1)
     match letter.fate {
       :same_day | :late(_) => reports.push(Report {
-        site: letter.site(),
+        site: named(letter.site()),
         day: letters.day_at(letter.offset),
         moths: letter.moths,
         low: letter.low(),
@@ -273,7 +273,7 @@ const multipart_body = """
   """
 
 test "the plain text is found and decoded" {
-  expect read_all(email(multipart_body, headers: multipart_header)).reports[0].site
+  expect read_all(email(multipart_body, headers: multipart_header)).reports[0].site.spelling
     == "Peña Orchard"
   expect problems(email(body, headers: "Content-Type: text/html\n")) == [:no_plain_text]
 }
@@ -281,7 +281,7 @@ test "the plain text is found and decoded" {
 test "damaged Base64 is skipped, since what's left of it may still look like a report" {
   encoded = codec.base64(body)
   headers = "Content-Transfer-Encoding: base64\n"
-  expect read_all(email(encoded, headers: headers)).reports[0].site == "Hill Farm"
+  expect read_all(email(encoded, headers: headers)).reports[0].site.spelling == "Hill Farm"
 
   // Without these four characters, it would be a report for a site named Hilarm.
   expect problems(email("{encoded[..12]}!!!!{encoded[16..]}", headers: headers))

@@ -2,9 +2,10 @@
 import time { DayNumber }
 import unicode
 import ./heat { Temperature }
+import ./names { SiteName }
 
 pub data Report {
-  site: Text,
+  site: SiteName,
   day: DayNumber,
   moths: u32,
   low: Temperature,
@@ -13,7 +14,7 @@ pub data Report {
   sent_at: Moment,
 }
 
-pub data Site { name: Text, reports: List<Report> }
+pub data Site { name: SiteName, reports: List<Report> }
 
 // The reports are in order of their days, and no day has two.
 pub spec fn is_one_a_day(reports: [Report]) -> Bool {
@@ -71,22 +72,7 @@ fn latest_of_each_day(reports: [Report]) -> List<Report> {
   latest
 }
 
-// Makes each run of dashes one, with no spaces around it. A name's dashes are already plain, and
-// its spaces single.
-fn close_up_dashes(name: Str) -> Text {
-  var closed = ""
-  for at, part in name.split('-') {
-    if at > 0 and not closed.ends_with("-") { closed += "-" }
-    closed += part.trim()
-  }
-
-  closed
-}
-
-// Names with the same key are one site.
-pub fn key_of(name: Str) -> Text { close_up_dashes(unicode.name_key(name)) }
-
-fn site_key(report: Report) -> Text { key_of(report.site) }
+fn site_key(report: Report) -> Text { report.site.key() }
 
 // The site has kept this report, or one that corrects it.
 spec fn accounts_for(site: Site, report: Report) -> Bool {
@@ -98,14 +84,14 @@ spec fn accounts_for(site: Site, report: Report) -> Bool {
 // The site has reports, and they're all its own and among those that were sent.
 spec fn holds_only_its_own(site: Site, sent: [Report]) -> Bool {
   site.reports.size > 0
-    and every kept in site.reports { sent.has(kept) and site_key(kept) == key_of(site.name) }
+    and every kept in site.reports { sent.has(kept) and site_key(kept) == site.name.key() }
 }
 
 // A site's name is spelled as in the report for its last day.
 fn site_of(reports: [Report], key: Str) -> Site {
   require not reports.is_empty(), reports.all(report => site_key(report) == key)
 
-  claim key_of(result.name) == key
+  claim result.name.key() == key
   claim is_one_a_day(result.reports), holds_only_its_own(result, reports)
   claim every report in reports { accounts_for(result, report) }
 
@@ -117,14 +103,14 @@ fn site_of(reports: [Report], key: Str) -> Site {
 // None of the sites is listed twice.
 spec fn are_distinct(sites: [Site]) -> Bool {
   every i in 0..sites.size {
-    every j in 0..i { key_of(sites[j].name) != key_of(sites[i].name) }
+    every j in 0..i { sites[j].name.key() != sites[i].name.key() }
   }
 }
 
 spec fn is_in_order(sites: [Site]) -> Bool {
   every i in 0..sites.size {
     every j in 0..i {
-      unicode.name_key(sites[j].name) < unicode.name_key(sites[i].name)
+      unicode.name_key(sites[j].name.spelling) < unicode.name_key(sites[i].name.spelling)
     }
   }
 }
@@ -137,7 +123,7 @@ fn in_order_of_names(take sites: List<Site>) -> List<Site> {
   claim every site in result { (old sites).has(site) }
   claim every site in old sites { result.has(site) }
 
-  sites.sorted_by(site => unicode.name_key(site.name))
+  sites.sorted_by(site => unicode.name_key(site.name.spelling))
 }
 
 pub fn by_site(reports: [Report]) -> List<Site> {
@@ -160,7 +146,7 @@ pub fn by_site(reports: [Report]) -> List<Site> {
 
 // A report that has been corrected never counts, under any site.
 pub proof fn a_corrected_report_never_counts(reports: [Report], first: Report, second: Report) {
-  require reports.has(second), key_of(first.site) == key_of(second.site)
+  require reports.has(second), first.site.key() == second.site.key()
   require first.day == second.day, first.sent_at < second.sent_at
 
   claim every site in by_site(reports) { not site.reports.has(first) }

@@ -1,12 +1,13 @@
 import ./form
+import ./samples { named }
 
 fn report(site: Str, day: DayNumber, hour_sent: u8, moths: u32, sender: Str = "ann") -> Report {
   sent_at = Moment.epoch() + 1h * Int(hour_sent)
-  Report { site, day, moths, low: 50, high: 70, sender, sent_at }
+  Report { site: named(site), day, moths, low: 50, high: 70, sender, sent_at }
 }
 
 fn counts(reports: [Report]) -> List<Text> {
-  by_site(reports).map(site => "{site.name} {site.reports.map(kept => kept.moths)}")
+  by_site(reports).map(site => "{site.name.spelling} {site.reports.map(kept => kept.moths)}")
 }
 
 test "a correction wins wherever it is in the mailbox" {
@@ -45,7 +46,7 @@ test "the kept reports are those that nothing came after" (sent: List<(Place, Fe
   }))
 
   expect by_site(reports).flat_map(site => site.reports)
-    == expected.sorted_by(kept => (kept.site, kept.day))
+    == expected.sorted_by(kept => (kept.site.spelling, kept.day))
 }
 
 // What may come between two words of a name, and the ways to write it.
@@ -68,12 +69,12 @@ test "a correction replaces a report just if their names differ in no more than 
   for at, (first, second) in sent {
     name = "Block{first.written()}1{second.written()}2"
     site = form.parse("Site: {name}\nDate: 2026-05-01\nMoths: 0\nMin: 50\nMax: 70").site
-    reports.push(report(site, day: 1, hour_sent: 8, moths: u32(at)))
+    reports.push(Report { ..report("Hill", day: 1, hour_sent: 8, moths: u32(at)), site })
     last_of_each[(first.joint, second.joint)] = u32(at)
   }
 
   sites = by_site(reports)
   expect sites.flat_map(site => site.reports).map(kept => kept.moths).sorted()
     == last_of_each.values().sorted()
-  expect sites.all(site => site.name.is_ascii())
+  expect sites.all(site => site.name.spelling.is_ascii())
 }

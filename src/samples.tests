@@ -3,8 +3,11 @@ import time { DayNumber }
 import ./estimate { County }
 import ./heat { Degrees, GrowthRange }
 import ./mailbox { Contents, Problem }
+import ./names { SiteName }
 import ./reports { Report, by_site }
 import ./season { Season }
+
+pub fn named(text: Str) -> SiteName { SiteName.parse(text) else panic("that's a name") }
 
 pub type Gain = Int where 0 <= it <= 38
 
@@ -17,7 +20,7 @@ pub fn season_of(
   sites = by_site(days.map(((day, gain)) => {
     steady = Degrees(50 + gain)
     sent_at = Moment.epoch()
-    Report { site: "Hill", day, moths: 0, low: steady, high: steady, sender: "ann", sent_at }
+    Report { site: named("Hill"), day, moths: 0, low: steady, high: steady, sender: "ann", sent_at }
   }))
 
   range = GrowthRange { base: 50, cutoff: 88 }
