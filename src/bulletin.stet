@@ -11,19 +11,22 @@ import ./season { Day, Season }
 pub data Stage { name: Text, threshold: Threshold }
 
 // What's known about the pest. `start` is the first day that counts.
-pub data Model { start: DayNumber, scale: Scale, range: GrowthRange, stages: List<Stage> }
+pub data Pest { start: DayNumber, scale: Scale, range: GrowthRange, stages: List<Stage> }
+
+// What the agent asked to see, under the names that the command's options have.
+pub data Options { daily: Bool = false, estimate: Bool = false, margin: Margin = 0 }
 
 fn date(day: DayNumber) -> time.Date { time.Date.from_day_number(day) }
 
-fn describe_heat(now: Standing, estimates: Bool) -> Text {
-  daily = now.pace.gained.div(now.pace.days, :half_even)
-  part = if estimates { " ({now.estimated} estimated)" } else { "" }
-  "{now.total} through {date(now.day)}{part}, lately {daily} a day"
+fn describe_heat(now: Standing, options: Options) -> Text {
+  lately = now.pace.gained.div(now.pace.days, :half_even)
+  part = if options.estimate { " ({now.estimated} estimated)" } else { "" }
+  "{now.total} through {date(now.day)}{part}, lately {lately} a day"
 }
 
-fn describe_coverage(season: Season, estimates: Bool) -> Text {
+fn describe_coverage(season: Season, options: Options) -> Text {
   reported = season.days.count(day => day.is_reported())
-  estimated = if estimates { "{season.days.size - reported} estimated, " } else { "" }
+  estimated = if options.estimate { "{season.days.size - reported} estimated, " } else { "" }
   missing = season.missing_days()
   warning = if missing > 0 { ", so the degree-days may be low" } else { "" }
   "{reported} reported, {estimated}{missing} missing{warning}"
@@ -47,17 +50,17 @@ fn describe_outlook(outlook: Outlook) -> Text {
   }
 }
 
-fn summary(season: Season, stages: [Stage], estimates: Bool, margin: Margin) -> List<List<Text>> {
+fn summary(season: Season, stages: [Stage], options: Options) -> List<List<Text>> {
   now = forecast.standing(season) else return [["No reports since the start date"]]
   var rows: List<List<Text>> = [
-    ["Degree-days", describe_heat(now, estimates)],
-    ["Days", describe_coverage(season, estimates)],
+    ["Degree-days", describe_heat(now, options)],
+    ["Days", describe_coverage(season, options)],
     ["Moths", describe_moths(season)],
   ]
 
   for stage in stages.sorted_by(stage => stage.threshold) {
     label = "{stage.name} ({stage.threshold.text().without_trailing_zeros()})"
-    rows.push([label, describe_outlook(now.outlook(stage.threshold, margin))])
+    rows.push([label, describe_outlook(now.outlook(stage.threshold, options.margin))])
   }
 
   rows
@@ -89,35 +92,27 @@ fn daily_table(season: Season) -> Text {
 fn indented(text: Str) -> Text { text.lines().map(line => "  {line}\n").join("") }
 
 // Everything from an email goes through `format_table`, which replaces control characters.
-fn section(site: Site, model: Model, county: County?, lists_days: Bool, margin: Margin) -> Text {
+fn section(site: Site, pest: Pest, options: Options, county: County?) -> Text {
   proved require reports.is_one_a_day(site.reports)
-  proved require if county is some(others) { others.range == model.range }
+  proved require if county is some(others) { others.range == pest.range }
 
-  season = Season(site.reports, model.start, model.range, county)
+  season = Season(site.reports, pest.start, pest.range, county)
   var text = unicode.format_table([[site.name.spelling]], [])
-  rows = summary(season, model.stages, estimates: county is not none, margin: margin)
+  rows = summary(season, pest.stages, options)
   text += indented(unicode.format_table(rows, []))
-  if lists_days and not season.days.is_empty() { text += "\n{indented(daily_table(season))}" }
+  if options.daily and not season.days.is_empty() { text += "\n{indented(daily_table(season))}" }
   text
 }
 
-pub fn write(
-  all_reports: [Report],
-  model: Model,
-  lists_days: Bool = false,
-  estimates: Bool = false,
-  margin: Margin = 0,
-) -> Text {
-  base = "{model.range.base}°{model.scale.letter}"
-  cutoff = "{model.range.cutoff}°{model.scale.letter}"
-  early = if margin > 0 { ", margin {margin.with_noun("day", "days")}" } else { "" }
-  var text = "Degree-days from {date(model.start)}, base {base}, cutoff {cutoff}{early}\n"
+pub fn write(all_reports: [Report], pest: Pest, options: Options = Options {}) -> Text {
+  base = "{pest.range.base}°{pest.scale.letter}"
+  cutoff = "{pest.range.cutoff}°{pest.scale.letter}"
+  early = if options.margin > 0 { ", margin {options.margin.with_noun("day", "days")}" } else { "" }
+  var text = "Degree-days from {date(pest.start)}, base {base}, cutoff {cutoff}{early}\n"
   if all_reports.is_empty() { text += "\nNo reports\n" }
   sites = reports.by_site(all_reports)
-  county = if estimates { County(sites, model.range) } else { none }
-  for site in sites {
-    text += "\n{section(site, model, county, lists_days, margin)}"
-  }
+  county = if options.estimate { County(sites, pest.range) } else { none }
+  for site in sites { text += "\n{section(site, pest, options, county)}" }
 
   text
 }

@@ -1,7 +1,7 @@
 import ./heat { Temperature }
 import ./samples { named }
 
-const model = Model {
+const pest = Pest {
   start: 0,
   scale: :fahrenheit,
   range: GrowthRange { base: 50, cutoff: 88 },
@@ -29,7 +29,7 @@ test "each site has its accumulation, its counts and its stages in order" {
     report("Marsh", day: -1, moths: 5, high: 80),
   ]
 
-  expect write(all_reports, model) == """
+  expect write(all_reports, pest) == """
     Degree-days from 1970-01-01, base 50.0°F, cutoff 88.0°F
 
     Creek
@@ -52,8 +52,8 @@ test "each site has its accumulation, its counts and its stages in order" {
     """
 }
 
-test "an empty mailbox is said to be empty" { expect write([], model).ends_with("\nNo reports\n") }
+test "an empty mailbox is said to be empty" { expect write([], pest).ends_with("\nNo reports\n") }
 
 test "a site's name can't control the terminal" {
-  expect write([report("\u{1b}[2JHill", 0, 1, 70)], model).contains("\n\u{fffd}[2JHill\n")
+  expect write([report("\u{1b}[2JHill", 0, 1, 70)], pest).contains("\n\u{fffd}[2JHill\n")
 }

@@ -35,7 +35,7 @@ test "a projection stops at the calendar's end" {
 }
 
 test "a stage that it takes the estimates to get to is only probably reached" {
-  now = standing(season_of([(0, 10), (2, 20)], estimates: true)) else panic("it has reports")
+  now = standing(season_of([(0, 10), (2, 20)], estimate: true)) else panic("it has reports")
   expect now == Standing { day: 2, total: 45, estimated: 15, pace: Pace { gained: 30, days: 2 } }
   expect now.outlook(30) == :reached(2)
   expect now.outlook(30.01) == :probably_reached(2)
@@ -53,7 +53,7 @@ test "a margin comes off a projected date, as far as the last reported day" {
 }
 
 test "a margin leaves alone a stage that's reached, probably reached or has no date" {
-  now = standing(season_of([(0, 10), (2, 20)], estimates: true)) else panic("it has reports")
+  now = standing(season_of([(0, 10), (2, 20)], estimate: true)) else panic("it has reports")
   expect now.outlook(30, margin: 30) == :reached(2)
   expect now.outlook(45, margin: 30) == :probably_reached(2)
   expect outlook_after([(0, 30), (7, 0)], 31, margin: 30) == :not_in_sight

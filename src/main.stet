@@ -3,7 +3,7 @@ import cli
 import io
 import system
 import time
-import ./bulletin { Model, Stage }
+import ./bulletin { Pest, Stage }
 import ./forecast { Margin, Threshold }
 import ./heat { GrowthRange, Temperature }
 import ./mailbox
@@ -36,13 +36,17 @@ Options is cli.Cli {
   margin as "--margin DAYS"
 }
 
-fn Options.model(self) -> Model {
-  Model {
+fn Options.pest(self) -> Pest {
+  Pest {
     start: @start.day_number(),
     scale: @scale,
     range: GrowthRange { base: @base, cutoff: @cutoff },
     stages: @stages.map(((name, threshold)) => Stage { name, threshold }),
   }
+}
+
+fn Options.for_bulletin(self) -> bulletin.Options {
+  bulletin.Options { daily: @daily, estimate: @estimate, margin: @margin }
 }
 
 fn read_mailbox(path: Path?, scale: Scale) -> mailbox.Contents {
@@ -93,13 +97,7 @@ fn main() -> u8 {
 
   if contents.discarded > 0 { note_discarded(contents.discarded) }
 
-  text = bulletin.write(
-    contents.reports,
-    options.model(),
-    options.daily,
-    options.estimate,
-    options.margin,
-  )
+  text = bulletin.write(contents.reports, options.pest(), options.for_bulletin())
   io.write_stdout(text) catch e {
     return io.report(3, "trapcast: the output is incomplete: {e}")
   }

@@ -5,7 +5,7 @@ import extra/mbox
 import server/scenarios { CommandResult, run_command, start_command }
 import ./heat { Degrees }
 import ./letters { Letter }
-import ./model { Pest }
+import ./model { Setup }
 import ./samples { email, report, separator }
 
 // The arguments that forecast these stages from in.mbox.
@@ -966,15 +966,14 @@ test "--help shows --margin" with scenarios {
 // ---- The whole command, against src/model.tests
 
 // Runs the command with and without --estimate, and with and without the drawn margin.
-fn expect_as_modeled(sent: [Letter], drawn_pest: Pest, lists_days: Bool) {
-  daily = if lists_days { " --daily" } else { "" }
+fn expect_as_modeled(sent: [Letter], drawn: Setup, daily: Bool) {
   with_mailbox(letters.mailbox_of(sent), () => {
-    for estimates in [false, true] {
-      estimate = if estimates { " --estimate" } else { "" }
-      for options in [Pest { ..drawn_pest, margin: 0 }, drawn_pest] {
-        ran = run_command("in.mbox {options.arguments()}{daily}{estimate}")
+    for estimate in [false, true] {
+      flags = (if daily { " --daily" } else { "" }) + if estimate { " --estimate" } else { "" }
+      for setup in [Setup { ..drawn, margin: 0 }, drawn] {
+        ran = run_command("in.mbox {setup.arguments()}{flags}")
         expect ran.stdout.lines().map(line => line.words().list().join(" "))
-          == options.bulletin(sent, lists_days, estimates)
+          == setup.bulletin(sent, daily, estimate)
         expect ran.stderr == model.stderr(sent)
         expect ran.exit_code == if sent.any(letter => letter.fate is :flawed(_)) { 1 } else { 0 }
       }
@@ -982,20 +981,17 @@ fn expect_as_modeled(sent: [Letter], drawn_pest: Pest, lists_days: Bool) {
   })
 }
 
-test "any mailbox prints what the model does" (
-  sent: List<Letter>,
-  drawn_pest: Pest,
-  lists_days: Bool,
-) with scenarios {
-  expect_as_modeled(sent, drawn_pest, lists_days)
+test "any mailbox prints what the model does" (sent: List<Letter>, drawn: Setup, daily: Bool)
+    with scenarios {
+  expect_as_modeled(sent, drawn, daily)
 }
 
-test "a busy season prints what the model does" (seed: u64, drawn_pest: Pest) with scenarios {
-  expect_as_modeled(letters.busy_season(seed), drawn_pest, lists_days: true)
+test "a busy season prints what the model does" (seed: u64, drawn: Setup) with scenarios {
+  expect_as_modeled(letters.busy_season(seed), drawn, daily: true)
 }
 
 // The first quarter of a busy season's emails leave gaps of all lengths.
-test "a patchy season prints what the model does" (seed: u64, drawn_pest: Pest) with scenarios {
+test "a patchy season prints what the model does" (seed: u64, drawn: Setup) with scenarios {
   busy = letters.busy_season(seed)
-  expect_as_modeled(busy[..busy.size / 4], drawn_pest, lists_days: true)
+  expect_as_modeled(busy[..busy.size / 4], drawn, daily: true)
 }

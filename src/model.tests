@@ -9,7 +9,7 @@ type Need = Int where 1 <= it <= 200
 type DaysEarly = Int where 0 <= it <= 30
 
 // The command's options. The cutoff is `width` above the base.
-pub data Pest {
+pub data Setup {
   start: StartOffset,
   base: Base,
   width: Width,
@@ -17,7 +17,7 @@ pub data Pest {
   margin: DaysEarly,
 }
 
-pub fn Pest.arguments(self) -> Text {
+pub fn Setup.arguments(self) -> Text {
   margin = if @margin == 0 { "" } else { " --margin {@margin}" }
   "--start {date_at(@start)} --base {@base} --cutoff {@base + @width} "
     + "--stage flight={@needs.0} --stage hatch={@needs.1}{margin}"
@@ -37,7 +37,7 @@ fn latest(sent: [Letter], place: Place, offset: Int) -> Kept? {
   found
 }
 
-fn Pest.gain(self, letter: Letter) -> Int {
+fn Setup.gain(self, letter: Letter) -> Int {
   base = @base * 100
   cutoff = (@base + @width) * 100
   low = min(max(letter.low().units * 10, base), cutoff)
@@ -49,7 +49,7 @@ fn Pest.gain(self, letter: Letter) -> Int {
 data Guess { offset: Int, gain: Int, from: Text }
 
 // Settles one day, by the first rule that applies.
-fn Pest.guess(self, sent: [Letter], place: Place, offset: Int) -> Guess? {
+fn Setup.guess(self, sent: [Letter], place: Place, offset: Int) -> Guess? {
   if latest(sent, place, offset) is not none { return none }
   var first = offset, last = offset
   while first > 0 and latest(sent, place, first - 1) is none { first -= 1 }
@@ -87,7 +87,7 @@ fn mean(gains: [Int]) -> Int {
 
 // Steps through the days to come, each of which adds the mean of `week`, and then back through the
 // margin.
-fn Pest.prediction(self, need: Int, reported: Int, total: Int, last: Int, week: [Int]) -> Text {
+fn Setup.prediction(self, need: Int, reported: Int, total: Int, last: Int, week: [Int]) -> Text {
   if reported >= need { return "reached by {date_at(last)}" }
   if total >= need { return "probably reached by {date_at(last)}" }
   if week.all(gain => gain == 0) { return "no date, too cold lately to project" }
@@ -111,7 +111,7 @@ fn moth_line(days: [Letter]) -> Text {
     + "peak of {peak.moths} on {date_at(peak.offset)}"
 }
 
-fn Pest.summary(self, days: [Letter], guesses: [Guess], estimates: Bool) -> List<Text> {
+fn Setup.summary(self, days: [Letter], guesses: [Guess], estimate: Bool) -> List<Text> {
   last = days[days.size - 1].offset
   reported = days.sum(day => @gain(day))
   total = reported + guesses.sum(guess => guess.gain)
@@ -125,8 +125,8 @@ fn Pest.summary(self, days: [Letter], guesses: [Guess], estimates: Bool) -> List
   flight = "flight ({@needs.0}) {@prediction(@needs.0 * 100, reported, total, last, week)}"
   hatch = "hatch ({@needs.1}) {@prediction(@needs.1 * 100, reported, total, last, week)}"
   warning = if missing > 0 { ", so the degree-days may be low" } else { "" }
-  part = if estimates { " ({shown(total - reported)} estimated)" } else { "" }
-  guessed = if estimates { " {guesses.size} estimated," } else { "" }
+  part = if estimate { " ({shown(total - reported)} estimated)" } else { "" }
+  guessed = if estimate { " {guesses.size} estimated," } else { "" }
   [
     "Degree-days {shown(total)} through {date_at(last)}{part}, lately {shown(mean(week))} a day",
     "Days {days.size} reported,{guessed} {missing} missing{warning}",
@@ -136,7 +136,7 @@ fn Pest.summary(self, days: [Letter], guesses: [Guess], estimates: Bool) -> List
   ]
 }
 
-fn Pest.daily_table(self, counted: [Kept], guesses: [Guess]) -> List<Text> {
+fn Setup.daily_table(self, counted: [Kept], guesses: [Guess]) -> List<Text> {
   var lines: List<Text> = ["", "Date Moths Min Max Gained Total From"]
   for offset in 0..letters.day_count {
     total = counted.filter(one => one.letter.offset <= offset).sum(one => @gain(one.letter))
@@ -157,7 +157,7 @@ fn Pest.daily_table(self, counted: [Kept], guesses: [Guess]) -> List<Text> {
 }
 
 // The lines of standard output, with one space between words.
-pub fn Pest.bulletin(self, sent: [Letter], lists_days: Bool, estimates: Bool) -> List<Text> {
+pub fn Setup.bulletin(self, sent: [Letter], daily: Bool, estimate: Bool) -> List<Text> {
   margin = match @margin {
     0 => ""
     1 => ", margin 1 day"
@@ -185,11 +185,11 @@ pub fn Pest.bulletin(self, sent: [Letter], lists_days: Bool, estimates: Bool) ->
 
     var guesses = List<Guess>()
     for offset in @start..=last.letter.offset {
-      if estimates and @guess(sent, place, offset) is some(guess) { guesses.push(guess) }
+      if estimate and @guess(sent, place, offset) is some(guess) { guesses.push(guess) }
     }
 
-    lines += @summary(counted.map(one => one.letter), guesses, estimates)
-    if lists_days { lines += @daily_table(counted, guesses) }
+    lines += @summary(counted.map(one => one.letter), guesses, estimate)
+    if daily { lines += @daily_table(counted, guesses) }
   }
 
   lines

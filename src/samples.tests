@@ -15,7 +15,7 @@ pub type Gain = Int where 0 <= it <= 38
 pub fn season_of(
   days: [(DayNumber, Gain)],
   start: DayNumber = 0,
-  estimates: Bool = false,
+  estimate: Bool = false,
 ) -> Season {
   sites = by_site(days.map(((day, gain)) => {
     steady = Degrees(50 + gain)
@@ -24,7 +24,7 @@ pub fn season_of(
   }))
 
   range = GrowthRange { base: 50, cutoff: 88 }
-  county = if estimates { County(sites, range) } else { none }
+  county = if estimate { County(sites, range) } else { none }
   Season(sites.flat_map(site => site.reports), start, range, county)
 }
 

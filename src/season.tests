@@ -18,14 +18,14 @@ test "a day with no report adds nothing, and is counted as missing" {
 }
 
 test "an estimated day counts in the running total, and isn't missing" {
-  season = season_of([(10, 15), (13, 4), (18, 1)], start: 10, estimates: true)
+  season = season_of([(10, 15), (13, 4), (18, 1)], start: 10, estimate: true)
   expect season.days.map(day => (day.number, day.total))
     == [(10, 15), (11, 24.5), (12, 34), (13, 38), (18, 39)]
   expect season.missing_days() == 4
 }
 
 test "a report from before the start can begin a short gap, but adds nothing itself" {
-  season = season_of([(8, 20), (11, 10)], start: 10, estimates: true)
+  season = season_of([(8, 20), (11, 10)], start: 10, estimate: true)
   expect season.days.map(day => (day.number, day.total)) == [(10, 15), (11, 25)]
-  expect season_of([(6, 20), (8, 20)], start: 10, estimates: true).days.is_empty()
+  expect season_of([(6, 20), (8, 20)], start: 10, estimate: true).days.is_empty()
 }
