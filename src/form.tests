@@ -6,11 +6,43 @@ const filled = "Date: 2026-05-03\n{undated}"
 const may_3 = time.Date.of(2026, 5, 3) else panic("that's a date")
 const hill_farm = Form { site: named("Hill Farm"), date: may_3, moths: 4, low: 48, high: 71.5 }
 
+// ---- The fields
+
 test "the fields are found among other lines, in any order or case" {
   expect parse(filled) == hill_farm
   expect parse(
     "Hi!\r\nHIGH : 71.5\r\nNote: windy\r\n low:48\r\ndate:2026-05-03\r\nCount: 4\r\nsite: Hill Farm"
   ) == hill_farm
+}
+
+test "what a volunteer writes is read back" (
+  date: time.Date,
+  moths: u32,
+  one: Temperature,
+  other: Temperature,
+) {
+  low = min(one, other)
+  high = max(one, other)
+  expect parse("Site: Creek\nDate: {date}\nMoths: {moths}\nMin: {low}\nMax: {high}")
+    == Form { site: named("Creek"), date, moths, low, high }
+}
+
+test "a field has to be there exactly once" {
+  field = each(Field.all)
+  others = filled.lines().filter(line => not line.starts_with(field.label))
+  expect parse(others.join("\n")) fails Mistake.missing(field)
+  expect parse("{filled}{field.label}: 50") fails Mistake.repeated(field)
+}
+
+test "a count is a whole number" {
+  count = each("-1", "2.5", "a few", "", "4294967296", "99999999999999999999999")
+  expect parse(filled.replace("Moths: 4", "Moths: {count}")) fails Mistake.unreadable(:moths)
+}
+
+// ---- The site's name
+
+test "a site needs a name" {
+  expect parse(filled.replace("Hill Farm", "")) fails Mistake.unreadable(:site)
 }
 
 test "odd spaces don't change a site's name" {
@@ -58,6 +90,8 @@ test "a name isn't taken for an opening, whatever dash it ends with" {
   expect parse(filled.replace("Hill Farm", each("Bo wrote -", "Bo wrote –"))).site.spelling
     == "Bo wrote -"
 }
+
+// ---- The date
 
 test "a date is in ISO form, or has its month's name" {
   date = each("2026-05-03", "May 3, 2026", "3 May 2026")
@@ -119,6 +153,80 @@ test "other talk of dates doesn't stop a report" {
   expect parse("{undated}{line}") fails Mistake.missing(:date)
   expect parse("{filled}Date of spray: May 9") == hill_farm
 }
+
+// ---- Temperatures
+
+test "an impossible temperature is refused" {
+  reading = each("715", "140.1", "-131", "warm", "71,5", "", "1e999")
+  expect parse(filled.replace("71.5", reading)) fails Mistake.unreadable(:high)
+}
+
+test "the minimum may equal the maximum, but not exceed it" {
+  expect parse(filled.replace("71.5", "48")).high == 48
+  expect parse(filled.replace("71.5", "47.9")) fails Mistake.low_above_high
+}
+
+// A temperature that's a whole number on both scales: 0 is 0°C or 32°F, and 1 is 5°C or 41°F.
+type Warmth = Int where -8 <= it <= 8
+
+fn degrees_on(scale: Scale, warmth: Warmth) -> Int {
+  if scale is :celsius { 5 * warmth } else { 32 + 9 * warmth }
+}
+
+type Suffix = letter | lower | degree_sign
+
+fn written_on(scale: Scale, warmth: Warmth, suffix: Suffix?) -> Text {
+  number = degrees_on(scale, warmth)
+  match suffix {
+    none => "{number}"
+    some(:letter) => "{number}{scale.letter}"
+    some(:lower) => "{number} {scale.letter.lower_ascii()}"
+    some(:degree_sign) => "{number}°{scale.letter}"
+  }
+}
+
+test "a volunteer who names a scale is read as they meant, or is told that it's unclear" (
+  forecast: Scale,
+  meant: Scale,
+  warmths: (Warmth, Warmth),
+  suffix: Suffix,
+  other_suffix: Suffix?,
+  other_scale: Scale,
+  is_low_named: Bool,
+) {
+  low = min(warmths.0, warmths.1)
+  high = max(warmths.0, warmths.1)
+
+  // A bare number is on the scale that the volunteer gave for the other.
+  other = if other_suffix is none { meant } else { other_scale }
+  lines = if is_low_named {
+    "Min: {written_on(meant, low, suffix)}\nMax: {written_on(other, high, other_suffix)}"
+  } else {
+    "Min: {written_on(other, low, other_suffix)}\nMax: {written_on(meant, high, suffix)}"
+  }
+
+  is_clear = other_suffix is not none or meant == forecast
+  form = parse("Site: Hill\nDate: 2026-05-03\nMoths: 4\n{lines}", forecast) catch mistake {
+    expect not is_clear and mistake.message().contains("scale")
+    return
+  }
+
+  expect form.low == Degrees(degrees_on(forecast, low))
+  expect form.high == Degrees(degrees_on(forecast, high))
+  expect is_clear
+}
+
+test "an unclear scale is the reason even if a number is impossible, but a word names none" {
+  expect parse(filled.replace("48", "48F"), :celsius) fails Mistake.unclear_scale(:low, :high)
+  expect parse(filled.replace("71.5", "71.5C")) fails Mistake.unclear_scale(:high, :low)
+  expect parse(filled.replace("71.5", "terrific")) fails Mistake.unreadable(:high)
+}
+
+test "a temperature is rounded to a tenth of a degree" {
+  expect parse(filled.replace("71.5", "71.46")) == hill_farm
+}
+
+// ---- Quotes and older emails
 
 test "quotes, signatures and copies of older emails aren't read" {
   rest = each(
@@ -265,6 +373,14 @@ test "a line that only looks like an opening doesn't hide a report" {
   expect parse("{line}\n{filled}") == hill_farm
 }
 
+test "a report may be written below a quote" {
+  opening = each("On Monday, Ann wrote:", "-----Original Message-----")
+  expect parse("{opening}\n\n> From: Ann\n> Site: Creek\n\n{filled}") == hill_farm
+  expect parse("Here's a fix for what I wrote\n{filled}") == hill_farm
+}
+
+// ---- Signatures
+
 // What a volunteer may write below a -- line.
 table Closing | written: Str             | is_count: Bool {
   name_only   | "Ann Lee"                | false
@@ -307,108 +423,4 @@ test "odd spaces in its label don't hide a count" {
   label = each("MOTH  COUNT ", "Moth\u{a0}count")
   expect parse(filled.replace("Moths", label)) == hill_farm
   expect parse("{filled}--\n{label}: 8") fails Mistake.moths_in_signature
-}
-
-test "a report may be written below a quote" {
-  opening = each("On Monday, Ann wrote:", "-----Original Message-----")
-  expect parse("{opening}\n\n> From: Ann\n> Site: Creek\n\n{filled}") == hill_farm
-  expect parse("Here's a fix for what I wrote\n{filled}") == hill_farm
-}
-
-test "a field has to be there exactly once" {
-  field = each(Field.all)
-  others = filled.lines().filter(line => not line.starts_with(field.label))
-  expect parse(others.join("\n")) fails Mistake.missing(field)
-  expect parse("{filled}{field.label}: 50") fails Mistake.repeated(field)
-}
-
-test "a site needs a name" {
-  expect parse(filled.replace("Hill Farm", "")) fails Mistake.unreadable(:site)
-}
-
-test "a count is a whole number" {
-  count = each("-1", "2.5", "a few", "", "4294967296", "99999999999999999999999")
-  expect parse(filled.replace("Moths: 4", "Moths: {count}")) fails Mistake.unreadable(:moths)
-}
-
-test "an impossible temperature is refused" {
-  reading = each("715", "140.1", "-131", "warm", "71,5", "", "1e999")
-  expect parse(filled.replace("71.5", reading)) fails Mistake.unreadable(:high)
-}
-
-test "the minimum may equal the maximum, but not exceed it" {
-  expect parse(filled.replace("71.5", "48")).high == 48
-  expect parse(filled.replace("71.5", "47.9")) fails Mistake.low_above_high
-}
-
-// A temperature that's a whole number on both scales: 0 is 0°C or 32°F, and 1 is 5°C or 41°F.
-type Warmth = Int where -8 <= it <= 8
-
-fn degrees_on(scale: Scale, warmth: Warmth) -> Int {
-  if scale is :celsius { 5 * warmth } else { 32 + 9 * warmth }
-}
-
-type Suffix = letter | lower | degree_sign
-
-fn written_on(scale: Scale, warmth: Warmth, suffix: Suffix?) -> Text {
-  number = degrees_on(scale, warmth)
-  match suffix {
-    none => "{number}"
-    some(:letter) => "{number}{scale.letter}"
-    some(:lower) => "{number} {scale.letter.lower_ascii()}"
-    some(:degree_sign) => "{number}°{scale.letter}"
-  }
-}
-
-test "a volunteer who names a scale is read as they meant, or is told that it's unclear" (
-  forecast: Scale,
-  meant: Scale,
-  warmths: (Warmth, Warmth),
-  suffix: Suffix,
-  other_suffix: Suffix?,
-  other_scale: Scale,
-  is_low_named: Bool,
-) {
-  low = min(warmths.0, warmths.1)
-  high = max(warmths.0, warmths.1)
-
-  // A bare number is on the scale that the volunteer gave for the other.
-  other = if other_suffix is none { meant } else { other_scale }
-  lines = if is_low_named {
-    "Min: {written_on(meant, low, suffix)}\nMax: {written_on(other, high, other_suffix)}"
-  } else {
-    "Min: {written_on(other, low, other_suffix)}\nMax: {written_on(meant, high, suffix)}"
-  }
-
-  is_clear = other_suffix is not none or meant == forecast
-  form = parse("Site: Hill\nDate: 2026-05-03\nMoths: 4\n{lines}", forecast) catch mistake {
-    expect not is_clear and mistake.message().contains("scale")
-    return
-  }
-
-  expect form.low == Degrees(degrees_on(forecast, low))
-  expect form.high == Degrees(degrees_on(forecast, high))
-  expect is_clear
-}
-
-test "an unclear scale is the reason even if a number is impossible, but a word names none" {
-  expect parse(filled.replace("48", "48F"), :celsius) fails Mistake.unclear_scale(:low, :high)
-  expect parse(filled.replace("71.5", "71.5C")) fails Mistake.unclear_scale(:high, :low)
-  expect parse(filled.replace("71.5", "terrific")) fails Mistake.unreadable(:high)
-}
-
-test "a temperature is rounded to a tenth of a degree" {
-  expect parse(filled.replace("71.5", "71.46")) == hill_farm
-}
-
-test "what a volunteer writes is read back" (
-  date: time.Date,
-  moths: u32,
-  one: Temperature,
-  other: Temperature,
-) {
-  low = min(one, other)
-  high = max(one, other)
-  expect parse("Site: Creek\nDate: {date}\nMoths: {moths}\nMin: {low}\nMax: {high}")
-    == Form { site: named("Creek"), date, moths, low, high }
 }
