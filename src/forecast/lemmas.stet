@@ -3,12 +3,6 @@ part of forecast
 
 // ---- For `standing`
 
-proof fn sum_by_source(days: [Day]) {
-  claim days.sum(day => day.gained.units)
-    == days.filter(day => day.is_reported()).sum(day => day.gained.units)
-      + days.filter(day => not day.is_reported()).sum(day => day.gained.units)
-}
-
 proof fn estimates_are_part_of_the_total(season: Season) {
   spec reported = season.days.filter(day => day.is_reported())
   spec unreported = season.days.filter(day => not day.is_reported())
@@ -18,8 +12,6 @@ proof fn estimates_are_part_of_the_total(season: Season) {
     last.total.units
       == reported.sum(day => day.gained.units) + unreported.sum(day => day.gained.units)
   }
-
-  sum_by_source(season.days)
 }
 
 // ---- For `estimating_never_delays`
