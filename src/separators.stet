@@ -133,6 +133,13 @@ fn sign_of_field(line: [u8]) -> Sign? {
   }
 }
 
+// Nothing further down outweighs a sender with a server's field. And a header that has its sender
+// by its first suspect line may really end there, so a later Sent field mustn't be held against it.
+fn Suspect.has_read_enough(self, signs: [Sign]) -> Bool {
+  (signs.has(:sender_or_time) and signs.has(:server_field))
+    or (@certainty is :likely and signs == [:sender_or_time, :suspect_line])
+}
+
 // The signs in the header below a suspect, in the order that they first appear.
 fn Suspect.signs_in(self, below: [u8]) -> List<Sign> {
   var signs = List<Sign>()
@@ -140,23 +147,18 @@ fn Suspect.signs_in(self, below: [u8]) -> List<Sign> {
     if ends_header(line) or (at == 0 and field_name(line) is none) { break }
     if sign_of_field(line) is some(sign) { signs.push_unique(sign) }
     next = suspect_in(line) else continue
-    signs.push_unique(:suspect_line)
     if next.ends_header_below(self) { break }
+    signs.push_unique(:suspect_line)
+    if @has_read_enough(signs) { break }
   }
 
   signs
 }
 
-// A header that has its sender by its first suspect line may really end there, so a Sent field
-// that's further down isn't held against it.
-fn is_a_copy(signs: [Sign]) -> Bool {
-  signs.has(:sent_field) and not signs.starts_with([:sender_or_time, :suspect_line])
-}
-
 fn Suspect.begins_email(self, below: [u8]) -> Bool {
   signs = @signs_in(below)
   signs.has(:sender_or_time)
-    and (signs.has(:server_field) or (@certainty is :likely and not is_a_copy(signs)))
+    and (signs.has(:server_field) or (@certainty is :likely and not signs.has(:sent_field)))
 }
 
 // ---- The search
