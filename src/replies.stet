@@ -93,21 +93,22 @@ fn Opening.holds_older_text(self) -> Bool {
   }
 }
 
-// Whether this line, which isn't quoted, begins a copy of an older email. Nothing shows where such
-// a copy ends. If an opening has a quote below it instead, the volunteer may write below that.
-fn begins_copy(line: Str, previous: Str) -> Bool {
-  opening_in(previous) is not none or (opening_in(line) is some(own) and own.holds_older_text())
-}
-
-// They come without the invisible marks that mail programs put in.
+// The lines that aren't quoted, up to any unquoted copy of an older email, since nothing shows
+// where that ends. They come without the invisible marks that mail programs put in.
 pub fn own_lines(body: Str) -> List<Text> {
   visible = unicode.split_where(body, unicode.is_default_ignorable).join("")
   lines = visible.lines().map(line => unicode.trim(line)).filter(line => not line.is_empty())
-  var own = List<Text>()
+  var own = List<Text>(), is_below_opening = false
   for at, line in lines {
-    if is_quoted(line) { continue }
-    if begins_copy(line, previous: if at > 0 { lines[at - 1] } else { "" }) { break }
-    own.push(line)
+    // Only a quote's last line can introduce a copy, so the others are passed over for speed.
+    if is_quoted(line) and lines.get(at + 1) is some(next) and is_quoted(next) { continue }
+    opening = opening_in(line)
+    if not is_quoted(line) {
+      if is_below_opening or (opening is some(found) and found.holds_older_text()) { break }
+      own.push(line)
+    }
+
+    is_below_opening = opening is not none
   }
 
   own
