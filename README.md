@@ -1,8 +1,15 @@
 # trapcast
 
-Forecasts when a pest will emerge at each farm, from the trap counts and temperatures that volunteers
-email each day. Export the emails as an mbox file, and give the pest's start date, base and cutoff
-temperatures, and the degree-days that each life stage needs.
+Trapcast forecasts when a pest will emerge at each farm in a county. Every day, volunteers email the
+moth count from their site's trap, with its minimum and maximum temperatures. An extension agent runs
+trapcast on those emails. It adds up each site's degree-days, which measure the warmth that the pest
+has had to develop in, and predicts the date of each life stage.
+
+## Running it
+
+Export the emails as an mbox file. Then give the date to count from, the base temperature below which
+the pest doesn't develop, the cutoff above which it develops no faster, and the degree-days that each
+life stage needs.
 
     stet build
     tmp/main example/reports.mbox --start 2026-05-01 --base 50 --cutoff 88 \
@@ -27,7 +34,7 @@ Hill Farm
 ```
 
 `--daily` adds a table of each day's count, temperatures and degree-days, and `--scale celsius` works in
-Celsius. A mailbox of `-` is standard input.
+Celsius. A mailbox of `-` is standard input. `--estimate` and `--margin` have their own sections below.
 
 An email that isn't a readable report is skipped, and named on standard error with the reason. The exit
 code is then 1, and the forecast is still printed. It's 2 for a wrong option or an unreadable mailbox,
@@ -37,6 +44,53 @@ To withdraw a bad report, delete its email. Deleted emails and drafts are left o
 any, a line on standard error counts them, after any warnings. It doesn't change the exit code.
 
     trapcast: emails left out as deleted or drafts: 2
+
+## What volunteers write
+
+A volunteer sends one email for each site and day. Its plain text has these lines, above any signature
+or older email:
+
+    Site: Hill Farm
+    Date: 2026-05-02
+    Moths: 7
+    Min: 58
+    Max: 91
+
+All five are needed, and a report only ever counts for the day in its own Date line. A temperature
+may name its scale, as in `14°C`, and is then converted. If just one of the two does, and that isn't the
+forecast's scale, the email is skipped. To correct a report, send all five lines again. Only the latest
+report for a site and day counts.
+
+## How it forecasts
+
+A day's minimum and maximum are each moved into the range from the base to the cutoff, and its
+degree-days are their mean minus the base (the modified average). A day with no report adds nothing,
+unless it's estimated.
+
+A stage whose threshold has been met is "reached by" the last reported day, or "probably reached by"
+it if that took the estimates. Any other is projected forward from the accumulation, at the average of
+the reports in the site's last seven days, and has no date if they gained nothing. That "lately" average
+leaves out reports from before the start date, so in a season's first six days it rests on fewer.
+
+## Limits that every agent will meet
+
+The rarer ones are at the end of this page.
+
+- An email holds one report. One with a second Moths line is skipped, even if that's below a `--` line.
+  But a second report that's forwarded, attached, in bold (`*Moths:* 4`) or in what's taken for an
+  older email is lost with no warning. So is a line with words before its label, such as
+  `Correction - Moths: 7`.
+- A site's name may differ in case, spacing and the style of its punctuation. Any other difference makes
+  a new site, with no warning, and a correction then replaces nothing. `Block 1-2`, `Block 1 2` and
+  `Block 12` are three sites, and `Bo's` and `Bos` are two.
+- Days are only missing up to a site's last reported day. A site that has stopped reporting may show
+  "0 missing", and a projected date that has long passed.
+- If neither temperature names a scale, both are taken to be on the forecast's. With `--estimate`, a
+  volunteer's mistake there spreads to other sites' unreported days.
+- A Date line with the wrong month gets no warning if that puts it before the start date.
+- Any sender can replace any site's report, even from mail that's labeled Spam.
+- A reply's copy of an old report is only known by a quote mark or by one of the English openings that
+  are listed below. Under any other it's read as new, and can undo a correction.
 
 ## Days that nobody reported
 
@@ -69,7 +123,8 @@ these that applies:
 
 An estimate is rounded down to a hundredth, and counts in the accumulation. A stage that it takes the
 estimates to get to is only "probably reached". Moths are never estimated, and the "lately" average
-comes from the site's reported days alone.
+comes from the site's reported days alone. Other sites are taken to have the same weather, so a farm
+that's warmer or cooler than the rest is estimated less well.
 
 ## A safety margin
 
@@ -100,113 +155,13 @@ Hill Farm
 
 A date is never shown before the site's last reported day, so Creek Orchard's first flight only moves by
 four days. A stage that's projected for that day is due within the margin, but hasn't been reached.
+The first line still names the whole margin, so adding the days back to such a date makes it too late.
 Stages that are reached, probably reached or have no date are shown as they are without a margin.
-
-## What volunteers write
-
-One email for each site and day, with these lines in its plain text, above any signature or older email:
-
-    Site: Hill Farm
-    Date: 2026-05-02
-    Moths: 7
-    Min: 58
-    Max: 91
-
-All five are needed, and a report only ever counts for the day in its own Date line. A temperature
-may name its scale, as in `14°C`, and is then converted. If just one of the two does, and that isn't the
-forecast's scale, the email is skipped. To correct a report, send all five lines again.
-
-A site's name may differ in case and spacing. Any dash or run of dashes, with any spaces around it, is
-the same dash, so `Hill-North` and `Hill — North` are one site. The apostrophes `` ' ‘ ’ ‚ ʼ ´ ` `` are all
-the same, and so are the quotes `" “ ” „`.
-
-Quoted lines aren't read, and nor is an unquoted copy of an older email. That's known by its opening,
-which is a line that, whatever its case or spacing:
-- begins with `From:`,
-- begins with punctuation and then "Original message" or "Forwarded message",
-- begins with the word "On" and contains "wrote:",
-- ends with "wrote:" or "wrote ----", or
-- is just "Original message", "Forwarded message" or "Begin forwarded message".
-
-## Limits
-
-In an email's text:
-- An email holds one report. One with a second Moths line is skipped, even if that's below a `--` line.
-  But a second report that's forwarded, attached, in bold (`*Moths:* 4`) or below an opening is lost with
-  no warning. So is a line with words before its label, such as `Correction - Moths: 7`.
-- An unquoted old report is only known by those English openings. Under another, such as `De:`, or an
-  "On … wrote: Hi," that's wrapped onto two lines, it's read as new, and can undo a correction. A `Date:`
-  header in such a copy is read as a Date line.
-- A report may be written below an opening and a quote. So a copy that has no `From:` line and itself
-  begins with a quote is read as new too.
-- A volunteer's own line can be taken for an opening, as "On Friday I wrote: 70" and "From: the creek"
-  are. What's below it isn't read, and there's only a warning if that leaves no whole report.
-- If neither temperature names a scale, both are taken to be on the forecast's. With `--estimate`, a
-  volunteer's mistake there spreads to other sites' unreported days.
-- A Date line with the wrong month gets no warning if that puts it before the start date.
-- Far east of Greenwich, a report that's sent early on its own day is skipped if the mail service stamps
-  it in UTC, since it then seems to have been sent the day before.
-
-In a site's name:
-- Any difference but those above makes a new site, with no warning, and a correction then replaces
-  nothing. `Block 1-2`, `Block 1 2` and `Block 12` are three sites. So are `Bo's`, `Bos` and `Bo′s` (with a
-  prime), and `"Hof"`, `'Hof'` and `«Hof»`. The Turkish `Işık` and `IŞIK` are two.
-- What a mail program adds makes a new site too: bold (`*Hill*`), a link, a photo's placeholder, or
-  `PeÃ±a` from a wrongly labeled charset.
-- A name that's wrapped onto a second line loses its end, so two sites can become one.
-
-In the mailbox:
-- An email that's added with no separator at all, as by `cat fix.eml >> reports.mbox`, is taken for part
-  of the one above, and may be lost with no warning.
-- After a bad separator, both emails are skipped, with one warning. That takes a line with `From ` in
-  it, and the header directly below. With an empty line or other text between them, it's as if there
-  were no separator. One that's both malformed and joined to the line above, as in `Ann From root`, may
-  also be missed, most of all if the header has no field such as Message-ID or Content-Type, or if
-  one of its fields says "From" too.
-- In an email's own header, "From " inside a field is just that field's text, as in the label
-  `From volunteers`. But an export may have been cut off there and another joined on, so a good email can
-  still be skipped in two cases. One is if the rest of that line would be a proper separator, as in
-  `X-Gmail-Labels: Archived,OpFrom - `: it's empty, is just an address, has a dash as its first word, or
-  has a time and a year. The other is if the header has more than one From field.
-- Any other join inside a header's field goes unnoticed, as `X-Gmail-Labels: Archived,OpFrom root` does
-  above the From field. The two emails are then taken for one.
-- A volunteer's line that's directly above an older email's header can be taken for a bad separator, and
-  the reply is then skipped, with a warning. That's so for "From Ann" if the mailbox doesn't escape it as
-  `>From Ann`, and for a line that ends as a separator might, such as "Sent From ann@example.org".
-- A Base64 email that's cut off is only noticed if it's the last. With another export added after it,
-  `Moths: 125` may count as 12.
-- Deleted emails and drafts are known by X-Status, X-Mozilla-Status, and Gmail's labels Trash, Draft and
-  Drafts. One still counts if it's only marked another way, such as by the label `Bin` or `[Imap]/Trash`,
-  X-Mozilla-Status2 or X-Mozilla-Draft-Info.
-- A first email with an X-IMAP header is taken for a mail program's own record, and is dropped with no
-  warning, even if it holds a report.
-- Any sender can replace any site's report, even from mail that's labeled Spam.
-- If two reports for a site and day have the same time in their Date headers, the later in the file
-  wins. So a tie depends on the export's order, and goes to the older email if the newest come first.
-
-In the forecast:
-- Days are only missing up to a site's last reported day. A site that has stopped reporting may show
-  "0 missing", and a projected date that has long passed.
-- The first line names the whole margin, even where a date stopped at the last reported day. Adding the
-  days back to such a date makes it too late.
-- With `--estimate`, other sites are taken to have the same weather, so a farm that's warmer or cooler
-  than the rest is estimated less well.
-
-## How it forecasts
-
-A day's minimum and maximum are each moved into the range from the base to the cutoff, and its
-degree-days are their mean minus the base (the modified average). A day with no report adds nothing,
-unless it's estimated.
-
-A stage whose threshold has been met is "reached by" the last reported day, or "probably reached by"
-it if that took the estimates. Any other is projected forward from the accumulation, at the average of
-the reports in the site's last seven days, and has no date if they gained nothing. That "lately" average
-leaves out reports from before the start date, so in a season's first six days it rests on fewer.
 
 ## What's proved, and what's tested
 
-Proved, for every list of reports:
-- A day's degree-days follow that formula. They're never negative, never above the cutoff minus the
+These are proved for every list of reports:
+- A day's degree-days are the modified average. They're never negative, never above the cutoff minus the
   base, and never fewer for a warmer day.
 - Each site is listed once, with only its own reports. For each day that it reported, exactly one is
   kept: the last that was sent. Given a site's reports in the file's order, a tie goes to the later one.
@@ -227,23 +182,23 @@ Proved, for every list of reports:
 - An estimate never replaces or changes a reported day, and is never before the start date or after the
   site's last reported day. It lies between the least and the most of the reports that it's drawn from,
   which are the site's own on each side of it, or the kept reports for that day.
-- Given the reports around a gap, its days are estimated by the three rules above, and rounded down.
+- Given the reports around a gap, its days are estimated by the three numbered rules, and rounded down.
 - Estimating never lowers a site's accumulation or changes its "lately" average, and never makes a
   predicted date later or takes one away.
 
-Proved, for every mailbox that can be read:
+These are proved for every mailbox that can be read:
 - It's read to its end. The reports, the skipped emails and those counted as deleted or drafts add up
   to the number of emails found, leaving aside a mail program's own first record.
 - Each skipped email gets a warning before the forecast is printed, and the exit code is then not 0.
 - If any were counted as deleted or drafts, a line about them comes before the forecast too.
 
-Proved, once the volunteer's own lines have been picked out of an email, and its labels and dates read:
+These are proved once an email's own lines have been picked out, and its labels and dates read:
 - An email gives no report if those lines, signature included, have a second Moths line. One in a quote,
   an attachment or what's taken for an older email isn't seen, and gets no warning.
 - A report counts for the day in its Date line. That day is never after the email was sent, and never a
   year or more before. A report that's up to half a year late isn't refused for being late.
 
-Only tested:
+These are only tested:
 - That a good email is read as a report, and isn't skipped or left out.
 - Splitting the file into emails, noticing one that's cut off or hides another, and telling which are
   deleted, drafts or a mail program's own record. Random mailboxes mix good, flawed and deleted emails,
@@ -268,3 +223,73 @@ Only tested:
 
 The ranges of numbers are checked as they're read. Adding up the last week's reports and projecting a
 date are proved never to overflow, and other arithmetic is checked at run time.
+
+## How names and replies are read
+
+A site's name may differ in case and spacing. Any dash or run of dashes, with any spaces around it, is
+the same dash, so `Hill-North` and `Hill — North` are one site. The apostrophes `` ' ‘ ’ ‚ ʼ ´ ` `` are all
+the same, and so are the quotes `" “ ” „`.
+
+Quoted lines aren't read, and nor is an unquoted copy of an older email. That's known by its opening,
+which is a line that, whatever its case or spacing:
+- begins with `From:`,
+- begins with punctuation and then "Original message" or "Forwarded message",
+- begins with the word "On" and contains "wrote:",
+- ends with "wrote:" or "wrote ----", or
+- is just "Original message", "Forwarded message" or "Begin forwarded message".
+
+## Rarer limits
+
+### In an email's text
+
+- An unquoted old report is read as new below `De:`, or below an "On … wrote: Hi," that's wrapped onto
+  two lines, since those aren't known openings. A `Date:` header in such a copy is read as a Date line.
+- A report may be written below an opening and a quote. So a copy that has no `From:` line and itself
+  begins with a quote is read as new too.
+- A volunteer's own line can be taken for an opening, as "On Friday I wrote: 70" and "From: the creek"
+  are, and one that ends with "WROTE" in capitals. What's below it isn't read, and there's only a
+  warning if that leaves no whole report.
+- Far east of Greenwich, a report that's sent early on its own day is skipped if the mail service stamps
+  it in UTC, since it then seems to have been sent the day before.
+
+### In a site's name
+
+- `Bo's` and `Bo′s` (with a prime) are two sites, and so are the Turkish `Işık` and `IŞIK`. `"Hof"`, `'Hof'`
+  and `«Hof»` are three.
+- What a mail program adds makes a new site: bold (`*Hill*`), a link, a photo's placeholder, or
+  `PeÃ±a` from a wrongly labeled charset.
+- A name that's wrapped onto a second line loses its end, so two sites can become one.
+
+### In the mailbox
+
+- If two reports for a site and day have the same time in their Date headers, the later in the file
+  wins. So a tie depends on the export's order, and goes to the older email if the newest come first.
+- Deleted emails and drafts are known by X-Status, X-Mozilla-Status, and Gmail's labels Trash, Draft and
+  Drafts. One still counts if it's only marked another way, such as by the label `Bin` or `[Imap]/Trash`,
+  X-Mozilla-Status2 or X-Mozilla-Draft-Info.
+- A first email with an X-IMAP header is taken for a mail program's own record, and is dropped with no
+  warning, even if it holds a report.
+- A Base64 email that's cut off is only noticed if it's the last. With another export added after it,
+  `Moths: 125` may count as 12.
+
+### Where one email meets the next
+
+In an mbox file, each email begins at a separator, which is a line that begins with `From `.
+
+- An email that's added with no separator at all, as by `cat fix.eml >> reports.mbox`, is taken for part
+  of the one above, and may be lost with no warning.
+- After a bad separator, both emails are skipped, with one warning. That takes a line with `From ` in
+  it, and the header directly below. With an empty line or other text between them, it's as if there
+  were no separator. One that's both malformed and joined to the line above, as in `Ann From root`, may
+  also be missed, most of all if the header has no field such as Message-ID or Content-Type, or if
+  one of its fields says "From" too.
+- In an email's own header, "From " inside a field is just that field's text, as in the label
+  `From volunteers`. But an export may have been cut off there and another joined on, so a good email can
+  still be skipped in two cases. One is if the rest of that line would be a proper separator, as in
+  `X-Gmail-Labels: Archived,OpFrom - `: it's empty, is just an address, has a dash as its first word, or
+  has a time and a year. The other is if the header has more than one From field.
+- Any other join inside a header's field goes unnoticed, as `X-Gmail-Labels: Archived,OpFrom root` does
+  above the From field. The two emails are then taken for one.
+- A volunteer's line that's directly above an older email's header can be taken for a bad separator, and
+  the reply is then skipped, with a warning. That's so for "From Ann" if the mailbox doesn't escape it as
+  `>From Ann`, and for a line that ends as a separator might, such as "Sent From ann@example.org".
